@@ -1,0 +1,88 @@
+// What a chart label says about a light, and how a chart writes it.
+import ./seconds { Millis }
+
+pub table Kind  | code: Str {
+  fixed         | "F"
+  flashing      | "Fl"
+  long_flashing | "LFl"
+  isophase      | "Iso"
+  occulting     | "Oc"
+}
+
+pub table Color | code: Str {
+  white         | "W"
+  red           | "R"
+  green         | "G"
+  yellow        | "Y"
+  blue          | "Bu"
+  violet        | "Vi"
+  orange        | "Or"
+  amber         | "Am"
+}
+
+pub table HeightUnit | code: Str | singular: Str {
+  meters             | "m"       | "meter"
+  feet               | "ft"      | "foot"
+}
+
+// A mark is what a watcher counts: a flash, or the eclipse of an occulting light.
+pub const max_marks = 100
+
+pub type GroupSize = Int where 1 <= it <= max_marks
+
+// The number of marks in each group. A label without parentheses has [1].
+pub type Groups = List<GroupSize> where 1 <= it.size <= max_marks
+
+pub type Tenths = Decimal(1)
+pub type Distance = Tenths where it > 0
+pub data Height { amount: Distance, unit: HeightUnit }
+
+// In nautical miles. A light of several colors may have two ranges, or a span of them.
+pub type Range = single(Distance) | pair(Distance, Distance) | span(Distance, Distance)
+
+pub data Label {
+  kind: Kind,
+  groups: Groups = [1],
+  colors: List<Color> = [],  // As written, so a white light usually has none.
+  period: Millis? = none,
+  height: Height? = none,
+  range: Range? = none,
+}
+
+pub fn show_distance(distance: Distance) -> Text { distance.text().without_trailing_zeros() }
+
+fn Range.code(self) -> Text {
+  match self {
+    :single(miles) => "{show_distance(miles)}M"
+    :pair(first, second) => "{show_distance(first)}/{show_distance(second)}M"
+    :span(first, second) => "{show_distance(first)}-{show_distance(second)}M"
+  }
+}
+
+// The part of a label that names the rhythm, such as "Fl(2+1)".
+pub fn rhythm_code(kind: Kind, groups: Groups) -> Text {
+  if groups == [1] { return kind.code }
+  "{kind.code}({groups.map(size => "{size}").join("+")})"
+}
+
+pub fn Label.color_code(self) -> Text { @colors.map(color => color.code).join("") }
+
+// Writes the label as a chart does, with a dot between its parts unless a parenthesis parts them.
+pub fn Label.code(self) -> Text {
+  var numbers = ""
+  if @period is some(period) { numbers += "{seconds.show(period)}s" }
+  if @height is some(height) {
+    numbers += "{show_distance(height.amount)}{height.unit.code}"
+  }
+
+  if @range is some(range) { numbers += range.code() }
+
+  var code = rhythm_code(@kind, @groups)
+  for piece in [@color_code(), numbers] {
+    if piece.is_empty() { continue }
+    if not code.ends_with(")") { code += "." }
+    code += piece
+  }
+
+  code
+}
