@@ -51,7 +51,9 @@ pub data Label {
 
 pub fn show_distance(distance: Distance) -> Text { distance.text().without_trailing_zeros() }
 
-fn Range.code(self) -> Text {
+pub fn Height.code(self) -> Text { "{show_distance(@amount)}{@unit.code}" }
+
+pub fn Range.code(self) -> Text {
   match self {
     :single(miles) => "{show_distance(miles)}M"
     :pair(first, second) => "{show_distance(first)}/{show_distance(second)}M"
@@ -71,9 +73,7 @@ pub fn Label.color_code(self) -> Text { @colors.map(color => color.code).join(""
 pub fn Label.code(self) -> Text {
   var numbers = ""
   if @period is some(period) { numbers += "{seconds.show(period)}s" }
-  if @height is some(height) {
-    numbers += "{show_distance(height.amount)}{height.unit.code}"
-  }
+  if @height is some(height) { numbers += height.code() }
 
   if @range is some(range) { numbers += range.code() }
 
