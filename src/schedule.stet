@@ -1,0 +1,125 @@
+// Lays out a rhythm's phases, from the lengths that were supplied and usual ones for the others.
+import ./cycle { Cycle }
+import ./refusal { Refusal }
+import ./rhythm { Rhythm, shortest_long_flash }
+import ./seconds { Millis }
+
+// Each list is empty if nothing was supplied, and one length stands for them all.
+pub data Lengths {
+  flashes: List<Millis> = [],
+  eclipses: List<Millis> = [],
+  gaps: List<Millis> = [],
+}
+
+const usual_flash = 500
+const usual_eclipse = 1000
+const usual_gap = 1000
+const gaps_per_pause = 3
+
+// Reads lists of seconds, such as "0.5,0.5,1".
+pub fn Lengths.read(flashes: Str?, eclipses: Str?, gaps: Str?) -> Lengths {
+  Lengths { flashes: read_list(flashes), eclipses: read_list(eclipses), gaps: read_list(gaps) }
+}
+
+fn read_list(text: Str?) -> List<Millis> {
+  list = text else return []
+  list.split(',').map(item => seconds.read_length(item.trim()))
+}
+
+spec fn is_used(supplied: [Millis], phases: [Millis]) -> Bool {
+  every index in 0..phases.size / 2 {
+    supplied.size == 0
+      or supplied.get(if supplied.size == 1 { 0 } else { index }) == phases[2 * index]
+  }
+}
+
+pub fn lay_out(rhythm: Rhythm, lengths: Lengths) -> Cycle {
+  claim if succeeds { result.phases.sum() == rhythm.period }
+
+  // Every flash or eclipse has the length that was supplied for it.
+  claim if succeeds {
+    is_used(lengths.flashes, result.phases) and is_used(lengths.eclipses, result.phases)
+  }
+
+  claim if succeeds and not lengths.flashes.is_empty() { result.starts_lit }
+  claim if succeeds and not lengths.eclipses.is_empty() { not result.starts_lit }
+
+  marks = choose_marks(rhythm, lengths)
+  gaps = choose_gaps(rhythm, marks, lengths.gaps)
+  leading =
+    List.filled_by(2 * marks.size - 1, i => if i % 2 == 0 { marks[i / 2] } else { gaps[i / 2] })
+
+  total = marks.sum() + gaps.sum()
+  if gaps.size == marks.size and total != rhythm.period {
+    fail refuse(rhythm, "its phases add up to {seconds.show(total)} s")
+  }
+
+  cycle = Cycle.close(rhythm.starts_lit(), leading, rhythm.period) else fail no_room(rhythm)
+  if rhythm.fault(cycle.phases) is some(fault) { fail refuse(rhythm, fault.message) }
+  cycle
+}
+
+fn choose_marks(rhythm: Rhythm, lengths: Lengths) -> List<Millis> {
+  if rhythm.starts_lit() and not lengths.eclipses.is_empty() {
+    fail refuse(rhythm, "it takes the lengths of flashes and gaps, and not of eclipses")
+  }
+
+  if not rhythm.starts_lit() and not lengths.flashes.is_empty() {
+    fail refuse(rhythm, "it takes the lengths of eclipses and gaps, and not of flashes")
+  }
+
+  count = rhythm.groups.sum()
+  supplied = if rhythm.starts_lit() { lengths.flashes } else { lengths.eclipses }
+  match supplied {
+    [] => List.filled(count, usual_mark(rhythm))
+    [length] => List.filled(count, length)
+    _ if supplied.size == count => supplied
+    else =>
+      fail refuse(rhythm, "it blinks {count.with_noun("time")}, but has {supplied.size} lengths")
+  }
+}
+
+// A short period gets shorter marks, so that there's room for gaps that are as long.
+fn usual_mark(rhythm: Rhythm) -> Millis {
+  share = tidy(rhythm.period / (rhythm.groups.sum() + gap_shares(rhythm)))
+  length = match rhythm.kind {
+    :flashing => min(usual_flash, share)
+    :occulting => min(usual_eclipse, share)
+    :long_flashing => shortest_long_flash
+    :isophase => rhythm.period / 2
+    :fixed => panic("a fixed light has no rhythm")
+  }
+
+  Millis.of(length) else fail no_room(rhythm)
+}
+
+// Returns what follows each mark. The last is left out unless it was supplied.
+fn choose_gaps(rhythm: Rhythm, marks: [Millis], supplied: [Millis]) -> List<Millis> {
+  roles = rhythm.roles().filter(role => role is :gap | :pause)
+  if supplied.size == roles.size or supplied.size == marks.size { return copy supplied }
+
+  inner_count = roles.count(role => role is :gap)
+  room = rhythm.period - marks.sum()
+  gap: Int = match supplied {
+    [] => min(max(usual_gap, marks[0]), tidy(room / gap_shares(rhythm)))
+    [length] if inner_count > 0 => length
+    else => fail refuse(rhythm, "it has {marks.size.with_noun("gap")}, and not {supplied.size}")
+  }
+
+  pause = min(gaps_per_pause * gap, (room - inner_count * gap) / rhythm.groups.size)
+  roles.map(role => Millis.of(if role is :gap { gap } else { pause }) else fail no_room(rhythm))
+}
+
+// How many usual gaps would fill the gaps, the pauses and a rest as long as a pause.
+fn gap_shares(rhythm: Rhythm) -> Int { rhythm.groups.sum(size => size - 1 + gaps_per_pause) }
+
+// Rounds down to a tenth of a second, unless that would leave nothing.
+fn tidy(millis: Int) -> Int {
+  if millis < 100 { millis } else { millis - millis % 100 }
+}
+
+fn no_room(rhythm: Rhythm) -> Refusal { refuse(rhythm, "its phases don't fit in the period") }
+
+fn refuse(rhythm: Rhythm, reason: Str) -> Refusal {
+  Refusal { message: "can't time {rhythm.label().code()}: {reason}" }
+}

@@ -1,0 +1,77 @@
+import ./label_parser { parse }
+import ./rhythm { rhythm_of }
+
+fn phases_of(
+  code: Str,
+  flash: Str? = none,
+  eclipse: Str? = none,
+  gap: Str? = none,
+) -> List<Millis> {
+  beat = rhythm_of(parse(code)) else panic("{code} isn't a fixed light")
+  lay_out(beat, Lengths.read(flash, eclipse, gap)).phases
+}
+
+test "usual lengths stand in for those that weren't supplied" {
+  expect phases_of("Fl(2+1)10s") == [500, 1000, 500, 3000, 500, 4500]
+  expect phases_of("LFl(2)20s") == [2000, 2000, 2000, 14_000]
+  expect phases_of("Iso.2.5s") == [1250, 1250]
+  expect phases_of("Oc(2)8s") == [1000, 1000, 1000, 5000]
+  expect phases_of("Fl(3)3s") == [300, 400, 300, 400, 300, 1300]
+}
+
+test "supplied lengths are used as they are" {
+  expect phases_of("Fl(2+1)6s", flash: "0.3", gap: "0.4") == [300, 400, 300, 1200, 300, 3500]
+  expect phases_of("Fl(2+1)10s", flash: "1", gap: "1.5") == [1000, 1500, 1000, 2750, 1000, 2750]
+  expect phases_of("Fl(2+1)10s", flash: "0.5, 0.5, 1", gap: each("1,2", "1,2,5"))
+    == [500, 1000, 500, 2000, 1000, 5000]
+  expect phases_of("Oc.6s", eclipse: "2.999") == [2999, 3001]
+  expect phases_of("Fl(2)7s", flash: "1", gap: "2") == [1000, 2000, 1000, 3000]
+}
+
+fn reason_for(code: Str, flash: Str? = none, eclipse: Str? = none, gap: Str? = none) -> Text {
+  _ = phases_of(code, flash, eclipse, gap) catch e {
+    return e.message.trim_prefix("can't time {code}: ")
+  }
+
+  "accepted"
+}
+
+test "lengths that contradict the label are refused" {
+  expect reason_for("Fl.4s", flash: "4") == "its phases don't fit in the period"
+  expect reason_for("Fl(9)0.01s") == "its phases don't fit in the period"
+  expect reason_for("Fl.4s", flash: "1", gap: "2") == "its phases add up to 3 s"
+  expect reason_for("Fl.4s", flash: "2") == "it has to be dark for longer than it's lit"
+  expect reason_for("Oc.4s", eclipse: "2") == "it has to be lit for longer than it's dark"
+  expect reason_for("Iso.4s", flash: "1").starts_with("it has to be lit and dark for the same")
+  expect reason_for("LFl.8s", flash: "1.999") == "a long flash lasts at least 2 s"
+  expect reason_for("Fl(3)20s", gap: "1,2") == "the gaps inside groups have to be equal"
+  expect reason_for("Fl(2)7s", flash: "1", gap: "2.001").starts_with("the gap after a group")
+  expect reason_for("Fl(2+1)10s", gap: "1,1.4").starts_with("the gap after a group")
+  expect reason_for("Fl(2+1)10s", gap: "1,5").starts_with("the gap that ends the period")
+  expect reason_for("Fl(3)10s", flash: "1,1") == "it blinks 3 times, but has 2 lengths"
+  expect reason_for("Fl(4)20s", gap: "1,1") == "it has 4 gaps, and not 2"
+  expect reason_for("Oc.6s", flash: "1").ends_with("and not of flashes")
+  expect reason_for("Fl.6s", eclipse: "1").ends_with("and not of eclipses")
+}
+
+type SmallGroup = Int where 1 <= it <= 50
+
+test "any period of a second or more is filled exactly" (
+  is_occulting: Bool,
+  first: SmallGroup,
+  second: SmallGroup?,
+  period: Millis,
+) {
+  beat = Rhythm {
+    kind: if is_occulting { :occulting } else { :flashing },
+    groups: if second is some(size) { [first, size] } else { [first] },
+    period,
+  }
+
+  phases = lay_out(beat, Lengths {}).phases catch _ {
+    expect period < 1000
+    return
+  }
+
+  expect phases.sum() == period and phases.size == 2 * beat.groups.sum()
+}
