@@ -4,18 +4,35 @@ import io
 import system
 import ./explanation
 import ./label_parser
+import ./schedule { Lengths }
+import ./timeline
 
 // Decodes the labels of lights on a nautical chart. All times are in seconds.
 type Command =
-  | explain(label: Text)  // say what a label such as 'Fl(2+1)R.10s12m5M' means
+  | explain(label: Text)             // say what a label such as 'Fl(2+1)R.10s12m5M' means
+  | timeline(label: Text, Timeline)  // draw one period of a light
+
+data Timeline {
+  flash: Text?,    // the length of every flash, or of each in turn, as in 0.5,0.5,1
+  eclipse: Text?,  // the same, for the dark spells of an Oc light
+  gap: Text?,      // the time between the flashes or eclipses of a group, or after each in turn
+}
 
 Command is cli.Cli
+
+Timeline is cli.Cli {
+  flash as "--flash SECONDS", eclipse as "--eclipse SECONDS", gap as "--gap SECONDS"
+}
 
 const bad_input: u8 = 2
 
 fn run(command: Command) -> Text {
   match command {
     :explain(code) => explanation.explain(label_parser.parse(code))
+    :timeline(code, options) => {
+      lengths = Lengths.read(options.flash, options.eclipse, options.gap)
+      timeline.draw(label_parser.parse(code), lengths)
+    }
   }
 }
 

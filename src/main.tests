@@ -29,6 +29,31 @@ test "explains the spec's label" with scenarios {
   })
 }
 
+test "draws the spec's label with supplied lengths" with scenarios {
+  expected = """
+    Fl(2+1)R.10s12m5M
+
+    ███······███··················██████························
+    0  0.5   1.5                  5     6                       10 s
+
+    phase  from   to  length
+    light     0  0.5     0.5
+    dark    0.5  1.5       1
+    light   1.5    2     0.5
+    dark      2    5       3
+    light     5    6       1
+    dark      6   10       4
+
+    2 s light + 8 s dark = 10 s
+    """
+  with_tool(() => {
+    expect run_command("timeline 'Fl(2+1)R.10s12m5M' --flash 0.5,0.5,1 --gap 1")
+      == printed(expected)
+    expect run_command("timeline Fl.4s --flash 5")
+      == stopped(2, "can't time Fl.4s: its phases don't fit in the period")
+  })
+}
+
 test "a reader that goes away ends the tool with 141" with scenarios {
   with_tool(() => {
     process = start_command("explain F")

@@ -26,6 +26,15 @@ fn read_list(text: Str?) -> List<Millis> {
   list.split(',').map(item => seconds.read_length(item.trim()))
 }
 
+// Names the lengths that the rhythm needs, and that weren't supplied.
+pub fn Lengths.missing(self, rhythm: Rhythm) -> List<Text> {
+  var names = List<Text>()
+  if rhythm.kind is :flashing | :long_flashing and @flashes.is_empty() { names.push("flash") }
+  if rhythm.kind is :occulting and @eclipses.is_empty() { names.push("eclipse") }
+  if rhythm.groups != [1] and @gaps.is_empty() { names.push("gap") }
+  names
+}
+
 spec fn is_used(supplied: [Millis], phases: [Millis]) -> Bool {
   every index in 0..phases.size / 2 {
     supplied.size == 0

@@ -1,0 +1,78 @@
+// Draws one period of a light as a bar, and lists its phases.
+import unicode
+import ./cycle { Cycle }
+import ./label { Label }
+import ./refusal { Refusal }
+import ./rhythm { rhythm_of }
+import ./schedule { Lengths }
+import ./seconds { Millis }
+
+const bar_width = 60
+const lit_cell = "█"
+const dark_cell = "·"
+
+pub fn draw(light: Label, lengths: Lengths) -> Text {
+  rhythm = rhythm_of(light) else {
+    if lengths != Lengths {} { fail Refusal { message: "a fixed light takes no lengths" } }
+    return "{light.code()}\n\n{lit_cell.repeat(bar_width)}\nalways lit\n"
+  }
+
+  cycle = schedule.lay_out(rhythm, lengths)
+  missing = lengths.missing(rhythm)
+  caveat = if missing.is_empty() { "" } else { " (with usual {missing.join(" and ")} lengths)" }
+  "{light.code()}{caveat}\n\n{bar(cycle)}\n{axis(cycle)}\n\n{phase_table(cycle)}\n{totals(cycle)}\n"
+}
+
+// Each phase is rounded by itself, so that equal phases look equal.
+fn width(phase: Millis, period: Millis) -> Int {
+  claim result >= 1  // No phase is too short to see.
+
+  max(1, (phase * bar_width + period / 2) / period)
+}
+
+fn bar(cycle: Cycle) -> Text {
+  var cells = ""
+  for index, phase in cycle.phases {
+    cell = if cycle.is_lit(index) { lit_cell } else { dark_cell }
+    cells += cell.repeat(width(phase, cycle.period))
+  }
+
+  cells
+}
+
+// Puts a time under the start of each phase that has room for one, and the period at the end.
+fn axis(cycle: Cycle) -> Text {
+  end_column = cycle.phases.sum(phase => width(phase, cycle.period))
+  var line = "", column = 0, elapsed = 0
+  for phase in cycle.phases {
+    tick = "{seconds.show(elapsed)} "
+    if line.size <= column and column + tick.size <= end_column {
+      line = line.pad_end(column) + tick
+    }
+
+    column += width(phase, cycle.period)
+    elapsed += phase
+  }
+
+  "{line.pad_end(end_column)}{seconds.show(cycle.period)} s"
+}
+
+fn phase_table(cycle: Cycle) -> Text {
+  var rows: List<List<Text>> = [["phase", "from", "to", "length"]], elapsed = 0
+  for index, phase in cycle.phases {
+    state = if cycle.is_lit(index) { "light" } else { "dark" }
+    rows.push([state, seconds.show(elapsed), seconds.show(elapsed + phase), seconds.show(phase)])
+    elapsed += phase
+  }
+
+  unicode.format_table(rows, [:left, :right, :right, :right])
+}
+
+fn totals(cycle: Cycle) -> Text {
+  var lit = 0, dark = 0
+  for index, phase in cycle.phases {
+    if cycle.is_lit(index) { lit += phase } else { dark += phase }
+  }
+
+  "{seconds.show(lit)} s light + {seconds.show(dark)} s dark = {seconds.show(lit + dark)} s"
+}
