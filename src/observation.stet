@@ -1,0 +1,97 @@
+// A student's stopwatch readings, and how far they are from a light's cycle.
+import ./cycle { Cycle }
+import ./refusal { Refusal }
+import ./seconds { Millis, max_millis }
+
+// Spells of light and darkness by turns. The watch lasts at least one period, and may start and
+// stop partway through a phase.
+pub data Observation { starts_lit: Bool, readings: List<Millis> } where readings.size >= 1
+
+table is_lit_word(word: Str) -> Bool? {
+  "on" or "light" => true
+  "off" or "dark" => false
+  else            => none
+}
+
+// Reads text such as "on 0.5 off 9.5".
+pub fn Observation.parse(text: Str) -> Observation {
+  var states = List<Bool>(), readings = List<Millis>()
+  words = text.words().list()
+  for pair in words.chunks(2) {
+    word = pair[0]
+    is_lit = is_lit_word(word.lower_ascii())
+      else fail Refusal { message: "expected on or off, but found \"{word}\"" }
+    time = pair.get(1) else fail Refusal { message: "the last \"{word}\" has no time after it" }
+    if states.last() == is_lit {
+      fail Refusal {
+        message: "reading {states.size + 1} is \"{word}\" again, but on and off take turns",
+      }
+    }
+
+    states.push(is_lit)
+    readings.push(seconds.read_length(time.trim_suffix(",")))
+  }
+
+  if not states.has(true) {
+    fail Refusal { message: "an observation needs some light, as in: on 0.5 off 9.5" }
+  }
+
+  Observation { starts_lit: states[0], readings }
+}
+
+// Whether the light never went out.
+pub fn Observation.is_steady(self) -> Bool { @starts_lit and @readings.size == 1 }
+
+// The longest that the phase behind a reading can be, if a cycle has `phase_count` phases. The
+// first and last readings may be cut short, but only so far that the watch still covers a cycle.
+pub fn Observation.longest(self, index: Size, phase_count: Size) -> Int {
+  last = @readings.size - 1
+  if 0 < index < last or last < phase_count { return @readings[index] }
+  if last == phase_count { @readings[0] + @readings[last] } else { max_millis }
+}
+
+// Whether a watch that began in phase `start` gives these readings, to within the tolerance.
+pub spec fn fits_from(seen: Observation, cycle: Cycle, start: Int, tolerance: Int) -> Bool {
+  every index in 0..seen.readings.size {
+    seen.readings[index] - tolerance
+      <= cycle.phases[(start + index).floor_mod(cycle.phases.size)]
+      <= seen.longest(index, cycle.phases.size) + tolerance
+  }
+}
+
+pub spec fn fits(seen: Observation, cycle: Cycle, tolerance: Int) -> Bool {
+  seen.readings.size >= cycle.phases.size and any start in 0..cycle.phases.size {
+    cycle.is_lit(start) == seen.starts_lit and fits_from(seen, cycle, start, tolerance)
+  }
+}
+
+fn Observation.misfit_from(self, cycle: Cycle, start: Size) -> Size {
+  claim fits_from(self, cycle, start, result)
+  claim result == 0 or not fits_from(self, cycle, start, result - 1)
+
+  var worst: Size = 0
+  for index, reading in @readings {
+    actual = cycle.phases[(start + index).floor_mod(cycle.phases.size)]
+    worst = max(worst, max(reading - actual, actual - @longest(index, cycle.phases.size)))
+  }
+
+  worst
+}
+
+// The smallest tolerance, in milliseconds, within which the cycle could have made these readings.
+// Returns none if there are too few of them to cover it.
+pub fn Observation.misfit(self, cycle: Cycle) -> Size? {
+  claim (result is none) == (@readings.size < cycle.phases.size)
+  claim if result is some(least) {
+    every tolerance: Size { fits(self, cycle, tolerance) == (tolerance >= least) }
+  }
+
+  if @readings.size < cycle.phases.size { return none }
+
+  var best = @misfit_from(cycle, if cycle.starts_lit == @starts_lit { 0 } else { 1 })
+  for start in 2..cycle.phases.size {
+    if cycle.is_lit(start) == @starts_lit { best = min(best, @misfit_from(cycle, start)) }
+  }
+
+  best
+}
