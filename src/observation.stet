@@ -50,6 +50,23 @@ pub fn Observation.longest(self, index: Size, phase_count: Size) -> Int {
   if last == phase_count { @readings[0] + @readings[last] } else { max_millis }
 }
 
+// How long a phase can be. Readings that disagree make `shortest` the greater.
+pub data Window { shortest: Int, longest: Int }
+
+// What the readings say of each phase of a cycle, beginning with the first that was seen.
+pub fn Observation.windows(self, phase_count: Size) -> List<Window> {
+  require 1 <= phase_count <= @readings.size
+
+  var windows = List.filled(phase_count, Window { shortest: 1, longest: max_millis })
+  for index, reading in @readings {
+    edit window = windows[index % phase_count]
+    window.shortest = max(window.shortest, reading)
+    window.longest = min(window.longest, @longest(index, phase_count))
+  }
+
+  windows
+}
+
 // Whether a watch that began in phase `start` gives these readings, to within the tolerance.
 pub spec fn fits_from(seen: Observation, cycle: Cycle, start: Int, tolerance: Int) -> Bool {
   every index in 0..seen.readings.size {

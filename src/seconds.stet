@@ -6,6 +6,9 @@ pub const max_millis = 86_400_000  // One day.
 // The length of a phase or a period.
 pub type Millis = Int where 1 <= it <= max_millis
 
+// How far a reading may be from the truth.
+pub type Tolerance = Int where 0 <= it <= max_millis
+
 type Seconds = Decimal(3)
 
 // Reads a number of seconds, such as "2.5" or "2.5s", as milliseconds.

@@ -1,0 +1,69 @@
+import ./label { Groups, Kind }
+import ./label_parser { parse }
+import ./rhythm { rhythm_of }
+
+fn misfit_of(code: Str, text: Str, tolerance: Tolerance = 250) -> Size? {
+  beat = rhythm_of(parse(code)) else panic("{code} isn't a fixed light")
+  best_fit(beat, Observation.parse(text), tolerance)?.misfit
+}
+
+test "a bare label fits any flash length that it allows" {
+  expect misfit_of("Fl.10s", each("on 0.1 off 9.9", "off 8.5 on 1.5")) == 0
+  expect misfit_of("Fl.10s", "on 1.2 off 9.2") == 200
+  expect misfit_of("Fl.10s", each("on 1 off 8", "on 9 off 1")) is none
+  expect misfit_of("LFl.10s", "on 1.9 off 8.1") == 100
+  expect misfit_of("LFl.10s", "on 1 off 9") is none
+}
+
+test "lights with as many flashes aren't mistaken for each other" {
+  seen = "on 0.3 off 0.4 on 0.3 off 1.2 on 0.3 off 3.5"
+  expect misfit_of("Fl(2+1)6s", seen) == 0
+  expect misfit_of(each("Fl(3)6s", "Fl(1+2)6s", "Fl.2s"), seen) is none
+  expect misfit_of("Fl(2)10s", "on 0.5 off 4.5 on 0.5 off 4.5") is none
+}
+
+table Shape   | kind: Kind | first: Int | second: Int? {
+  single      | :flashing  | 1          | none
+  even        | :isophase  | 1          | none
+  double      | :occulting | 2          | none
+  triple      | :flashing  | 3          | none
+  two_singles | :flashing  | 1          | 1
+  composite   | :flashing  | 2          | 1
+}
+
+// Every way to split `total` into `count` phases.
+fn splits(total: Int, count: Int) -> List<List<Millis>> {
+  if count == 1 { return [[total]] }
+  var all = List<List<Millis>>()
+  for first in 1..total {
+    for others in splits(total - first, count - 1) { all.push(others + [first]) }
+  }
+
+  all
+}
+
+type TinyPeriod = Int where 2 <= it <= 15
+type TinyReading = Int where 1 <= it <= 7
+type TinyCount = Int where 0 <= it <= 3
+
+test "finds what trying every timing finds" (
+  shape: Shape,
+  period: TinyPeriod,
+  starts_lit: Bool,
+  readings: [TinyReading; 9],
+  extra: TinyCount,
+) {
+  groups: Groups = if shape.second is some(second) { [shape.first, second] } else { [shape.first] }
+  beat = Rhythm { kind: shape.kind, groups, period }
+  phase_count = 2 * groups.sum()
+  seen = Observation { starts_lit, readings: List.filled_by(phase_count + extra, i => readings[i]) }
+
+  timings = splits(period, phase_count).filter(phases => beat.fault(phases) is none)
+  cycles =
+    timings.filter_map(phases => Cycle.close(beat.starts_lit(), phases[..phase_count - 1], period))
+  misfits = cycles.filter_map(candidate => seen.misfit(candidate))
+  for tolerance in 0..8 {
+    expect best_fit(beat, seen, tolerance)?.misfit
+      == misfits.filter(misfit => misfit <= tolerance).min()
+  }
+}
