@@ -2,8 +2,10 @@
 import cli
 import io
 import system
+import ./chart { Light }
 import ./explanation
 import ./label_parser
+import ./refusal { Refusal }
 import ./schedule { Lengths }
 import ./timeline
 
@@ -11,6 +13,7 @@ import ./timeline
 type Command =
   | explain(label: Text)             // say what a label such as 'Fl(2+1)R.10s12m5M' means
   | timeline(label: Text, Timeline)  // draw one period of a light
+  | chart(file: cli.File?)           // list the lights of a CSV chart, or of the made-up one
 
 data Timeline {
   flash: Text?,    // the length of every flash, or of each in turn, as in 0.5,0.5,1
@@ -26,6 +29,12 @@ Timeline is cli.Cli {
 
 const bad_input: u8 = 2
 
+fn load_chart(file: cli.File?) -> List<Light> {
+  named = file else return chart.parse(chart.made_up)
+  text = io.read_text(named.path()) catch e { fail Refusal { message: "{e.unquoted()}" } }
+  chart.parse(text) catch e { fail Refusal { message: "{named.text()}: {e.message}" } }
+}
+
 fn run(command: Command) -> Text {
   match command {
     :explain(code) => explanation.explain(label_parser.parse(code))
@@ -33,6 +42,7 @@ fn run(command: Command) -> Text {
       lengths = Lengths.read(options.flash, options.eclipse, options.gap)
       timeline.draw(label_parser.parse(code), lengths)
     }
+    :chart(file) => chart.list(load_chart(file))
   }
 }
 

@@ -1,7 +1,16 @@
 // These tests run the real main on a simulated machine.
 import server/scenarios { CommandResult, run_command, start_command }
 
-fn with_tool(scene: fn()) { scenarios.run(main, autostart: false, scene) }
+const bay = "name,label,flash\nOuter,Fl.5s,0.5\nInner,Fl.G.5s,\nQuay,F,\n"
+
+fn with_tool(scene: fn()) {
+  scenarios.run(
+    main,
+    autostart: false,
+    files: [("bay.csv", bay), ("bad.csv", "name,label\nA,Fl\n")],
+    scene,
+  )
+}
 
 fn printed(lines: Str) -> CommandResult { CommandResult { stdout: "{lines}\n" } }
 
@@ -51,6 +60,22 @@ test "draws the spec's label with supplied lengths" with scenarios {
       == printed(expected)
     expect run_command("timeline Fl.4s --flash 5")
       == stopped(2, "can't time Fl.4s: its phases don't fit in the period")
+  })
+}
+
+test "lists a chart" with scenarios {
+  expected = """
+    light  label    one period
+    Outer  Fl.5s    on 0.5 off 4.5
+    Inner  Fl.G.5s  not given
+    Quay   F        always on
+    """
+  with_tool(() => {
+    expect run_command("chart bay.csv") == printed(expected)
+    expect run_command("chart").stdout.contains("Gannet Head")
+    expect run_command("chart gone.csv") == stopped(2, "gone.csv: no such file or folder")
+    expect run_command("chart bad.csv")
+      == stopped(2, "bad.csv: line 2: Fl has no period, so it can't be timed")
   })
 }
 

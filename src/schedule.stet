@@ -35,6 +35,10 @@ pub fn Lengths.missing(self, rhythm: Rhythm) -> List<Text> {
   names
 }
 
+pub fn Lengths.check_for_fixed_light(self) {
+  if self != Lengths {} { fail Refusal { message: "a fixed light takes no lengths" } }
+}
+
 spec fn is_used(supplied: [Millis], phases: [Millis]) -> Bool {
   every index in 0..phases.size / 2 {
     supplied.size == 0

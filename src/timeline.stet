@@ -2,7 +2,6 @@
 import unicode
 import ./cycle { Cycle }
 import ./label { Label }
-import ./refusal { Refusal }
 import ./rhythm { rhythm_of }
 import ./schedule { Lengths }
 import ./seconds { Millis }
@@ -13,7 +12,7 @@ const dark_cell = "·"
 
 pub fn draw(light: Label, lengths: Lengths) -> Text {
   rhythm = rhythm_of(light) else {
-    if lengths != Lengths {} { fail Refusal { message: "a fixed light takes no lengths" } }
+    lengths.check_for_fixed_light()
     return "{light.code()}\n\n{lit_cell.repeat(bar_width)}\nalways lit\n"
   }
 

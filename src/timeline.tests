@@ -1,4 +1,5 @@
 import ./label_parser { parse }
+import ./refusal { Refusal }
 
 test "an occulting light begins with its eclipse, and says that its length was assumed" {
   lines = draw(parse("Oc.6s"), Lengths {}).lines().map(line => "{line}")

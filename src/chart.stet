@@ -1,0 +1,91 @@
+// A chart's lights, read from CSV.
+import csv
+import unicode
+import ./cycle { Cycle }
+import ./label { Label }
+import ./label_parser
+import ./refusal { Refusal }
+import ./rhythm { Rhythm, rhythm_of }
+import ./schedule { Lengths }
+import ./seconds
+
+pub const made_up: Str = embed "gannet_sound.csv"
+
+pub type Timing =
+  | steady
+  | known(Cycle)
+  | label_only(Rhythm)  // The chart gives no flash lengths.
+
+pub data Light { name: Text, label: Label, timing: Timing }
+
+data Row { name: Text, label: Text, flash: Text?, eclipse: Text?, gap: Text? }
+
+Row is csv.Csv
+
+pub fn parse(text: Str) -> List<Light> {
+  read_lights(text) catch e {
+    fail match e {
+      Refusal(refusal) => refusal
+      csv.ParseError(problem) => Refusal { message: "{problem}" }
+      csv.RecordError(problem) => Refusal { message: "{problem}" }
+    }
+  }
+}
+
+fn read_lights(text: Str) -> List<Light> {
+  options = csv.RecordOptions { allow_missing: ["flash", "eclipse", "gap"], trim_cells: true }
+  var reader = csv.named_reader(text, ','), lights = List<Light>()
+  reader.rename_columns(name => name.trim().lower_ascii())
+  if not reader.names.has("name") or not reader.names.has("label") {
+    fail Refusal { message: "the first line has to name the columns, including name and label" }
+  }
+
+  while reader.next() {
+    row = reader.decode<Row>(options)
+    light = read_light(row) catch e { fail Refusal { message: "line {reader.line}: {e.message}" } }
+    lights.push(light)
+  }
+
+  lights
+}
+
+fn read_light(row: Row) -> Light {
+  parsed = label_parser.parse(row.label)
+  lengths = Lengths.read(row.flash, row.eclipse, row.gap)
+  Light { name: row.name, label: parsed, timing: timing_of(parsed, lengths) }
+}
+
+// Usual lengths are never assumed here, since a wrong guess would hide a light that fits.
+fn timing_of(light: Label, lengths: Lengths) -> Timing {
+  rhythm = rhythm_of(light) else {
+    lengths.check_for_fixed_light()
+    return :steady
+  }
+
+  missing = lengths.missing(rhythm)
+  if missing.is_empty() { return :known(schedule.lay_out(rhythm, lengths)) }
+  if lengths == Lengths {} { return :label_only(rhythm) }
+
+  fail Refusal { message: "give the {missing[0]} length too, or no lengths at all" }
+}
+
+pub fn list(lights: [Light]) -> Text {
+  var rows: List<List<Text>> = [["light", "label", "one period"]]
+  for light in lights {
+    rows.push([light.name, light.label.code(), describe(light.timing)])
+  }
+
+  unicode.format_table(rows, [])
+}
+
+fn describe(timing: Timing) -> Text {
+  match timing {
+    :steady => "always on"
+    :label_only(_) => "not given"
+    :known(cycle) => List
+      .filled_by(cycle.phases.size, index => {
+        "{if cycle.is_lit(index) { "on" } else { "off" }} {seconds.show(cycle.phases[index])}"
+      })
+      .join(" ")
+  }
+}

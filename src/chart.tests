@@ -1,0 +1,27 @@
+test "the made-up chart has every kind of light, each with its timing" {
+  lights = parse(made_up)
+  expect label.Kind.all.all(kind => lights.any(light => light.label.kind == kind))
+  expect lights.all(light => light.timing is not :label_only(_))
+}
+
+test "columns come in any order, and the lengths may be left out" {
+  lights = parse("Label, Name, notes\r\nFl.R.4s, Spit ,unlit in winter\r\n")
+  expect list(lights) == "light  label    one period\nSpit   Fl.R.4s  not given\n"
+}
+
+test "a bad row is refused with its line" {
+  (row, reason) = each(
+    ("B,F.3s,,", "can't read the label \"F.3s\": an F light has no period"),
+    ("B,Fl.G,,", "Fl.G has no period, so it can't be timed"),
+    ("B,F,1,", "a fixed light takes no lengths"),
+    ("B,Fl(2)9s,1,", "give the gap length too, or no lengths at all"),
+    ("B,Fl.5s,1,3", "can't time Fl.5s: its phases add up to 4 s"),
+  )
+  expect parse("name,label,flash,gap\nA,F,,\n{row}\n") fails Refusal { message: "line 3: {reason}" }
+}
+
+test "what isn't a chart is refused" {
+  expect parse(each("", "Spit,Fl.4s", "name,label\nSpit", "name,label\n\"Spit,F")) fails Refusal {
+    ..,
+  }
+}
