@@ -1,4 +1,5 @@
 // What a chart label says about a light, and how a chart writes it.
+import ./refusal { Refusal }
 import ./seconds { Millis }
 
 pub table Kind  | code: Str {
@@ -47,6 +48,21 @@ pub data Label {
   period: Millis? = none,
   height: Height? = none,
   range: Range? = none,
+}
+
+// Reads a color's name or its code.
+pub fn Color.read(text: Str) -> Color {
+  for color in Color.all {
+    if text.equals_no_case_ascii(color.name) or text.equals_no_case_ascii(color.code) {
+      return color
+    }
+  }
+
+  fail Refusal { message: "a color is one of: {Color.all.map(color => color.name).join(", ")}" }
+}
+
+pub fn Label.shows(self, color: Color) -> Bool {
+  if @colors.is_empty() { color is :white } else { @colors.has(color) }
 }
 
 pub fn show_distance(distance: Distance) -> Text { distance.text().without_trailing_zeros() }

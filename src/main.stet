@@ -4,30 +4,81 @@ import io
 import system
 import ./chart { Light }
 import ./explanation
+import ./label { Color }
 import ./label_parser
+import ./matching { Sighting }
+import ./observation { Observation }
 import ./refusal { Refusal }
 import ./schedule { Lengths }
+import ./seconds
 import ./timeline
 
 // Decodes the labels of lights on a nautical chart. All times are in seconds.
 type Command =
-  | explain(label: Text)             // say what a label such as 'Fl(2+1)R.10s12m5M' means
-  | timeline(label: Text, Timeline)  // draw one period of a light
-  | chart(file: cli.File?)           // list the lights of a CSV chart, or of the made-up one
+  | explain(label: Text)                    // say what a label such as 'Fl(2+1)R.10s12m5M' means
+  | timeline(label: Text, TimelineOptions)  // draw one period of a light
+  // list the chart's lights that fit your readings
+  | match_lights(readings: List<Text>, MatchOptions)
+  | chart(file: cli.File?)  // list the lights of a CSV chart, or of the made-up one
 
-data Timeline {
+data TimelineOptions {
   flash: Text?,    // the length of every flash, or of each in turn, as in 0.5,0.5,1
   eclipse: Text?,  // the same, for the dark spells of an Oc light
   gap: Text?,      // the time between the flashes or eclipses of a group, or after each in turn
 }
 
-Command is cli.Cli
+data MatchOptions {
+  chart: cli.File?,                   // a CSV chart to use in place of the made-up one
+  color: Text?,                       // the color that you saw
+  tolerance: Text = usual_tolerance,  // how far off each reading may be
+}
 
-Timeline is cli.Cli {
+Command is cli.Cli { match_lights as "match" }
+
+MatchOptions is cli.Cli {
+  chart as "--chart FILE", color as "--color COLOR", tolerance as "--tolerance SECONDS"
+}
+
+TimelineOptions is cli.Cli {
   flash as "--flash SECONDS", eclipse as "--eclipse SECONDS", gap as "--gap SECONDS"
 }
 
+const usual_tolerance = "0.25"
+
+// The input was good, but nothing fits it.
+type NoFit { message: Text }
+
+const no_fit: u8 = 1
 const bad_input: u8 = 2
+
+// With no readings on the command line, they come from standard input.
+fn read_sighting(readings: [Text], color: Str?, tolerance: Str) -> Sighting {
+  Sighting {
+    color: color.map(name => Color.read(name)),
+    tolerance: seconds.read_tolerance(tolerance),
+    seen: Observation.parse(if readings.is_empty() { read_input() } else { readings.join(" ") }),
+  }
+}
+
+fn read_input() -> Text {
+  bytes = io.read_stdin() catch e { fail Refusal { message: "{e.unquoted()}" } }
+  bytes.into_text() else fail Refusal { message: "the readings aren't UTF-8 text" }
+}
+
+fn nothing_fits(what: Str, sighting: Sighting) -> NoFit {
+  tolerance = seconds.show(sighting.tolerance)
+  NoFit {
+    message: "no {what} fits within {tolerance} s. Time at least one whole period, or raise --tolerance",
+  }
+}
+
+fn match_lights(readings: [Text], options: MatchOptions) -> Text {
+  lights = load_chart(options.chart)
+  sighting = read_sighting(readings, options.color, options.tolerance)
+  matches = matching.find(lights, sighting)
+  if matches.is_empty() { fail nothing_fits("light", sighting) }
+  matching.report(lights, matches, sighting.tolerance)
+}
 
 fn load_chart(file: cli.File?) -> List<Light> {
   named = file else return chart.parse(chart.made_up)
@@ -42,6 +93,7 @@ fn run(command: Command) -> Text {
       lengths = Lengths.read(options.flash, options.eclipse, options.gap)
       timeline.draw(label_parser.parse(code), lengths)
     }
+    :match_lights(readings, options) => match_lights(readings, options)
     :chart(file) => chart.list(load_chart(file))
   }
 }
@@ -52,7 +104,13 @@ fn report(exit_code: u8, message: Str) -> u8 {
 
 fn main() -> u8 {
   command = cli.read<Command>("harbor") catch e { return cli.report(e) }
-  output = run(command) catch refusal { return report(bad_input, refusal.message) }
+  output = run(command) catch e {
+    return match e {
+      NoFit(failure) => report(no_fit, failure.message)
+      Refusal(refusal) => report(bad_input, refusal.message)
+    }
+  }
+
   Console.print(output.trim_end())
   0
 }

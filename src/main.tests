@@ -79,6 +79,38 @@ test "lists a chart" with scenarios {
   })
 }
 
+test "reports both lights that fit, wherever the watch began" with scenarios {
+  readings = each(
+    "on 0.5 off 1.1 on 0.5 off 3 on 0.4 off 4.5",
+    "off 3 on 0.4 off 4.5 on 0.5 off 1.1 on 0.5",
+    "off 2 on 0.5 off 1.1 on 0.5 off 3 on 0.4 off 2.5",
+  )
+  expected = """
+    2 lights fit within 0.25 s.
+
+    light           label              off by
+    Middle Ground   Fl(2+1)R.10s12m5M  0.1 s
+    Tinker's Elbow  Fl(2+1)G.10s8m4M   0.2 s
+    """
+  with_tool(() => {
+    expect run_command("match {readings}") == printed(expected)
+    expect run_command("match", input: readings) == printed(expected)
+  })
+}
+
+test "matches a supplied chart" with scenarios {
+  with_tool(() => {
+    expect run_command("match on 1 off 4 --chart bay.csv --color G --tolerance 0")
+      == printed("1 light fits within 0 s.\n\nlight  label    off by\nInner  Fl.G.5s  0 s")
+    expect run_command("match on 1 off 9 --chart bay.csv") == stopped(
+      1,
+      "no light fits within 0.25 s. Time at least one whole period, or raise --tolerance",
+    )
+    expect run_command("match on 1 --color pink")
+      == stopped(2, "a color is one of: white, red, green, yellow, blue, violet, orange, amber")
+  })
+}
+
 test "a reader that goes away ends the tool with 141" with scenarios {
   with_tool(() => {
     process = start_command("explain F")

@@ -20,6 +20,10 @@ pub fn read_length(text: Str) -> Millis {
   fail Refusal { message: "\"{text}\" isn't a time from 0.001 to 86400 s, with at most 3 decimals" }
 }
 
+pub fn read_tolerance(text: Str) -> Tolerance {
+  if read_millis(text) == 0 { 0 } else { read_length(text) }
+}
+
 // Writes milliseconds as seconds, with no unit: 2500 is "2.5".
 pub fn show(millis: Int) -> Text { Seconds.units(millis).text().without_trailing_zeros() }
 

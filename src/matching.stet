@@ -1,0 +1,63 @@
+// Finds the lights of a chart that could have made an observation.
+import unicode
+import ./chart { Light }
+import ./fitting
+import ./label { Color }
+import ./observation { Observation, fits }
+import ./seconds { Tolerance }
+
+pub data Sighting { seen: Observation, color: Color?, tolerance: Tolerance }
+
+// `index` is the light's place in the chart.
+pub data Match { index: Size, misfit: Size }
+
+spec fn has_color(light: Light, wanted: Color?) -> Bool {
+  color = wanted else return true
+  light.label.colors.has(color) or (color is :white and light.label.colors.size == 0)
+}
+
+// Returns none if the light doesn't fit.
+fn misfit_of(light: Light, sighting: Sighting) -> Size? {
+  if sighting.color is some(color) and not light.label.shows(color) { return none }
+
+  misfit = match light.timing {
+    :steady => if sighting.seen.is_steady() { 0 } else { return none }
+    :known(cycle) => try sighting.seen.misfit(cycle)
+    :label_only(rhythm) => (try fitting.best_fit(rhythm, sighting.seen, sighting.tolerance)).misfit
+  }
+
+  if misfit <= sighting.tolerance { misfit } else { none }
+}
+
+// The closest come first.
+pub fn find(lights: [Light], sighting: Sighting) -> List<Match> {
+  // A light is reported exactly when it fits, however well the others do.
+  claim every index, light in lights {
+    result.any(found => found.index == index)
+      == (has_color(light, sighting.color) and match light.timing {
+        :steady => sighting.seen.starts_lit and sighting.seen.readings.size == 1
+        :known(cycle) => fits(sighting.seen, cycle, sighting.tolerance)
+        :label_only(rhythm) =>
+          fitting.best_fit(rhythm, sighting.seen, sighting.tolerance) is not none
+      })
+  }
+
+  var matches = List<Match>()
+  for index, light in lights {
+    if misfit_of(light, sighting) is some(misfit) { matches.push(Match { index, misfit }) }
+  }
+
+  matches.sort_by_int(found => found.misfit)
+  matches
+}
+
+pub fn report(lights: [Light], matches: [Match], tolerance: Tolerance) -> Text {
+  var rows: List<List<Text>> = [["light", "label", "off by"]]
+  for found in matches {
+    light = lights[found.index]
+    rows.push([light.name, light.label.code(), "{seconds.show(found.misfit)} s"])
+  }
+
+  count = matches.size.with_noun("light fits", "lights fit")
+  "{count} within {seconds.show(tolerance)} s.\n\n{unicode.format_table(rows, [])}"
+}
