@@ -4,6 +4,7 @@ import io
 import system
 import ./chart { Light }
 import ./explanation
+import ./identification
 import ./label { Color }
 import ./label_parser
 import ./matching { Sighting }
@@ -15,16 +16,26 @@ import ./timeline
 
 // Decodes the labels of lights on a nautical chart. All times are in seconds.
 type Command =
-  | explain(label: Text)                    // say what a label such as 'Fl(2+1)R.10s12m5M' means
-  | timeline(label: Text, TimelineOptions)  // draw one period of a light
-  // list the chart's lights that fit your readings
+  // say what a label such as 'Fl(2+1)R.10s12m5M' means
+  | explain(label: Text)
+  // draw one period of a light
+  | timeline(label: Text, TimelineOptions)
+  // write the likely label for readings such as: on 0.5 off 9.5
+  | identify(readings: List<Text>, IdentifyOptions)
+  // list the chart's lights that fit such readings
   | match_lights(readings: List<Text>, MatchOptions)
-  | chart(file: cli.File?)  // list the lights of a CSV chart, or of the made-up one
+  // list the lights of a CSV chart, or of the made-up one
+  | chart(file: cli.File?)
 
 data TimelineOptions {
   flash: Text?,    // the length of every flash, or of each in turn, as in 0.5,0.5,1
   eclipse: Text?,  // the same, for the dark spells of an Oc light
   gap: Text?,      // the time between the flashes or eclipses of a group, or after each in turn
+}
+
+data IdentifyOptions {
+  color: Text?,                       // the color that you saw
+  tolerance: Text = usual_tolerance,  // how far off each reading may be
 }
 
 data MatchOptions {
@@ -34,6 +45,8 @@ data MatchOptions {
 }
 
 Command is cli.Cli { match_lights as "match" }
+
+IdentifyOptions is cli.Cli { color as "--color COLOR", tolerance as "--tolerance SECONDS" }
 
 MatchOptions is cli.Cli {
   chart as "--chart FILE", color as "--color COLOR", tolerance as "--tolerance SECONDS"
@@ -72,6 +85,13 @@ fn nothing_fits(what: Str, sighting: Sighting) -> NoFit {
   }
 }
 
+fn identify(readings: [Text], options: IdentifyOptions) -> Text {
+  sighting = read_sighting(readings, options.color, options.tolerance)
+  labels = identification.likely_labels(sighting)
+  if labels.is_empty() { fail nothing_fits("label", sighting) }
+  identification.report(labels[0], labels[1..])
+}
+
 fn match_lights(readings: [Text], options: MatchOptions) -> Text {
   lights = load_chart(options.chart)
   sighting = read_sighting(readings, options.color, options.tolerance)
@@ -93,6 +113,7 @@ fn run(command: Command) -> Text {
       lengths = Lengths.read(options.flash, options.eclipse, options.gap)
       timeline.draw(label_parser.parse(code), lengths)
     }
+    :identify(readings, options) => identify(readings, options)
     :match_lights(readings, options) => match_lights(readings, options)
     :chart(file) => chart.list(load_chart(file))
   }

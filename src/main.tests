@@ -111,6 +111,24 @@ test "matches a supplied chart" with scenarios {
   })
 }
 
+test "writes the likely label" with scenarios {
+  doubtful = """
+    Fl.10s
+    One white flash every 10 seconds.
+
+    It could also be Fl.6s. Time more than two whole periods to be sure.
+    """
+  with_tool(() => {
+    expect run_command("identify on 0.5 off 1.1 on 0.4 off 3 on 0.5 off 4.6 --color red")
+      == printed("Fl(2+1)R.10s\nRed flashes in groups of 2 and 1 every 10 seconds.")
+    expect run_command("identify off 4 on 0.5 off 5.5 --color white") == printed(doubtful)
+    expect run_command("identify on 1 off 3 on 1 off 4 on 1 off 5 --tolerance 0.1") == stopped(
+      1,
+      "no label fits within 0.1 s. Time at least one whole period, or raise --tolerance",
+    )
+  })
+}
+
 test "a reader that goes away ends the tool with 141" with scenarios {
   with_tool(() => {
     process = start_command("explain F")

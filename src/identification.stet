@@ -1,0 +1,169 @@
+// Writes the likely label for an observation. Rules of thumb propose labels and rank them, and
+// only those that could have made the readings are kept.
+import ./explanation
+import ./fitting
+import ./label { Groups, GroupSize, Kind, Label, max_marks }
+import ./matching { Sighting }
+import ./observation { Observation }
+import ./rhythm { Rhythm }
+import ./seconds { Millis, Tolerance }
+
+const customary_periods = [
+  1000, 1500, 2000, 2500, 3000, 4000, 5000, 6000, 7500, 8000, 10_000, 12_000, 15_000, 20_000,
+  30_000,
+]
+
+// How far a measured period may be from a whole second, and still be taken for it.
+const whole_second_reach = 350
+
+// A long flash lasts 2 s, which may be timed a little short.
+const likely_long_flash = 1850
+
+// `drift` is how far the rhythm's period is from the measured one.
+data Guess { rhythm: Rhythm, is_whole_cycles: Bool, drift: Int }
+
+// The likeliest comes first. There can be several if the watch was too short to see a repeat.
+pub fn likely_labels(sighting: Sighting) -> List<Label> {
+  labels: List<Label> = if sighting.seen.is_steady() {
+    [Label { kind: :fixed }]
+  } else {
+    likely_rhythms(sighting.seen, sighting.tolerance).map(rhythm => rhythm.label())
+  }
+
+  color = sighting.color else return labels
+  if color is :white { labels } else { labels.map(plain => Label { ..plain, colors: [color] }) }
+}
+
+fn likely_rhythms(seen: Observation, tolerance: Tolerance) -> List<Rhythm> {
+  claim every rhythm in result { fitting.best_fit(rhythm, seen, tolerance) is not none }
+
+  var guesses = List<Guess>()
+  for phase_count in 2..=min(seen.readings.size, 2 * max_marks) by 2 {
+    invariant every guess in guesses { fitting.best_fit(guess.rhythm, seen, tolerance) is not none }
+
+    var is_settled = false
+    for phases in estimates(seen, phase_count, tolerance) {
+      rhythm = name_rhythm(phases, seen, tolerance) else continue
+      is_whole_cycles = seen.readings.size % phase_count == 0
+      guesses.push(Guess { rhythm, is_whole_cycles, drift: (rhythm.period - phases.sum()).abs() })
+      is_settled = was_seen_twice(phases, seen, tolerance)
+    }
+
+    if is_settled { break }
+  }
+
+  guesses.sort_by(guess => (not is_customary(guess.rhythm), not guess.is_whole_cycles, guess.drift))
+  Set.of(guesses.map(guess => guess.rhythm)).keys()
+}
+
+// The lengths that a cycle of this many phases may have, from the first phase that was seen.
+fn estimates(seen: Observation, phase_count: Size, tolerance: Tolerance) -> List<List<Int>> {
+  windows = seen.windows(phase_count)
+  if windows.any(window => window.shortest - window.longest > 2 * tolerance) { return [] }
+  if seen.readings.size != phase_count + 1 {
+    return [windows.map(window => (window.shortest + window.longest) / 2)]
+  }
+
+  // The watch began and ended in the same phase, which it either timed whole or in two parts.
+  whole = windows.map(window => window.shortest)
+  in_parts = windows.map(window => window.longest)
+  ends_agree = (seen.readings[0] - seen.readings[phase_count]).abs() <= tolerance
+  if ends_agree { [whole, in_parts] } else { [in_parts, whole] }
+}
+
+fn was_seen_twice(phases: [Int], seen: Observation, tolerance: Tolerance) -> Bool {
+  ends = [0, seen.readings.size - 1]
+  cut_count = ends.count(end => seen.readings[end] < phases[end % phases.size] - tolerance)
+  seen.readings.size - cut_count >= 2 * phases.size
+}
+
+// The likeliest kind that fits, with the roundest period that does.
+fn name_rhythm(phases: [Int], seen: Observation, tolerance: Tolerance) -> Rhythm? {
+  claim if result is some(found) { fitting.best_fit(found, seen, tolerance) is not none }
+
+  lit_index = if seen.starts_lit { 0 } else { 1 }
+  lit = phases.chunks(2).map(pair => pair[lit_index])
+  dark = phases.chunks(2).map(pair => pair[1 - lit_index])
+  for kind in likely_kinds(lit, dark) {
+    groups = find_groups(if kind is :occulting { lit } else { dark }, tolerance) else continue
+    for period in likely_periods(phases.sum()) {
+      rhythm = Rhythm { kind, groups, period }
+      if fitting.best_fit(rhythm, seen, tolerance) is not none { return rhythm }
+    }
+  }
+
+  none
+}
+
+fn likely_kinds(lit: [Int], dark: [Int]) -> List<Kind> {
+  var kinds: List<Kind> = [:flashing]
+  if lit.all(length => length >= likely_long_flash) { kinds.insert(0, :long_flashing) }
+  kinds.insert(if lit.sum() > dark.sum() { 0 } else { kinds.size }, :occulting)
+
+  // However wide the tolerance is, halves that differ by more than 2 to 3 don't look equal.
+  if lit.size == 1 and 2 * max(lit[0], dark[0]) <= 3 * min(lit[0], dark[0]) {
+    kinds.insert(0, :isophase)
+  }
+
+  kinds
+}
+
+// Charts give round periods, so the rounder come first.
+fn likely_periods(measured: Int) -> List<Millis> {
+  whole = nearest(measured, 1000)
+  half = nearest(measured, 500)
+  var periods: List<Int> = [half, nearest(measured, 100), measured]
+  if not customary_periods.has(half) and (whole - measured).abs() <= whole_second_reach {
+    periods.insert(0, whole)
+  }
+
+  periods.filter_map(period => Millis.of(period))
+}
+
+fn nearest(millis: Int, step: Int) -> Int { (millis + step / 2) / step * step }
+
+fn is_customary(rhythm: Rhythm) -> Bool {
+  customary_periods.has(rhythm.period) and rhythm.groups is [_] | [_, 1]
+}
+
+// Counts the marks between long spaces. A space is the time from one mark to the next.
+fn find_groups(spaces: [Int], tolerance: Tolerance) -> Groups? {
+  if spaces.size == 1 { return [1] }
+
+  gap = try longest_gap(spaces, tolerance)
+  longest = try spaces.max()
+
+  // The period ends with the longest space. In a near tie, charts put the larger group first.
+  var candidates = List<Groups>()
+  for rest, space in spaces {
+    if space <= gap or space < longest - tolerance { continue }
+    in_order = spaces[rest + 1..] + spaces[..rest]
+    candidates.push(
+      in_order.split_where(other => other > gap).map(gaps => GroupSize(gaps.size + 1))
+    )
+  }
+
+  candidates.max()
+}
+
+// Finds where the sorted spaces step up from gaps to pauses. That's the first step of 2.5 times or
+// more, or else the steepest.
+fn longest_gap(spaces: [Int], tolerance: Tolerance) -> Int? {
+  var lengths = spaces.sorted()
+  lengths.dedup()
+  steps = List
+    .filled_by(lengths.size - 1, index => (lengths[index], lengths[index + 1]))
+    .filter(((below, _)) => below - lengths[0] <= 2 * tolerance)
+  (gap, _) = try steps.min_by(((below, above)) => -min(F64(above) / F64(below), 2.5))
+  gap
+}
+
+pub fn report(likeliest: Label, others: [Label]) -> Text {
+  var text = "{likeliest.code()}\n{explanation.sentence(likeliest)}\n"
+  if not others.is_empty() {
+    text += "\nIt could also be {others.map(other => other.code()).join(" or ")}."
+    text += " Time more than two whole periods to be sure.\n"
+  }
+
+  text
+}

@@ -1,0 +1,92 @@
+import ./chart
+import ./label_parser
+import ./stopwatch { watch }
+
+fn codes_for(text: Str, tolerance: Tolerance = 250) -> List<Text> {
+  likely_labels(Sighting { seen: Observation.parse(text), color: none, tolerance })
+    .map(found => found.code())
+}
+
+test "names each kind of light from rough readings" {
+  (text, code) = each(
+    ("on 45", "F"),
+    ("on 0.6 off 9.7", "Fl.10s"),
+    ("on 0.3 off 2.05", "Fl.2.5s"),
+    ("on 0.5 off 3", "Fl.3.5s"),
+    ("on 1.9 off 8.2", "LFl.10s"),
+    ("on 2.1 off 1.9", "Iso.4s"),
+    ("on 0.3 off 0.7", "Fl.1s"),
+    ("on 4.9 off 1", "Oc.6s"),
+    ("on 8.1 off 1.1 on 2 off 1", "Oc(2)12s"),
+    ("on 0.5 off 0.9 on 0.4 off 1.2 on 0.6 off 6.5", "Fl(3)10s"),
+    ("on 0.2 off 0.2 on 0.2 off 0.6 on 0.2 off 4.6", "Fl(2+1)6s"),
+    ("on 0.5 off 4.4 on 0.4 off 4.6", "Fl.5s"),
+    ("on 0.5 off 1 on 0.5 off 8 on 0.5 off 1 on 0.5 off 8", "Fl(2)10s"),
+  )
+  expect codes_for(text) == ["{code}"]
+}
+
+test "a period is only rounded as far as the tolerance allows" {
+  expect codes_for("on 0.5 off 9.623", 0) == ["Fl.10.123s"]
+  expect codes_for("on 0.5 off 9.623", 20) == ["Fl.10.1s"]
+}
+
+test "when the pause and the rest tie, the larger group comes first" {
+  expect codes_for("on 1 off 3.1 on 1 off 1 on 1 off 3.2")[0] == "Fl(2+1)10s"
+}
+
+test "a watch that ends in the phase where it began is read both ways" {
+  expect codes_for("on 0.5 off 9.5 on 0.5") == ["Fl.10s", "Fl.10.5s"]
+  expect codes_for("off 4 on 0.5 off 5.5") == ["Fl.10s", "Fl.6s"]
+  expect codes_for("on 2 off 2 on 2") == ["Iso.4s", "Oc.6s"]
+}
+
+test "readings with no rhythm get no label" {
+  slowing = "on 0.5 off 3 on 0.5 off 4 on 0.5 off 5 on 0.5 off 6"
+  expect codes_for(slowing, 100) == []
+
+  // Now 3 and 4 could be 2.75 and 4.25, which are a gap and a pause.
+  expect codes_for(slowing, 250) == ["Fl(2+1+1)20s"]
+}
+
+test "a first reading that may have been cut short gives a second label" {
+  expect codes_for("on 2 off 1 on 8.1 off 1.1") == ["Oc(2)12s", "Oc.9s"]
+}
+
+test "one cycle of each charted light gets its label, whichever phase it begins with" {
+  for light in chart.parse(chart.made_up) {
+    :known(known) = light.timing else continue
+    for phase in 0..known.phases.size {
+      seen = watch(known, known.phases[..phase].sum(), known.period)
+      expect likely_rhythms(seen, 250).first() == rhythm.rhythm_of(light.label)
+    }
+  }
+}
+
+type Slip = Int where -40 <= it <= 40
+
+test "three rough cycles get just that label, wherever they begin" (
+  start: u16,
+  extra: u16,
+  slips: [Slip; 7],
+) {
+  for light in chart.parse(chart.made_up) {
+    :known(known) = light.timing else continue
+    var seen = watch(known, start, 3 * known.period + extra)
+    for index, edit reading in seen.readings { reading = max(1, reading + slips[index % 7]) }
+    expected = rhythm.rhythm_of(light.label) else panic("it has a cycle")
+    expect likely_rhythms(seen, 250) == [expected]
+  }
+}
+
+test "one cycle from any moment has its label among those offered" (start: u16) {
+  for light in chart.parse(chart.made_up) {
+    :known(known) = light.timing else continue
+    expected = rhythm.rhythm_of(light.label) else panic("it has a cycle")
+    expect likely_rhythms(watch(known, start, known.period), 250).has(expected)
+  }
+}
+
+test "whatever the readings are, each label for them can be read back" (sighting: Sighting) {
+  for found in likely_labels(sighting) { expect label_parser.parse(found.code()) == found }
+}
