@@ -1,0 +1,26 @@
+#!/bin/sh
+# Runs the largest label, a very long watch and a very large chart through $PROGRAM.
+set -e
+
+"$PROGRAM" explain 'Fl(100)86400s' > out
+grep -qF 'White flashes in groups of 100 every 86400 seconds.' out
+
+"$PROGRAM" timeline 'Fl(100)86400s' --flash 0.001 > out
+grep -qxF '0.1 s light + 86399.9 s dark = 86400 s' out
+
+awk 'BEGIN { for (i = 1; i <= 100000; i++) print "on 0.5 off", (i % 100 ? 1 : 86251) }' > watch
+"$PROGRAM" identify < watch > out
+grep -qxF 'Fl(100)86400s' out
+
+printf 'name,label,flash,gap\nTimed,Fl(100)86400s,0.5,1\nBare,Fl(100)86400s,,\n' > slow.csv
+"$PROGRAM" match --chart slow.csv < watch > out
+grep -qxF '2 lights fit within 0.25 s.' out
+
+# One light in 60 is Fl(2)10s.
+awk 'BEGIN {
+  print "name,label"
+  for (i = 0; i < 120000; i++) printf "Light %d,Fl(%d)%ds\n", i, i % 4 + 1, i % 30 + 1
+}' > world.csv
+"$PROGRAM" match --chart world.csv on 0.5 off 1 on 0.5 off 8 > out
+grep -qxF '2,000 lights fit within 0.25 s.' out
+test "$(grep -cF 'Fl(2)10s' out)" = 2000
