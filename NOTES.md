@@ -4,8 +4,14 @@
 - SPEC.md doesn't say how long a student watches. The program takes it that a watch lasts at least
   one whole period, and may start and stop anywhere, even partway through a phase. Without that,
   `on 0.5 off 3.5` would fit nearly every flashing light.
+- So a first or last reading that's too short is forgiven, if the rest of the watch covers that
+  phase. Moving the same readings around can therefore lower a longer watch's error, or admit a
+  light of fewer phases: `on 2 off 1 on 8 off 1` fits Oc(2)12s, and also Oc.9s joined late. Should
+  students mark a partial reading instead?
 - A chart label gives no flash lengths. Where a chart doesn't supply them either, a light fits if
   any lengths that its label allows would fit.
+- Quick, Morse, alternating and combined lights (Q, Mo, Al, FFl) aren't in SPEC.md, and are refused.
+  A quick light's readings are labeled as flashing, as in Fl.1s.
 
 ## Rules that must always hold
 1. The light and dark phases add up exactly to the stated period.
@@ -14,3 +20,22 @@
 4. Every light that fits within the tolerance is reported, and no other.
 5. A label that is written for my observation could have made it.
 6. A label that the program writes reads back as the same light.
+
+## Other rules
+- Times are whole milliseconds, up to a day, and a period has at most 100 flashes or eclipses.
+  Heights (`m` or `ft`) and ranges have at most one decimal.
+- Case matters in a label. Dots and spaces only part it, so `Fl.5s` has a period of 5 s.
+- A label with no color is white. One with several is a sector light, and matches any of them.
+- A blinking light's label may lack a period. It can be explained, but not drawn or charted.
+- Fl and LFl are dark for longer than they're lit, and Oc is the reverse. An LFl flash lasts 2 s or
+  more. An Fl flash may too.
+- Gaps inside groups are equal. The gap after a group is at least 1.5 times as long, and none is
+  longer than the one that ends the period.
+- A timeline's last phase takes the rest of the period. If it's supplied too, it has to agree.
+- A timeline says when it assumes lengths: 0.5 s for a flash, 2 s for a long one and its gap, and
+  1 s for an eclipse or another gap. Groups are three gaps apart, unless each gap is supplied.
+  These shrink to fit a short period.
+- A chart's row gives all the lengths that its light needs, or none. One bad row refuses the chart.
+- A single `on` reading, however short, is a fixed light. Lights that fit equally keep chart order.
+- `identify` rounds the period to a whole or half second if the tolerance allows. Where the watch
+  can be split into cycles in several ways, it gives a label for each, with customary periods first.
