@@ -22,10 +22,10 @@ pub proof fn true_watch_matches(seen: Observation, cycle: Cycle, start: Size) {
   whole_turn(cycle, start)
   watched_time(seen, cycle, start, count)
   if count < cycle.phases.size { span_grows(cycle, start, count, cycle.phases.size) }
+
+  // Fewer readings than phases would add up to less than the period.
   prove count >= cycle.phases.size
-  prove phase_at(cycle, start + cycle.phases.size) == phase_at(cycle, start)
   prove fits_from(seen, cycle, start, 0)
-  prove fits(seen, cycle, 0)
 }
 
 // However badly one cycle was timed, it matches just as well if it's begun `shift` phases later.
@@ -101,20 +101,11 @@ proof fn span_slides(cycle: Cycle, start: Int, count: Int) {
   if count > 0 { span_slides(cycle, start, count - 1) }
 }
 
-proof fn span_from_first(cycle: Cycle, count: Int) {
-  require 0 <= count <= cycle.phases.size
-  claim span(cycle, 0, count) == cycle.phases[..count].sum()
-
-  if count > 0 { span_from_first(cycle, count - 1) }
-}
-
 proof fn whole_turn(cycle: Cycle, start: Int) {
   require 0 <= start < cycle.phases.size
   claim span(cycle, start, cycle.phases.size) == cycle.period
 
-  if start == 0 {
-    span_from_first(cycle, cycle.phases.size)
-  } else {
+  if start > 0 {
     whole_turn(cycle, start - 1)
     span_slides(cycle, start - 1, cycle.phases.size)
   }
