@@ -112,3 +112,13 @@ pub fn Observation.misfit(self, cycle: Cycle) -> Size? {
 
   best
 }
+
+// Forgiving the ends of a watch never excuses a phase that was timed in full.
+pub proof fn whole_phases_are_close(seen: Observation, cycle: Cycle, start: Size, tolerance: Size) {
+  require fits_from(seen, cycle, start, tolerance)
+  claim every index, reading in seen.readings {
+    if 0 < index < seen.readings.size - 1 or seen.readings.size == cycle.phases.size {
+      (reading - cycle.phases[(start + index).floor_mod(cycle.phases.size)]).abs() <= tolerance
+    }
+  }
+}
