@@ -1,17 +1,7 @@
 # Notes
 
 ## Open questions
-- SPEC.md doesn't say how long a student watches. The program takes it that a watch lasts at least
-  one whole period, and may start and stop anywhere, even partway through a phase. Without that,
-  `on 0.5 off 3.5` would fit nearly every flashing light.
-- So a first or last reading that's too short is forgiven, if the rest of the watch covers that
-  phase. Moving the same readings around can therefore lower a longer watch's error, or admit a
-  light of fewer phases: `on 2 off 1 on 8 off 1` fits Oc(2)12s, and also Oc.9s joined late. Should
-  students mark a partial reading instead?
-- A chart label gives no flash lengths. Where a chart doesn't supply them either, a light fits if
-  any lengths that its label allows would fit.
-- Quick, Morse, alternating and combined lights (Q, Mo, Al, FFl) aren't in SPEC.md, and are refused.
-  A quick light's readings are labeled as flashing, as in Fl.1s.
+None.
 
 ## Rules that must always hold
 1. The light and dark phases add up exactly to the stated period.
@@ -22,6 +12,12 @@
 6. A label that the program writes reads back as the same light.
 
 ## Other rules
+- A watch lasts at least one whole period. Its first and last readings may be cut short, and
+  students don't mark them. So moving the same readings around can lower a longer watch's error, or
+  admit a light of fewer phases: `on 2 off 1 on 8 off 1` fits Oc(2)12s, and also Oc.9s joined late.
+- A charted light without lengths fits if any lengths that its label allows would.
+- Quick, Morse, alternating and combined lights (Q, Mo, Al, FFl) are refused. A quick light's
+  readings are labeled as flashing, as in Fl.1s.
 - Times are whole milliseconds, up to a day, and a period has at most 100 flashes or eclipses.
   Heights (`m` or `ft`) and ranges have at most one decimal.
 - Case matters in a label. Dots and spaces only part it, so `Fl.5s` has a period of 5 s.
