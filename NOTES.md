@@ -35,3 +35,4 @@ None.
 - A single `on` reading, however short, is a fixed light. Lights that fit equally keep chart order.
 - `identify` rounds the period to a whole or half second if the tolerance allows. Where the watch
   can be split into cycles in several ways, it gives a label for each, with customary periods first.
+- `identify` advises a longer watch only if the labels that it writes don't all have one period.

@@ -162,7 +162,11 @@ pub fn report(likeliest: Label, others: [Label]) -> Text {
   var text = "{likeliest.code()}\n{explanation.sentence(likeliest)}\n"
   if not others.is_empty() {
     text += "\nIt could also be {others.map(other => other.code()).join(" or ")}."
-    text += " Time more than two whole periods to be sure.\n"
+    if others.any(other => other.period != likeliest.period) {
+      text += " Time more than two whole periods to be sure."
+    }
+
+    text += "\n"
   }
 
   text

@@ -90,3 +90,12 @@ test "one cycle from any moment has its label among those offered" (start: u16) 
 test "whatever the readings are, each label for them can be read back" (sighting: Sighting) {
   for found in likely_labels(sighting) { expect label_parser.parse(found.code()) == found }
 }
+
+test "a longer watch is advised only if the periods differ" {
+  [flashing, even, slower] = ["Fl.2.5s", "Iso.2.5s", "Iso.3.5s"].map(
+    code => label_parser.parse(code)
+  ) else panic("there are three")
+  expect report(flashing, [even]).ends_with("\nIt could also be Iso.2.5s.\n")
+  expect report(flashing, [even, slower])
+    .ends_with("Iso.2.5s or Iso.3.5s. Time more than two whole periods to be sure.\n")
+}
