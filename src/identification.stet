@@ -1,10 +1,11 @@
-// Writes the likely label for an observation. Rules of thumb propose labels and rank them, and
-// only those that could have made the readings are kept.
+// Writes the likely label for an observation. Of the shapes that are proposed, only those that
+// could have made the readings are kept and ranked.
 import ./explanation
 import ./fitting
-import ./label { Groups, GroupSize, Kind, Label, max_marks }
+import ./label { Label, max_marks }
 import ./matching { Sighting }
 import ./observation { Observation }
+import ./proposal
 import ./rhythm { Rhythm }
 import ./seconds { Millis, Tolerance }
 
@@ -15,9 +16,6 @@ const customary_periods = [
 
 // How far a measured period may be from a whole second, and still be taken for it.
 const whole_second_reach = 350
-
-// A long flash lasts 2 s, which may be timed a little short.
-const likely_long_flash = 1850
 
 // `drift` is how far the rhythm's period is from the measured one.
 data Guess { rhythm: Rhythm, is_whole_cycles: Bool, drift: Int }
@@ -77,35 +75,18 @@ fn was_seen_twice(phases: [Int], seen: Observation, tolerance: Tolerance) -> Boo
   seen.readings.size - cut_count >= 2 * phases.size
 }
 
-// The likeliest kind that fits, with the roundest period that does.
+// The likeliest shape that fits, with the roundest period that does.
 fn name_rhythm(phases: [Int], seen: Observation, tolerance: Tolerance) -> Rhythm? {
   claim if result is some(found) { fitting.best_fit(found, seen, tolerance) is not none }
 
-  lit_index = if seen.starts_lit { 0 } else { 1 }
-  lit = phases.chunks(2).map(pair => pair[lit_index])
-  dark = phases.chunks(2).map(pair => pair[1 - lit_index])
-  for kind in likely_kinds(lit, dark) {
-    groups = find_groups(if kind is :occulting { lit } else { dark }, tolerance) else continue
+  for shape in proposal.shapes(phases, seen.starts_lit, tolerance) {
     for period in likely_periods(phases.sum()) {
-      rhythm = Rhythm { kind, groups, period }
+      rhythm = Rhythm { kind: shape.kind, groups: shape.groups, period }
       if fitting.best_fit(rhythm, seen, tolerance) is not none { return rhythm }
     }
   }
 
   none
-}
-
-fn likely_kinds(lit: [Int], dark: [Int]) -> List<Kind> {
-  var kinds: List<Kind> = [:flashing]
-  if lit.all(length => length >= likely_long_flash) { kinds.insert(0, :long_flashing) }
-  kinds.insert(if lit.sum() > dark.sum() { 0 } else { kinds.size }, :occulting)
-
-  // However wide the tolerance is, halves that differ by more than 2 to 3 don't look equal.
-  if lit.size == 1 and 2 * max(lit[0], dark[0]) <= 3 * min(lit[0], dark[0]) {
-    kinds.insert(0, :isophase)
-  }
-
-  kinds
 }
 
 // Charts give round periods, so the rounder come first.
@@ -124,38 +105,6 @@ fn nearest(millis: Int, step: Int) -> Int { (millis + step / 2) / step * step }
 
 fn is_customary(rhythm: Rhythm) -> Bool {
   customary_periods.has(rhythm.period) and rhythm.groups is [_] | [_, 1]
-}
-
-// Counts the marks between long spaces. A space is the time from one mark to the next.
-fn find_groups(spaces: [Int], tolerance: Tolerance) -> Groups? {
-  if spaces.size == 1 { return [1] }
-
-  gap = try longest_gap(spaces, tolerance)
-  longest = try spaces.max()
-
-  // The period ends with the longest space. In a near tie, charts put the larger group first.
-  var candidates = List<Groups>()
-  for rest, space in spaces {
-    if space <= gap or space < longest - tolerance { continue }
-    in_order = spaces[rest + 1..] + spaces[..rest]
-    candidates.push(
-      in_order.split_where(other => other > gap).map(gaps => GroupSize(gaps.size + 1))
-    )
-  }
-
-  candidates.max()
-}
-
-// Finds where the sorted spaces step up from gaps to pauses. That's the first step of 2.5 times or
-// more, or else the steepest.
-fn longest_gap(spaces: [Int], tolerance: Tolerance) -> Int? {
-  var lengths = spaces.sorted()
-  lengths.dedup()
-  steps = List
-    .filled_by(lengths.size - 1, index => (lengths[index], lengths[index + 1]))
-    .filter(((below, _)) => below - lengths[0] <= 2 * tolerance)
-  (gap, _) = try steps.min_by(((below, above)) => -min(F64(above) / F64(below), 2.5))
-  gap
 }
 
 pub fn report(likeliest: Label, others: [Label]) -> Text {
