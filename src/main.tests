@@ -129,6 +129,21 @@ test "writes the likely label" with scenarios {
   })
 }
 
+test "a single light with near halves gets both labels" with scenarios {
+  flashing = "Fl.2.5s\nOne white flash every 2.5 seconds."
+  occulting = "Oc.R.2.5s\nRed light, briefly darkened once every 2.5 seconds."
+  even = "Iso.4s\nEqual spells of white light and darkness every 4 seconds."
+  periods = each(3, 10)
+  with_tool(() => {
+    expect run_command("identify {"on 1 off 1.5 ".repeat(periods)}")
+      == printed("{flashing}\n\nIt could also be Iso.2.5s.")
+    expect run_command("identify {"off 1 on 1.5 ".repeat(periods)} --color red")
+      == printed("{occulting}\n\nIt could also be Iso.R.2.5s.")
+    expect run_command("identify on 2.2 off 1.8") == printed("{even}\n\nIt could also be Oc.4s.")
+    expect run_command("identify on 2.125 off 1.875") == printed(even)
+  })
+}
+
 test "a reader that goes away ends the tool with 141" with scenarios {
   with_tool(() => {
     process = start_command("explain F")
