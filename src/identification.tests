@@ -1,4 +1,6 @@
 import ./chart
+import ./cycle { Cycle }
+import ./label { Kind }
 import ./label_parser
 import ./stopwatch { watch }
 
@@ -85,6 +87,38 @@ test "one cycle from any moment has its label among those offered" (start: u16) 
     expected = rhythm.rhythm_of(light.label) else panic("it has a cycle")
     expect likely_rhythms(watch(known, start, known.period), 250).has(expected)
   }
+}
+
+// In hundredths of a second, as a stopwatch shows them.
+type Length = Int where 20 <= it <= 250
+type Excess = Int where 0 <= it <= 100
+type Leeway = Int where 0 <= it <= 50
+
+test "a single light gets each label that its halves allow, the likelier first" (
+  shorter: Length,
+  excess: Excess,
+  leeway: Leeway,
+  is_mostly_lit: Bool,
+  start: u16,
+) {
+  longer = shorter + excess
+  light = Cycle.close(not is_mostly_lit, [10 * shorter], 10 * (shorter + longer))
+    else panic("it has room")
+  kinds = likely_rhythms(watch(light, start, 3 * light.period), 10 * leeway)
+    .map(found => if found.kind is :long_flashing { Kind.flashing } else { found.kind })
+
+  unequal: Kind = if is_mostly_lit { :occulting } else { :flashing }
+  expected: List<Kind> = if excess <= leeway {
+    if 2 * longer <= 3 * shorter { [:isophase] } else { [unequal] }
+  } else if excess > 2 * leeway {
+    [unequal]
+  } else if 2 * longer >= 3 * shorter {
+    [unequal, :isophase]
+  } else {
+    [:isophase, unequal]
+  }
+
+  expect kinds == expected
 }
 
 test "whatever the readings are, each label for them can be read back" (sighting: Sighting) {
