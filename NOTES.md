@@ -1,7 +1,8 @@
 # Notes
 
 ## Open questions
-None.
+- Students don't mark cut ends, so which readings are "whole" when a phase's midway length is taken?
+  The program leaves out a first or last reading, unless it's the phase's longest.
 
 ## Rules that must always hold
 1. The light and dark phases add up exactly to the stated period.
@@ -10,6 +11,8 @@ None.
 4. Every light that fits within the tolerance is reported, and no other.
 5. A label that is written for my observation could have made it.
 6. A label that the program writes reads back as the same light.
+7. When two lengths that I timed differ by more than the tolerance, I'm never offered only the label
+   that calls them equal, if the one that doesn't also fits. README.md says which are compared.
 
 ## Other rules
 - A watch lasts at least one whole period. Its first and last readings may be cut short, and
@@ -36,3 +39,5 @@ None.
 - `identify` rounds the period to a whole or half second if the tolerance allows. Where the watch
   can be split into cycles in several ways, it gives a label for each, with customary periods first.
 - `identify` advises a longer watch only if the labels that it writes don't all have one period.
+- A midway length is rounded down to a millisecond. Each of two candidates gets the roundest period
+  that fits it, from the measured one, so `on 0.2 off 0.6` is Fl.1s or Iso.0.8s.

@@ -5,7 +5,7 @@ import ./fitting
 import ./label { Label, max_marks }
 import ./matching { Sighting }
 import ./observation { Observation }
-import ./proposal
+import ./proposal { Shape }
 import ./rhythm { Rhythm }
 import ./seconds { Millis, Tolerance }
 
@@ -17,10 +17,18 @@ const customary_periods = [
 // How far a measured period may be from a whole second, and still be taken for it.
 const whole_second_reach = 350
 
-// `drift` is how far the rhythm's period is from the measured one.
-data Guess { rhythm: Rhythm, is_whole_cycles: Bool, drift: Int }
+// A rhythm, and the measured cycle that it was named from.
+data Guess { rhythm: Rhythm, phases: List<Int> }
 
-// The likeliest comes first. There can be several if the watch was too short to see a repeat.
+// One way to split the watch into cycles. It has one or two guesses, the likelier first.
+data Split { guesses: List<Guess>, ranked_by: Guess }
+
+spec fn all_fit(guesses: [Guess], seen: Observation, tolerance: Tolerance) -> Bool {
+  every guess in guesses { fitting.best_fit(guess.rhythm, seen, tolerance) is not none }
+}
+
+// The likeliest comes first. There can be several if the watch was too short to see a repeat, or
+// if two of its lengths may or may not be equal.
 pub fn likely_labels(sighting: Sighting) -> List<Label> {
   labels: List<Label> = if sighting.seen.is_steady() {
     [Label { kind: :fixed }]
@@ -35,23 +43,38 @@ pub fn likely_labels(sighting: Sighting) -> List<Label> {
 fn likely_rhythms(seen: Observation, tolerance: Tolerance) -> List<Rhythm> {
   claim every rhythm in result { fitting.best_fit(rhythm, seen, tolerance) is not none }
 
-  var guesses = List<Guess>()
+  var splits = List<Split>()
   for phase_count in 2..=min(seen.readings.size, 2 * max_marks) by 2 {
-    invariant every guess in guesses { fitting.best_fit(guess.rhythm, seen, tolerance) is not none }
+    invariant every split in splits { all_fit(split.guesses, seen, tolerance) }
 
     var is_settled = false
     for phases in estimates(seen, phase_count, tolerance) {
-      rhythm = name_rhythm(phases, seen, tolerance) else continue
-      is_whole_cycles = seen.readings.size % phase_count == 0
-      guesses.push(Guess { rhythm, is_whole_cycles, drift: (rhythm.period - phases.sum()).abs() })
+      split = name_cycle(phases, seen, tolerance) else continue
+      splits.push(split)
       is_settled = was_seen_twice(phases, seen, tolerance)
     }
 
     if is_settled { break }
   }
 
-  guesses.sort_by(guess => (not is_customary(guess.rhythm), not guess.is_whole_cycles, guess.drift))
-  Set.of(guesses.map(guess => guess.rhythm)).keys()
+  splits.sort_by(split => split.ranked_by.rank(seen))
+
+  // Only the likeliest split gets a second label.
+  var rhythms = List<Rhythm>()
+  for index, split in splits {
+    for guess in split.guesses.first_items(if index == 0 { 2 } else { 1 }) {
+      rhythms.push_unique(guess.rhythm)
+    }
+  }
+
+  rhythms
+}
+
+// The least is the likeliest.
+fn Guess.rank(self, seen: Observation) -> (Bool, Bool, Int) {
+  is_whole_cycles = seen.readings.size % @phases.size == 0
+  drift = (@rhythm.period - @phases.sum()).abs()
+  (not is_customary(@rhythm), not is_whole_cycles, drift)
 }
 
 // The lengths that a cycle of this many phases may have, from the first phase that was seen.
@@ -75,14 +98,32 @@ fn was_seen_twice(phases: [Int], seen: Observation, tolerance: Tolerance) -> Boo
   seen.readings.size - cut_count >= 2 * phases.size
 }
 
-// The likeliest shape that fits, with the roundest period that does.
-fn name_rhythm(phases: [Int], seen: Observation, tolerance: Tolerance) -> Rhythm? {
-  claim if result is some(found) { fitting.best_fit(found, seen, tolerance) is not none }
+// Takes the first proposal that fits in either of its ways, and keeps each way that does.
+fn name_cycle(phases: [Int], seen: Observation, tolerance: Tolerance) -> Split? {
+  claim if result is some(split) { all_fit(split.guesses, seen, tolerance) }
 
-  for shape in proposal.shapes(phases, seen.starts_lit, tolerance) {
+  for proposed in proposal.for_cycle(phases, seen.starts_lit, tolerance) {
+    var guesses = List<Guess>()
+    for shapes in [proposed.usual, proposed.rival] {
+      guess = first_fit(shapes, phases, seen, tolerance) else continue
+      guesses.push(guess)
+    }
+
+    ranked_by = guesses.first() else continue
+    return Split { guesses, ranked_by }
+  }
+
+  none
+}
+
+// The first shape that fits, with the roundest period that does.
+fn first_fit(shapes: [Shape], phases: [Int], seen: Observation, tolerance: Tolerance) -> Guess? {
+  claim if result is some(found) { fitting.best_fit(found.rhythm, seen, tolerance) is not none }
+
+  for shape in shapes {
     for period in likely_periods(phases.sum()) {
       rhythm = Rhythm { kind: shape.kind, groups: shape.groups, period }
-      if fitting.best_fit(rhythm, seen, tolerance) is not none { return rhythm }
+      if fitting.best_fit(rhythm, seen, tolerance) is not none { return Guess { rhythm, phases } }
     }
   }
 

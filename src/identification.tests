@@ -17,7 +17,6 @@ test "names each kind of light from rough readings" {
     ("on 0.5 off 3", "Fl.3.5s"),
     ("on 1.9 off 8.2", "LFl.10s"),
     ("on 2.1 off 1.9", "Iso.4s"),
-    ("on 0.3 off 0.7", "Fl.1s"),
     ("on 4.9 off 1", "Oc.6s"),
     ("on 8.1 off 1.1 on 2 off 1", "Oc(2)12s"),
     ("on 0.5 off 0.9 on 0.4 off 1.2 on 0.6 off 6.5", "Fl(3)10s"),
@@ -26,6 +25,22 @@ test "names each kind of light from rough readings" {
     ("on 0.5 off 1 on 0.5 off 8 on 0.5 off 1 on 0.5 off 8", "Fl(2)10s"),
   )
   expect codes_for(text) == ["{code}"]
+}
+
+test "halves that differ by more than the tolerance get each label that fits" {
+  expect codes_for("on 0.3 off 0.7") == ["Fl.1s", "Iso.1s"]
+  expect codes_for("on 2.25 off 2.75") == ["Iso.5s", "LFl.5s"]
+  expect codes_for("on 1.874 off 2.125") == ["Iso.4s", "Fl.4s"]
+}
+
+test "a phase counts as midway between its shortest and longest whole readings" {
+  expect codes_for("off 0.2 on 1.85 off 1.95 on 1.85 off 2.25 on 1.85 off 2.25 on 1") == ["Iso.4s"]
+  expect codes_for("off 0.2 on 1.85 off 2 on 1.85 off 2 on 1.85 off 2.25 on 1")
+    == ["Iso.4s", "Fl.4s"]
+}
+
+test "only the likeliest way to split the watch gets a second label" {
+  expect codes_for("on 1 off 1.5 on 1") == ["Fl.2.5s", "Iso.2.5s", "Iso.3.5s"]
 }
 
 test "a period is only rounded as far as the tolerance allows" {
