@@ -144,6 +144,23 @@ test "a single light with near halves gets both labels" with scenarios {
   })
 }
 
+test "a group with uneven gaps gets each label that fits" with scenarios {
+  split = "Fl(2+1)6s\nWhite flashes in groups of 2 and 1 every 6 seconds."
+  whole = "Fl(3)10s\nWhite flashes in groups of 3 every 10 seconds."
+  faultless = "on 0.5 off 0.5 on 0.5 off 1 on 0.5 off 3 "
+  rough = each(
+    "on 0.5 off 0.4 on 0.5 off 1 on 0.5 off 3.1 {faultless}on 0.5 off 0.6 on 0.5 off 1 on 0.5 off 2.9",
+    "on 0.5 off 0.4 on 0.5 off 1.1 on 0.5 off 3 on 0.5 off 0.6 on 0.5 off 0.9 on 0.5 off 3",
+  )
+  with_tool(() => {
+    expect run_command("identify {rough}") == printed(split)
+    expect run_command("identify {faultless.repeat(3)}")
+      == printed("{split}\n\nIt could also be Fl(3)6s.")
+    expect run_command("identify on 0.5 off 0.9 on 0.4 off 1.2 on 0.6 off 6.5")
+      == printed("{whole}\n\nIt could also be Fl(2+1)10s.")
+  })
+}
+
 test "a reader that goes away ends the tool with 141" with scenarios {
   with_tool(() => {
     process = start_command("explain F")
