@@ -1,6 +1,6 @@
 import ./chart
 import ./cycle { Cycle }
-import ./label { Kind }
+import ./label { Groups, Kind }
 import ./label_parser
 import ./stopwatch { watch }
 
@@ -134,6 +134,60 @@ test "a single light gets each label that its halves allow, the likelier first" 
   }
 
   expect kinds == expected
+}
+
+const composites: List<Groups> = [[2, 1], [1, 2], [3, 1], [2, 2], [2, 1, 1], [3, 2, 1]]
+
+// Its period is 30 s, so the space that ends it is far longer than the others.
+fn composite(is_occulting: Bool, groups: Groups, gap: Millis, pause: Millis) -> (Rhythm, Cycle) {
+  beat = Rhythm { kind: if is_occulting { :occulting } else { :flashing }, groups, period: 30_000 }
+  phases: List<Millis> = beat.roles().map(role => match role {
+    :mark => 500
+    :gap => gap
+    :pause | :rest => pause
+  })
+
+  light = Cycle.close(beat.starts_lit(), phases[..phases.size - 1], beat.period)
+  (beat, light else panic("it has room"))
+}
+
+test "gaps of two lengths get each grouping that fits, the likelier first" (
+  gap: Length,
+  excess: Excess,
+  leeway: Leeway,
+  is_occulting: Bool,
+  start: u16,
+) {
+  tolerance = 10 * leeway
+  pause = gap + leeway + 1 + excess
+  for groups in composites {
+    (unequal, light) = composite(is_occulting, groups, 10 * gap, 10 * pause)
+    equal = Rhythm { ..unequal, groups: [groups.sum()] }
+    seen = watch(light, start, 3 * light.period)
+    expected = (if 2 * pause >= 3 * gap { [unequal, equal] } else { [equal, unequal] }).filter(
+      beat => fitting.best_fit(beat, seen, tolerance) is not none
+    )
+    if not expected.is_empty() { expect likely_rhythms(seen, tolerance) == expected }
+  }
+}
+
+test "a roughly timed composite light is offered its groups, and no longer cycle" (
+  gap: Length,
+  excess: Excess,
+  is_occulting: Bool,
+  start: u16,
+  slips: [Slip; 7],
+) {
+  // However the readings slip, a pause stays more than the tolerance longer than a gap.
+  pause = max(rhythm.shortest_pause(10 * gap), 10 * gap + 331) + 10 * excess
+  for groups in composites {
+    (beat, light) = composite(is_occulting, groups, 10 * gap, pause)
+    var seen = watch(light, start, 3 * light.period)
+    for index, edit reading in seen.readings { reading = max(1, reading + slips[index % 7]) }
+    found = likely_rhythms(seen, 250)
+    expect found.any(other => other.kind == beat.kind and other.groups == groups)
+    expect found.all(other => other.groups.sum() == groups.sum())
+  }
 }
 
 test "whatever the readings are, each label for them can be read back" (sighting: Sighting) {
