@@ -3,6 +3,8 @@
 ## Open questions
 - Students don't mark cut ends, so which readings are "whole" when a phase's midway length is taken?
   The program leaves out a first or last reading, unless it's the phase's longest.
+- Should rule 7 reach across cycles? Three periods of `on 0.5 off 1 on 0.5 off 1.5` are taken as six
+  of one flash, timed roughly, so Fl(2)3.5s isn't offered, though it fits without fault.
 
 ## Rules that must always hold
 1. The light and dark phases add up exactly to the stated period.
@@ -41,3 +43,4 @@
 - `identify` advises a longer watch only if the labels that it writes don't all have one period.
 - A midway length is rounded down to a millisecond. Each of two candidates gets the roundest period
   that fits it, from the measured one, so `on 0.2 off 0.6` is Fl.1s or Iso.0.8s.
+- The gaps of all of a light's groups are compared together, since its label makes them all equal.

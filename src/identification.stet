@@ -20,7 +20,8 @@ const whole_second_reach = 350
 // A rhythm, and the measured cycle that it was named from.
 data Guess { rhythm: Rhythm, phases: List<Int> }
 
-// One way to split the watch into cycles. It has one or two guesses, the likelier first.
+// One way to split the watch into cycles. It has one or two guesses, the likelier first. It's
+// ranked by the usual one, so that offering a rival doesn't make a split more or less likely.
 data Split { guesses: List<Guess>, ranked_by: Guess }
 
 spec fn all_fit(guesses: [Guess], seen: Observation, tolerance: Tolerance) -> Bool {
@@ -110,6 +111,7 @@ fn name_cycle(phases: [Int], seen: Observation, tolerance: Tolerance) -> Split? 
     }
 
     ranked_by = guesses.first() else continue
+    if proposed.is_rival_first { guesses.reverse() }
     return Split { guesses, ranked_by }
   }
 

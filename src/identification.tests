@@ -19,8 +19,8 @@ test "names each kind of light from rough readings" {
     ("on 2.1 off 1.9", "Iso.4s"),
     ("on 4.9 off 1", "Oc.6s"),
     ("on 8.1 off 1.1 on 2 off 1", "Oc(2)12s"),
-    ("on 0.5 off 0.9 on 0.4 off 1.2 on 0.6 off 6.5", "Fl(3)10s"),
-    ("on 0.2 off 0.2 on 0.2 off 0.6 on 0.2 off 4.6", "Fl(2+1)6s"),
+    ("on 0.5 off 0.9 on 0.4 off 1.15 on 0.6 off 6.5", "Fl(3)10s"),
+    ("on 0.2 off 0.1 on 0.2 off 0.35 on 0.2 off 4.95", "Fl(2+1)6s"),
     ("on 0.5 off 4.4 on 0.4 off 4.6", "Fl.5s"),
     ("on 0.5 off 1 on 0.5 off 8 on 0.5 off 1 on 0.5 off 8", "Fl(2)10s"),
   )
@@ -31,6 +31,28 @@ test "halves that differ by more than the tolerance get each label that fits" {
   expect codes_for("on 0.3 off 0.7") == ["Fl.1s", "Iso.1s"]
   expect codes_for("on 2.25 off 2.75") == ["Iso.5s", "LFl.5s"]
   expect codes_for("on 1.874 off 2.125") == ["Iso.4s", "Fl.4s"]
+}
+
+test "gaps that differ by more than the tolerance get each label that fits" {
+  expect codes_for("on 0.5 off 0.9 on 0.4 off 1.2 on 0.6 off 6.5") == ["Fl(3)10s", "Fl(2+1)10s"]
+  expect codes_for("on 0.2 off 0.2 on 0.2 off 0.6 on 0.2 off 4.6") == ["Fl(2+1)6s", "Fl(3)6s"]
+
+  // Here the steepest step is from 1 to 1.4, and it's still under 1.5 times.
+  expect codes_for("on 0.6 off 1 on 0.6 off 1.4 on 0.6 off 1.8") == ["Fl(3)6s", "Fl(2+1)6s"]
+}
+
+test "only gaps that are neighbors by length are compared" {
+  expect codes_for("on 0.5 off 0.8 on 0.5 off 1.2 on 0.5 off 1 on 0.5 off 5") == ["Fl(4)10s"]
+}
+
+test "a split group is written in the order that fits" {
+  first = "on 0.9 off 0.7 on 0.85 off 1.5 on 0.15 off 0.95"
+  expect codes_for("{first} on 0.85 off 0.55 on 1.05 off 1.2 on 0.3 off 1.3") == ["Fl(1+2)5s"]
+}
+
+test "a rival with unusual groups doesn't make its split less likely" {
+  expect codes_for("on 0.5 off 0.5 on 0.5 off 3 on 0.5 off 1")
+    == ["Fl(1+2)6s", "Fl(3)6s", "Fl(2)5s"]
 }
 
 test "a phase counts as midway between its shortest and longest whole readings" {

@@ -10,7 +10,7 @@ pub data Shape { kind: Kind, groups: Groups }
 
 // The shapes to try in turn. If two of the cycle's lengths may or may not be equal, `usual` takes
 // them one way and `rival` the other.
-pub data Proposal { usual: List<Shape>, rival: List<Shape> = [] }
+pub data Proposal { usual: List<Shape>, rival: List<Shape> = [], is_rival_first: Bool = false }
 
 // Two lengths that are neighbors when sorted.
 data Step { below: Int, above: Int }
@@ -31,8 +31,7 @@ pub fn for_cycle(phases: [Int], starts_lit: Bool, tolerance: Tolerance) -> List<
   }
 
   families.filter_map(kinds => {
-    groups = try find_groups(if kinds.has(:occulting) { lit } else { dark }, tolerance)
-    Proposal { usual: shapes(kinds, groups) }
+    for_groups(kinds, if kinds.has(:occulting) { lit } else { dark }, tolerance)
   })
 }
 
@@ -61,34 +60,54 @@ fn for_single(kinds: [Kind], halves: Step, tolerance: Tolerance) -> Proposal {
   }
 }
 
-// Counts the marks between long spaces. A space is the time from one mark to the next.
-fn find_groups(spaces: [Int], tolerance: Tolerance) -> Groups? {
-  if spaces.size == 1 { return [1] }
+// A space is the time from one mark to the next.
+fn for_groups(kinds: [Kind], spaces: [Int], tolerance: Tolerance) -> Proposal? {
+  steps = possible_steps(spaces, tolerance)
+  gap = try longest_gap(steps)
+  usual = shapes(kinds, find_groups(spaces, gap, tolerance))
 
-  gap = try longest_gap(spaces, tolerance)
-  longest = try spaces.max()
+  // Gaps that could be equal span twice the tolerance at most, so only one step can exceed it.
+  step = steps.first_where(other => other.below <= gap and other.exceeds(tolerance))
+    else return Proposal { usual }
+
+  // If the order that charts prefer doesn't fit, the one that ends with the very longest space may.
+  unequal = [tolerance, 0].flat_map(tie => shapes(kinds, find_groups(spaces, step.below, tie)))
+  if step.below < gap {
+    return Proposal { usual, rival: unequal, is_rival_first: step.is_likely_real() }
+  }
+
+  wider_gap = longest_gap(steps.filter(other => other.below > gap)) else return Proposal { usual }
+  equal = shapes(kinds, find_groups(spaces, wider_gap, tolerance))
+  Proposal { usual: unequal, rival: equal, is_rival_first: not step.is_likely_real() }
+}
+
+// Counts the marks between the spaces that are longer than `gap`.
+fn find_groups(spaces: [Int], gap: Int, near_tie: Int) -> Groups {
+  longest = spaces.max() else panic("a cycle has a space")
 
   // The period ends with the longest space. In a near tie, charts put the larger group first.
   var candidates = List<Groups>()
   for rest, space in spaces {
-    if space <= gap or space < longest - tolerance { continue }
+    if space <= gap or space < longest - near_tie { continue }
     in_order = spaces[rest + 1..] + spaces[..rest]
     candidates.push(
       in_order.split_where(other => other > gap).map(gaps => GroupSize(gaps.size + 1))
     )
   }
 
-  candidates.max()
+  candidates.max() else panic("a gap is below a step")
 }
 
-// Finds where the sorted spaces step up from gaps to pauses. That's the first step of 2.5 times or
-// more, or else the steepest.
-fn longest_gap(spaces: [Int], tolerance: Tolerance) -> Int? {
+// Where the sorted spaces could step up from gaps to pauses.
+fn possible_steps(spaces: [Int], tolerance: Tolerance) -> List<Step> {
   var lengths = spaces.sorted()
   lengths.dedup()
-  steps = List
-    .filled_by(lengths.size - 1, index => (lengths[index], lengths[index + 1]))
-    .filter(((below, _)) => below - lengths[0] <= 2 * tolerance)
-  (gap, _) = try steps.min_by(((below, above)) => -min(F64(above) / F64(below), 2.5))
-  gap
+  List
+    .filled_by(lengths.size - 1, index => Step { below: lengths[index], above: lengths[index + 1] })
+    .filter(step => step.below - lengths[0] <= 2 * tolerance)
+}
+
+// Gaps most likely end at the first step of 2.5 times or more, or else at the steepest.
+fn longest_gap(steps: [Step]) -> Int? {
+  steps.min_by(step => -min(F64(step.above) / F64(step.below), 2.5))?.below
 }
