@@ -65,6 +65,18 @@ test "only the likeliest way to split the watch gets a second label" {
   expect codes_for("on 1 off 1.5 on 1") == ["Fl.2.5s", "Iso.2.5s", "Iso.3.5s"]
 }
 
+test "groups aren't repeated if a shorter label fits" {
+  expect codes_for("on 0.5 off 1 on 0.5 off 8 on 0.5 off 1 on 0.5 off 4") == ["Fl(2)10s"]
+
+  // No round period fits Fl(2+1) here, but it's still the label to give.
+  first = "on 2.05 off 2.1 on 2.1 off 1 on 2.05 off 1.85"
+  expect codes_for("{first} on 2 off 2.2 on 1.85 off 0.85 on 2.1 off 2.1")
+    == ["Fl(2+1)11.05s", "Fl(2+2+1)18s"]
+
+  // The longer space comes last, so it wasn't cut short.
+  expect codes_for("on 0.5 off 1 on 0.5 off 4 on 0.5 off 1 on 0.5 off 8") == ["Fl(2+2)16s"]
+}
+
 test "a period is only rounded as far as the tolerance allows" {
   expect codes_for("on 0.5 off 9.623", 0) == ["Fl.10.123s"]
   expect codes_for("on 0.5 off 9.623", 20) == ["Fl.10.1s"]
