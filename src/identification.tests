@@ -224,6 +224,47 @@ test "a roughly timed composite light is offered its groups, and no longer cycle
   }
 }
 
+type Tenths = Int where 3 <= it <= 30
+type Jitter = Int where -2 <= it <= 2
+type PeriodCount = Int where 2 <= it <= 4
+
+// Tries every kind, and every period up to 30 s in steps of 50 ms.
+fn can_fit(groups: Groups, seen: Observation) -> Bool {
+  for kind in [Kind.flashing, :long_flashing, :occulting] {
+    for period in 50..=30_000 by 50 {
+      if fitting.best_fit(Rhythm { kind, groups, period }, seen, 250) is not none { return true }
+    }
+  }
+
+  false
+}
+
+test "no label only repeats the groups of a shorter one that fits" (
+  phases: [Tenths; 8],
+  jitters: [Jitter; 11],
+  periods: PeriodCount,
+  last: Tenths,
+  starts_lit: Bool,
+) {
+  for phase_count in [4, 6, 8] {
+    var readings: List<Millis> = List.filled_by(
+      periods * phase_count,
+      index => 100 * (phases[index % phase_count] + jitters[index % 11]),
+    )
+
+    readings[readings.size - 1] = min(readings[readings.size - 1], 100 * last)
+    seen = Observation { starts_lit, readings }
+    for found in likely_rhythms(seen, 250) {
+      groups = found.groups
+      for size in 1..groups.size {
+        if groups[size..] + groups[..size] != groups { continue }
+        if groups.size % size != 0 { continue }
+        for first in 0..size { expect not can_fit(copy groups[first..first + size], seen) }
+      }
+    }
+  }
+}
+
 test "whatever the readings are, each label for them can be read back" (sighting: Sighting) {
   for found in likely_labels(sighting) { expect label_parser.parse(found.code()) == found }
 }
