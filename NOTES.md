@@ -15,6 +15,7 @@
 6. A label that the program writes reads back as the same light.
 7. When two lengths that I timed differ by more than the tolerance, I'm never offered only the label
    that calls them equal, if the one that doesn't also fits. README.md says which are compared.
+8. I'm never given a label that only repeats the groups of a shorter label that fits.
 
 ## Other rules
 - A watch lasts at least one whole period. Its first and last readings may be cut short, and
@@ -44,3 +45,6 @@
 - A midway length is rounded down to a millisecond. Each of two candidates gets the roundest period
   that fits it, from the measured one, so `on 0.2 off 0.6` is Fl.1s or Iso.0.8s.
 - The gaps of all of a light's groups are compared together, since its label makes them all equal.
+- Rule 8 holds whatever the shorter label's kind and period are, and outranks a second candidate.
+  So `on 0.5 off 1 on 0.5 off 8 on 0.5 off 1 on 0.5 off 4` is Fl(2)10s cut short, and never
+  Fl(2+2)16s. If no round period fits the shorter label, it gets one that does.

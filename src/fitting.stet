@@ -2,7 +2,7 @@
 import ./cycle { Cycle }
 import ./observation { Observation, Window, fits }
 import ./rhythm { Rhythm, Role, shortest_long_flash, shortest_pause, with_role }
-import ./seconds { Millis, Tolerance }
+import ./seconds { Millis, Tolerance, max_millis }
 
 pub data Fit { cycle: Cycle, misfit: Size }
 
@@ -29,20 +29,62 @@ pub fn best_fit(rhythm: Rhythm, seen: Observation, tolerance: Tolerance) -> Fit?
   Fit { cycle, misfit }
 }
 
+// The same kind and groups, with a period that fits. Returns none if no period does.
+pub fn with_any_period(rhythm: Rhythm, seen: Observation, tolerance: Tolerance) -> Rhythm? {
+  require rhythm.kind is not :isophase
+  claim if result is some(found) { best_fit(found, seen, tolerance) is not none }
+
+  roles = rhythm.roles()
+  if seen.readings.size < roles.size { return none }
+
+  windows = seen.windows(roles.size)
+  for first_mark in earliest_mark(rhythm, seen.starts_lit)..windows.size by 2 {
+    allowed = allowed_lengths(rhythm, roles, windows, first_mark, tolerance)
+    period = Millis.of(min(roomiest_period(roles, allowed), max_millis)) else continue
+    found = Rhythm { ..rhythm, period }
+    if best_fit(found, seen, tolerance) is not none { return found }
+  }
+
+  none
+}
+
+// Marks have to take under half of the period. So if any timing fits, the one with the shortest
+// marks and the longest spaces does.
+fn roomiest_period(roles: [Role], windows: [Window]) -> Int {
+  rest = windows[windows.size - 1].longest
+  pauses = with_role(windows, roles, :pause).map(window => min(window.longest, rest)) + [rest]
+  gaps = with_role(windows, roles, :gap).map(window => window.longest)
+  gap = (gaps + pauses.map(pause => 2 * pause / 3)).min() else panic("there's a rest")
+  with_role(windows, roles, :mark).sum(window => window.shortest) + gap * gaps.size + pauses.sum()
+}
+
+fn earliest_mark(rhythm: Rhythm, starts_lit: Bool) -> Size {
+  if starts_lit == rhythm.starts_lit() { 0 } else { 1 }
+}
+
+// How long each phase may be, if the rhythm's first mark is the one in `windows[first_mark]`.
+fn allowed_lengths(
+  rhythm: Rhythm,
+  roles: [Role],
+  windows: [Window],
+  first_mark: Size,
+  slack: Int,
+) -> List<Window> {
+  List.filled_by(roles.size, phase => {
+    window = windows[(first_mark + phase) % windows.size]
+    is_long = rhythm.kind is :long_flashing and roles[phase] is :mark
+    Window {
+      shortest: max(window.shortest - slack, if is_long { shortest_long_flash } else { 1 }),
+      longest: window.longest + slack,
+    }
+  })
+}
+
 // Tries each phase that the watch could have begun in.
 fn propose(rhythm: Rhythm, starts_lit: Bool, windows: [Window], slack: Int) -> Cycle? {
   roles = rhythm.roles()
-  earliest_mark = if starts_lit == rhythm.starts_lit() { 0 } else { 1 }
-  for first_mark in earliest_mark..windows.size by 2 {
-    allowed = List.filled_by(roles.size, phase => {
-      window = windows[(first_mark + phase) % windows.size]
-      is_long = rhythm.kind is :long_flashing and roles[phase] is :mark
-      Window {
-        shortest: max(window.shortest - slack, if is_long { shortest_long_flash } else { 1 }),
-        longest: window.longest + slack,
-      }
-    })
-
+  for first_mark in earliest_mark(rhythm, starts_lit)..windows.size by 2 {
+    allowed = allowed_lengths(rhythm, roles, windows, first_mark, slack)
     phases = solve(rhythm, roles, allowed) else continue
     leading =
       phases[..phases.size - 1].map(phase => Millis.of(phase) else panic("it's part of a period"))

@@ -67,3 +67,23 @@ test "finds what trying every timing finds" (
       == misfits.filter(misfit => misfit <= tolerance).min()
   }
 }
+
+test "finds a period whenever trying every period does" (
+  shape: Shape,
+  starts_lit: Bool,
+  readings: [TinyReading; 9],
+  extra: TinyCount,
+) {
+  if shape.kind is :isophase { return }
+
+  groups: Groups = if shape.second is some(second) { [shape.first, second] } else { [shape.first] }
+  beat = Rhythm { kind: shape.kind, groups, period: 1 }
+  count = 2 * groups.sum() + extra
+  seen = Observation { starts_lit, readings: List.filled_by(count, i => readings[i]) }
+  for tolerance in 0..4 {
+    expect (with_any_period(beat, seen, tolerance) is not none)
+      == List
+        .filled_by(100, i => i + 1)
+        .any(period => best_fit(Rhythm { ..beat, period }, seen, tolerance) is not none)
+  }
+}

@@ -2,7 +2,7 @@
 // could have made the readings are kept and ranked.
 import ./explanation
 import ./fitting
-import ./label { Label, max_marks }
+import ./label { Groups, Label, max_marks }
 import ./matching { Sighting }
 import ./observation { Observation }
 import ./proposal { Shape }
@@ -50,9 +50,9 @@ fn likely_rhythms(seen: Observation, tolerance: Tolerance) -> List<Rhythm> {
 
     var is_settled = false
     for phases in estimates(seen, phase_count, tolerance) {
-      split = name_cycle(phases, seen, tolerance) else continue
+      split = name_cycle(phases, splits, seen, tolerance) else continue
+      is_settled = was_seen_twice(split.ranked_by.phases, seen, tolerance)
       splits.push(split)
-      is_settled = was_seen_twice(phases, seen, tolerance)
     }
 
     if is_settled { break }
@@ -100,17 +100,21 @@ fn was_seen_twice(phases: [Int], seen: Observation, tolerance: Tolerance) -> Boo
 }
 
 // Takes the first proposal that fits in either of its ways, and keeps each way that does.
-fn name_cycle(phases: [Int], seen: Observation, tolerance: Tolerance) -> Split? {
+fn name_cycle(phases: [Int], earlier: [Split], seen: Observation, tolerance: Tolerance) -> Split? {
   claim if result is some(split) { all_fit(split.guesses, seen, tolerance) }
 
   for proposed in proposal.for_cycle(phases, seen.starts_lit, tolerance) {
     var guesses = List<Guess>()
     for shapes in [proposed.usual, proposed.rival] {
       guess = first_fit(shapes, phases, seen, tolerance) else continue
-      guesses.push(guess)
+      guesses.push(without_repeats(guess, seen, tolerance) else guess)
     }
 
     ranked_by = guesses.first() else continue
+
+    // Taking out repeats leads back to a shorter cycle, which may have its labels already.
+    guesses.retain(guess => not earlier.any(split => split.ranked_by.phases == guess.phases))
+    if not guesses.has(ranked_by) { return none }
     if proposed.is_rival_first { guesses.reverse() }
     return Split { guesses, ranked_by }
   }
@@ -130,6 +134,37 @@ fn first_fit(shapes: [Shape], phases: [Int], seen: Observation, tolerance: Toler
   }
 
   none
+}
+
+// Groups such as 2+1+2+1 become 2+1 or 1+2, if a light of any kind and period fits with those.
+fn without_repeats(guess: Guess, seen: Observation, tolerance: Tolerance) -> Guess? {
+  claim if result is some(found) { fitting.best_fit(found.rhythm, seen, tolerance) is not none }
+
+  for groups in repeated_parts(guess.rhythm.groups) {
+    for phases in estimates(seen, 2 * groups.sum(), tolerance) {
+      shapes = proposal.with_groups(groups, phases, seen.starts_lit)
+      if first_fit(shapes, phases, seen, tolerance) is some(found) { return found }
+
+      for shape in shapes {
+        shorter = Rhythm { ..guess.rhythm, kind: shape.kind, groups: shape.groups }
+        rhythm = fitting.with_any_period(shorter, seen, tolerance) else continue
+        return Guess { rhythm, phases }
+      }
+    }
+  }
+
+  none
+}
+
+// The shorter runs of groups that go round to make these, the shortest first.
+fn repeated_parts(groups: Groups) -> List<Groups> {
+  var parts = List<Groups>()
+  for size in 1..groups.size {
+    if groups.chunks(size).any(chunk => chunk != groups[..size]) { continue }
+    for first in 0..size { parts.push(copy groups[first..first + size]) }
+  }
+
+  parts
 }
 
 // Charts give round periods, so the rounder come first.

@@ -21,9 +21,7 @@ fn Step.is_likely_real(self) -> Bool { 2 * @above >= 3 * @below }
 
 // The likeliest comes first.
 pub fn for_cycle(phases: [Int], starts_lit: Bool, tolerance: Tolerance) -> List<Proposal> {
-  lit_index = if starts_lit { 0 } else { 1 }
-  lit = phases.chunks(2).map(pair => pair[lit_index])
-  dark = phases.chunks(2).map(pair => pair[1 - lit_index])
+  (lit, dark) = lit_and_dark(phases, starts_lit)
   families = likely_kinds(lit, dark)
   if lit.size == 1 {
     halves = Step { below: min(lit[0], dark[0]), above: max(lit[0], dark[0]) }
@@ -33,6 +31,17 @@ pub fn for_cycle(phases: [Int], starts_lit: Bool, tolerance: Tolerance) -> List<
   families.filter_map(kinds => {
     for_groups(kinds, if kinds.has(:occulting) { lit } else { dark }, tolerance)
   })
+}
+
+// Each kind that could have these groups, the likeliest first.
+pub fn with_groups(groups: Groups, phases: [Int], starts_lit: Bool) -> List<Shape> {
+  (lit, dark) = lit_and_dark(phases, starts_lit)
+  likely_kinds(lit, dark).flat_map(kinds => shapes(kinds, groups))
+}
+
+fn lit_and_dark(phases: [Int], starts_lit: Bool) -> (List<Int>, List<Int>) {
+  lit_index = if starts_lit { 0 } else { 1 }
+  (phases.chunks(2).map(pair => pair[lit_index]), phases.chunks(2).map(pair => pair[1 - lit_index]))
 }
 
 // The kinds whose marks are lit, and the one whose marks are dark. The likelier come first.
