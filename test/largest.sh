@@ -12,6 +12,14 @@ awk 'BEGIN { for (i = 1; i <= 100000; i++) print "on 0.5 off", (i % 100 ? 1 : 86
 "$PROGRAM" identify < watch > out
 grep -qxF 'Fl(100)86400s' out
 
+# The same watch, with one gap that may or may not part two groups.
+awk 'BEGIN {
+  for (i = 1; i <= 100000; i++) print "on 0.5 off", (i % 100 ? (i % 100 == 99 ? 1.5 : 1) : 86250.5)
+}' > uneven
+"$PROGRAM" identify < uneven > out
+grep -qxF 'Fl(99+1)86400s' out
+grep -qxF 'It could also be Fl(100)86400s.' out
+
 printf 'name,label,flash,gap\nTimed,Fl(100)86400s,0.5,1\nBare,Fl(100)86400s,,\n' > slow.csv
 "$PROGRAM" match --chart slow.csv < watch > out
 grep -qxF '2 lights fit within 0.25 s.' out
