@@ -29,7 +29,6 @@ fn misfit_of(light: Light, sighting: Sighting) -> Size? {
   if misfit <= sighting.tolerance { misfit } else { none }
 }
 
-// The closest come first.
 pub fn find(lights: [Light], sighting: Sighting) -> List<Match> {
   // A light is reported exactly when it fits, however well the others do.
   claim every index, light in lights {
@@ -42,8 +41,22 @@ pub fn find(lights: [Light], sighting: Sighting) -> List<Match> {
       })
   }
 
+  claim every found in result { found.index < lights.size }
+
+  // The closest come first, those that tie are in chart order, and none is listed twice.
+  claim every place, later in result {
+    every earlier in result[..place] {
+      earlier.index != later.index and (earlier.misfit, earlier.index) < (later.misfit, later.index)
+    }
+  }
+
   var matches = List<Match>()
   for index, light in lights {
+    invariant every found in matches { found.index < index }
+    invariant every later in 0..matches.size {
+      every earlier in 0..later { matches[earlier].index < matches[later].index }
+    }
+
     if misfit_of(light, sighting) is some(misfit) { matches.push(Match { index, misfit }) }
   }
 
