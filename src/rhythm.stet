@@ -1,4 +1,7 @@
 // What a label requires of a light's timing.
+part proofs/rhythm
+
+import ./cycle { Cycle }
 import ./label { Groups, Kind, Label }
 import ./refusal { Refusal }
 import ./seconds { Millis }
@@ -6,7 +9,8 @@ import ./seconds { Millis }
 pub const shortest_long_flash = 2000
 
 // The parts of a label that say how a light blinks. A fixed light has none.
-pub data Rhythm { kind: Kind, groups: Groups, period: Millis } where kind is not :fixed
+pub data Rhythm { kind: Kind, groups: Groups, period: Millis }
+  where kind is not :fixed and (kind is not :isophase or groups == [1])
 
 pub type Role =
   | mark   // a flash, or the eclipse of an occulting light
@@ -23,6 +27,62 @@ pub table Fault  | message: Str {
   uneven_gaps    | "the gaps inside groups have to be equal"
   blurred_groups | "the gap after a group has to be at least 1.5 times a gap inside one"
   short_rest     | "the gap that ends the period has to be the longest"
+}
+
+// The claims' definition of a timing that a label allows. It shares no code with `fault`.
+pub spec fn allows(rhythm: Rhythm, cycle: Cycle) -> Bool {
+  cycle.starts_lit == (rhythm.kind is not :occulting) and allows_phases(rhythm, cycle.phases)
+}
+
+pub spec fn allows_phases(rhythm: Rhythm, phases: [Int]) -> Bool {
+  phases.sum() == rhythm.period
+    and keeps_groups_apart(roles_of(rhythm.groups), phases)
+    and match rhythm.kind {
+      :isophase => 2 * mark_time(phases) == rhythm.period
+      :flashing | :occulting => 2 * mark_time(phases) < rhythm.period
+      :long_flashing => 2 * mark_time(phases) < rhythm.period
+        and every index, phase in phases { index % 2 == 1 or phase >= 2000 }
+      :fixed => false
+    }
+}
+
+pub spec fn mark_time(phases: [Int]) -> Int {
+  range_list(0, phases.size).sum(index => if index % 2 == 0 { phases[index] } else { 0 })
+}
+
+pub spec fn keeps_groups_apart(roles: [Role], phases: [Int]) -> Bool {
+  phases.size == roles.size and every one in 0..roles.size {
+    every other in 0..roles.size {
+      match (roles[one], roles[other]) {
+        (:gap, :gap) => phases[one] == phases[other]
+        (:gap, :pause | :rest) => 3 * phases[one] <= 2 * phases[other]
+        (:pause, :rest) => phases[one] <= phases[other]
+        else => true
+      }
+    }
+  }
+}
+
+pub spec fn roles_of(groups: Groups) -> List<Role> {
+  opaque
+
+  claim result.size == 2 * groups.sum() and is_role_pattern(result)
+
+  range_list(0, 2 * groups.sum()).map(phase => role_at(groups, phase))
+}
+
+spec fn role_at(groups: Groups, phase: Int) -> Role {
+  if phase % 2 == 0 { return :mark }
+  if phase + 1 == 2 * groups.sum() { return :rest }
+  ends_group = any count in 1..groups.size { phase + 1 == 2 * groups[..count].sum() }
+  if ends_group { :pause } else { :gap }
+}
+
+// Every other phase is a mark, and only the last is a rest.
+pub spec fn is_role_pattern(roles: [Role]) -> Bool {
+  roles.size >= 2 and every index, role in roles {
+    (role is :mark) == (index % 2 == 0) and (role is :rest) == (index == roles.size - 1)
+  }
 }
 
 // Returns none for a fixed light.
@@ -42,9 +102,22 @@ pub fn Rhythm.starts_lit(self) -> Bool { @kind is not :occulting }
 
 // The role of each phase of the cycle.
 pub fn Rhythm.roles(self) -> List<Role> {
+  claim result == roles_of(@groups)
+
   var roles = List<Role>()
   for index, size in @groups {
-    for _ in 1..size { roles.extend([:mark, :gap]) }
+    invariant roles.size == 2 * @groups[..index].sum()
+    invariant every phase, role in roles { role == role_at(@groups, phase) }
+
+    proof roles_in_group(@groups, index)
+
+    for mark in 1..size {
+      invariant roles.size == 2 * (@groups[..index].sum() + mark - 1)
+      invariant every phase, role in roles { role == role_at(@groups, phase) }
+
+      roles.extend([:mark, :gap])
+    }
+
     roles.extend([:mark, if index + 1 < @groups.size { :pause } else { :rest }])
   }
 
@@ -56,11 +129,16 @@ pub fn shortest_pause(gap: Int) -> Int { (3 * gap).ceil_div(2) }
 
 // Says why these phases, which fill one period, aren't a light of this rhythm.
 pub fn Rhythm.fault(self, phases: [Millis]) -> Fault? {
+  claim if phases.sum() == @period { (result is none) == allows_phases(self, phases) }
+
   roles = @roles()
   marks = with_role(phases, roles, :mark)
   gaps = with_role(phases, roles, :gap)
   pauses = with_role(phases, roles, :pause)
   rest = phases[phases.size - 1]
+  proof picked_marks(phases, roles, phases.size)
+  prove marks.sum() == mark_time(phases)
+  prove roles[phases.size - 1] is :rest
 
   if @kind is :isophase {
     return if marks.sum() == rest { none } else { :unequal_halves }
@@ -89,11 +167,30 @@ pub fn Rhythm.fault(self, phases: [Millis]) -> Fault? {
 // Picks from a list that has an item for each phase.
 pub fn with_role<T: Copy>(items: [T], roles: [Role], role: Role) -> List<T> {
   require items.size == roles.size
+  claim identical(result, picks(items, roles, role, items.size))
 
   var picked = List<T>()
   for index, item in items {
+    invariant identical(picked, picks(items, roles, role, index))
+
     if roles[index] == role { picked.push(item) }
   }
 
   picked
+}
+
+// Those of the first `count` items that have the role.
+spec fn picks<T: Exact>(items: [T], roles: [Role], role: Role, count: Int) -> List<T> {
+  require 0 <= count <= items.size, items.size == roles.size
+  claim every index in 0..count {
+    roles[index] != role or any item in result { identical(item, items[index]) }
+  }
+
+  claim every item in result {
+    any index in 0..count { roles[index] == role and identical(item, items[index]) }
+  }
+
+  if count == 0 { return [] }
+  earlier = picks(items, roles, role, count - 1)
+  if roles[count - 1] == role { earlier + [items[count - 1]] } else { earlier }
 }

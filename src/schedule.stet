@@ -1,7 +1,7 @@
 // Lays out a rhythm's phases, from the lengths that were supplied and usual ones for the others.
 import ./cycle { Cycle }
 import ./refusal { Refusal }
-import ./rhythm { Rhythm, shortest_long_flash }
+import ./rhythm { Rhythm, allows, shortest_long_flash }
 import ./seconds { Millis }
 
 // Each list is empty if nothing was supplied, and one length stands for them all.
@@ -48,6 +48,7 @@ spec fn is_used(supplied: [Millis], phases: [Millis]) -> Bool {
 
 pub fn lay_out(rhythm: Rhythm, lengths: Lengths) -> Cycle {
   claim if succeeds { result.phases.sum() == rhythm.period }
+  claim if succeeds { allows(rhythm, result) }
 
   // Every flash or eclipse has the length that was supplied for it.
   claim if succeeds {
