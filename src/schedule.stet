@@ -1,7 +1,9 @@
 // Lays out a rhythm's phases, from the lengths that were supplied and usual ones for the others.
+part proofs/schedule
+
 import ./cycle { Cycle }
 import ./refusal { Refusal }
-import ./rhythm { Rhythm, allows, shortest_long_flash }
+import ./rhythm { Rhythm, Role, allows, roles_of, shortest_long_flash }
 import ./seconds { Millis }
 
 // Each list is empty if nothing was supplied, and one length stands for them all.
@@ -46,6 +48,28 @@ spec fn is_used(supplied: [Millis], phases: [Millis]) -> Bool {
   }
 }
 
+// A single length is for every gap inside a group, if there are any. Otherwise each is for what
+// follows the next mark.
+spec fn are_gaps_used(supplied: [Millis], roles: [Role], phases: [Millis]) -> Bool {
+  if supplied.size == 1 and roles.has(:gap) {
+    every index, role in roles { role is not :gap or phases.get(index) == supplied[0] }
+  } else {
+    every index, gap in supplied { phases.get(2 * index + 1) == gap }
+  }
+}
+
+// Whether the lengths give this cycle's marks, and each of the times between them.
+spec fn spells_out(lengths: Lengths, cycle: Cycle) -> Bool {
+  count = cycle.phases.size / 2
+  marks = if cycle.starts_lit { lengths.flashes } else { lengths.eclipses }
+  others = if cycle.starts_lit { lengths.eclipses } else { lengths.flashes }
+  (marks.size == 1 or marks.size == count)
+    and is_used(marks, cycle.phases)
+    and others.size == 0
+    and count - 1 <= lengths.gaps.size <= count
+    and every index, gap in lengths.gaps { cycle.phases[2 * index + 1] == gap }
+}
+
 pub fn lay_out(rhythm: Rhythm, lengths: Lengths) -> Cycle {
   claim if succeeds { result.phases.sum() == rhythm.period }
   claim if succeeds { allows(rhythm, result) }
@@ -58,10 +82,36 @@ pub fn lay_out(rhythm: Rhythm, lengths: Lengths) -> Cycle {
   claim if succeeds and not lengths.flashes.is_empty() { result.starts_lit }
   claim if succeeds and not lengths.eclipses.is_empty() { not result.starts_lit }
 
+  claim if succeeds {
+    are_gaps_used(lengths.gaps, roles_of(rhythm.groups), result.phases)
+  }
+
+  // Lengths that the label allows aren't refused.
+  claim every wanted: Cycle {
+    if allows(rhythm, wanted) and spells_out(lengths, wanted) { succeeds and result == wanted }
+  }
+
   marks = choose_marks(rhythm, lengths)
   gaps = choose_gaps(rhythm, marks, lengths.gaps)
   leading =
     List.filled_by(2 * marks.size - 1, i => if i % 2 == 0 { marks[i / 2] } else { gaps[i / 2] })
+
+  prove every wanted: Cycle {
+    if allows(rhythm, wanted) and spells_out(lengths, wanted) {
+      leading + [wanted.phases[leading.size]] == wanted.phases
+        and leading.sum() + wanted.phases[leading.size] == rhythm.period
+        and (gaps.size != marks.size or marks.sum() + gaps.sum() == rhythm.period)
+    }
+  } by {
+    prove leading == wanted.phases[..leading.size]
+    if gaps.size == marks.size { sum_by_turns(marks, gaps, wanted.phases, marks.size) }
+  }
+
+  prove if gaps.size == marks.size {
+    leading.sum() + gaps[gaps.size - 1] == marks.sum() + gaps.sum()
+  } by {
+    sum_by_turns(marks, gaps, leading, marks.size - 1)
+  }
 
   total = marks.sum() + gaps.sum()
   if gaps.size == marks.size and total != rhythm.period {
@@ -109,7 +159,21 @@ fn usual_mark(rhythm: Rhythm) -> Millis {
 
 // Returns what follows each mark. The last is left out unless it was supplied.
 fn choose_gaps(rhythm: Rhythm, marks: [Millis], supplied: [Millis]) -> List<Millis> {
+  require marks.size == rhythm.groups.sum()
+  claim if marks.size - 1 <= supplied.size <= marks.size {
+    succeeds and result == supplied
+  } else {
+    if succeeds {
+      result.size == marks.size - 1 and supplied.size <= 1 and every gap in supplied {
+        roles_of(rhythm.groups).has(:gap) and every index, length in result {
+          roles_of(rhythm.groups)[2 * index + 1] is not :gap or length == gap
+        }
+      }
+    }
+  }
+
   roles = rhythm.roles().filter(role => role is :gap | :pause)
+  proof spaces_in_turn(roles_of(rhythm.groups), marks.size)
   if supplied.size == roles.size or supplied.size == marks.size { return copy supplied }
 
   inner_count = roles.count(role => role is :gap)
