@@ -11,6 +11,13 @@ const lit_cell = "█"
 const dark_cell = "·"
 
 pub fn draw(light: Label, lengths: Lengths) -> Text {
+  // What's drawn has every phase of the cycle that the supplied lengths make.
+  claim if rhythm_of(light) returns some(beat) {
+    if schedule.lay_out(beat, lengths) returns laid_out {
+      succeeds and result.bytes.contains(runs(laid_out, laid_out.phases.size))
+    }
+  }
+
   rhythm = rhythm_of(light) else {
     lengths.check_for_fixed_light()
     return "{light.code()}\n\n{lit_cell.repeat(bar_width)}\nalways lit\n"
@@ -26,12 +33,29 @@ pub fn draw(light: Label, lengths: Lengths) -> Text {
 fn width(phase: Millis, period: Millis) -> Int {
   claim result >= 1  // No phase is too short to see.
 
+  // It's within half a cell of its share of the bar, unless that would hide it.
+  claim 2 * (phase * bar_width - result * period) <= period
+  claim 2 * (result * period - phase * bar_width) <= period or result == 1
+
   max(1, (phase * bar_width + period / 2) / period)
 }
 
+// The first `count` phases, each as a run of one cell or more.
+spec fn runs(cycle: Cycle, count: Int) -> [u8] {
+  require 0 <= count <= cycle.phases.size
+
+  if count == 0 { return [] }
+  cell = if (count % 2 == 1) == cycle.starts_lit { "█" } else { "·" }
+  runs(cycle, count - 1) + cell.repeat(width(cycle.phases[count - 1], cycle.period)).bytes
+}
+
 fn bar(cycle: Cycle) -> Text {
+  claim result.bytes == runs(cycle, cycle.phases.size)
+
   var cells = ""
   for index, phase in cycle.phases {
+    invariant cells.bytes == runs(cycle, index)
+
     cell = if cycle.is_lit(index) { lit_cell } else { dark_cell }
     cells += cell.repeat(width(phase, cycle.period))
   }

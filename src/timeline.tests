@@ -31,3 +31,39 @@ test "the bar shows every phase, however short" (
   runs.dedup()
   expect runs.size == drawn.phases.size
 }
+
+type Length = Int where 1 <= it <= 3000
+
+test "a timeline lists and draws the lengths that were supplied" (
+  is_occulting: Bool,
+  marks: [Length; 3],
+  gap: Length,
+  spare: u16,
+) {
+  rest = 2 * gap + marks.sum() + spare
+  phases: List<Int> = [marks[0], gap, marks[1], 2 * gap, marks[2], rest]
+  period = seconds.show(phases.sum())
+  supplied: List<Millis> = [marks[0], marks[1], marks[2]]
+  text = if is_occulting {
+    draw(parse("Oc(2+1){period}s"), Lengths { eclipses: supplied, gaps: [gap, 2 * gap] })
+  } else {
+    draw(parse("Fl(2+1){period}s"), Lengths { flashes: supplied, gaps: [gap, 2 * gap] })
+  }
+
+  lines = text.lines()
+  var cells = lines[2].char_list(), lit = 0
+  cells.dedup()
+  expect cells.size == 6 and lines.size == 14
+  for index, phase in phases {
+    is_lit = (index % 2 == 1) == is_occulting
+    if is_lit { lit += phase }
+    times =
+      [phases[..index].sum(), phases[..index + 1].sum(), phase].map(time => seconds.show(time))
+    expect cells[index] == if is_lit { '█' } else { '·' }
+    expect lines[6 + index].words().list().join(" ")
+      == "{if is_lit { "light" } else { "dark" }} {times.join(" ")}"
+  }
+
+  expect lines[13]
+    == "{seconds.show(lit)} s light + {seconds.show(phases.sum() - lit)} s dark = {period} s"
+}
