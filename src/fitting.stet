@@ -1,7 +1,12 @@
 // A label gives no flash lengths. This finds the ones that best explain an observation.
+part proofs/solve
+
 import ./cycle { Cycle }
 import ./observation { Observation, Window, fits }
-import ./rhythm { Rhythm, Role, shortest_long_flash, shortest_pause, with_role }
+import ./rhythm {
+  Rhythm, Role, allows_phases, is_role_pattern, keeps_groups_apart, mark_time, picked_marks,
+  roles_of, shortest_long_flash, shortest_pause, with_role,
+}
 import ./seconds { Millis, Tolerance, max_millis }
 
 pub data Fit { cycle: Cycle, misfit: Size }
@@ -94,47 +99,123 @@ fn propose(rhythm: Rhythm, starts_lit: Bool, windows: [Window], slack: Int) -> C
   none
 }
 
+spec fn lie_within(phases: [Int], windows: [Window]) -> Bool {
+  phases.size == windows.size
+    and every index, phase in phases { windows[index].shortest <= phase <= windows[index].longest }
+}
+
+spec fn is_solution(rhythm: Rhythm, windows: [Window], phases: [Int]) -> Bool {
+  allows_phases(rhythm, phases) and lie_within(phases, windows)
+}
+
+// Each phase has a role and a window, and no window lets it vanish or a long flash be short.
+spec fn is_posed(rhythm: Rhythm, roles: [Role], windows: [Window]) -> Bool {
+  roles == roles_of(rhythm.groups)
+    and windows.size == roles.size
+    and every index, window in windows {
+      window.shortest
+        >= if rhythm.kind is :long_flashing and index % 2 == 0 { shortest_long_flash } else { 1 }
+    }
+}
+
 // Finds a length for each phase, inside its window, so that together they make the rhythm.
 fn solve(rhythm: Rhythm, roles: [Role], windows: [Window]) -> List<Int>? {
+  proved require is_posed(rhythm, roles, windows)
+  claim if result is some(found) { is_solution(rhythm, windows, found) }
+  claim if result is none {
+    every cycle: Cycle { not is_solution(rhythm, windows, cycle.phases) }
+  }
+
   if rhythm.kind is :isophase {
     halves = List.filled(2, rhythm.period / 2)
+    proof halves_are_equal(rhythm, halves)
+    prove every cycle: Cycle {
+      if allows_phases(rhythm, cycle.phases) {
+        rhythm.period % 2 == 0
+          and cycle.phases.size == 2
+          and cycle.phases[0] == halves[0]
+          and cycle.phases[1] == halves[1]
+      }
+    } by {
+      halves_are_equal(rhythm, cycle.phases)
+    }
+
     return if rhythm.period % 2 == 0 and are_inside(halves, windows) { halves } else { none }
   }
 
   // Marks have to take under half of the period, so every other phase is stretched before them.
   // Gaps go first, since they set how short the pauses can be.
-  var gap = 0
-  if with_role(windows, roles, :gap).map(window => window.shortest).max() is some(shortest_gap) {
-    gap = first_where(shortest_gap, rhythm.period, length => {
-      not has_room(shortest_phases(roles, windows, length + 1), windows, rhythm.period)
-    })
+  gap = widest_gap(roles, windows, rhythm.period)
+  var phases = shortest_phases(roles, windows, gap)
+  spec least = phases
+  prove every cycle: Cycle {
+    if is_solution(rhythm, windows, cycle.phases) {
+      has_room_for(roles, windows, gap, rhythm.period) and starts_well(roles, least, cycle.phases)
+    }
+  } by {
+    widest_gap_has_room(rhythm, roles, windows, gap, cycle.phases)
   }
 
-  var phases = shortest_phases(roles, windows, gap)
   if not has_room(phases, windows, rhythm.period) { return none }
 
-  var spare = rhythm.period - phases.sum()
-  for stretched in [Role.rest, Role.pause, Role.mark] {
-    for index, role in roles {
-      if role != stretched { continue }
-      ceiling = if role is :pause { phases[phases.size - 1] } else { rhythm.period }
-      extra = min(spare, min(windows[index].longest, ceiling) - phases[index])
-      phases[index] += extra
-      spare -= extra
+  proof least_keeps_groups_apart(roles, windows, gap)
+  stretch(edit phases, roles, windows, :rest, rhythm.period)
+  spec with_rest = phases
+  stretch(edit phases, roles, windows, :pause, rhythm.period)
+  spec with_pauses = phases
+  stretch(edit phases, roles, windows, :mark, rhythm.period)
+
+  prove every cycle: Cycle {
+    if is_solution(rhythm, windows, cycle.phases) {
+      phases.sum() == rhythm.period and 2 * mark_time(phases) < rhythm.period
     }
+  } by {
+    stretching_is_best(
+      roles, windows, rhythm.period, least, with_rest, with_pauses, phases, cycle.phases,
+    )
   }
 
-  if spare == 0 and 2 * with_role(phases, roles, :mark).sum() < rhythm.period {
+  proof picked_marks(phases, roles, phases.size)
+  prove phases[..phases.size] == phases
+
+  if phases.sum() == rhythm.period and 2 * with_role(phases, roles, :mark).sum() < rhythm.period {
     phases
   } else {
     none
   }
 }
 
+// The longest that the gaps inside groups can be, if any length leaves room for the other phases.
+fn widest_gap(roles: [Role], windows: [Window], period: Millis) -> Int {
+  require windows.size == roles.size
+  claim is_widest_gap(roles, windows, result, period)
+
+  shortest = with_role(windows, roles, :gap).map(window => window.shortest).max() else return 0
+  prove any index, role in roles { role is :gap and windows[index].shortest == shortest }
+  prove every index, role in roles { role is not :gap or windows[index].shortest <= shortest }
+  gap = first_where(shortest, period, length => not leaves_room(roles, windows, length + 1, period))
+  prove gap == shortest or has_room_for(roles, windows, gap, period)
+  prove gap >= period or not has_room_for(roles, windows, gap + 1, period)
+  gap
+}
+
+fn leaves_room(roles: [Role], windows: [Window], gap: Int, period: Millis) -> Bool {
+  require windows.size == roles.size
+  claim result == has_room_for(roles, windows, gap, period)
+
+  has_room(shortest_phases(roles, windows, gap), windows, period)
+}
+
 // The least that each phase can last, if the gaps inside groups have this length.
 fn shortest_phases(roles: [Role], windows: [Window], gap: Int) -> List<Int> {
+  require windows.size == roles.size
+  claim result == least_phases(roles, windows, gap)
+
   var phases = List<Int>(), longest_pause = shortest_pause(gap)
   for index, role in roles {
+    invariant longest_pause == least_rest(roles, windows, gap, index) and phases.size == index
+    invariant every done, phase in phases { phase == least_phase(roles, windows, gap, done) }
+
     length = match role {
       :mark => windows[index].shortest
       :gap => gap
@@ -149,6 +230,45 @@ fn shortest_phases(roles: [Role], windows: [Window], gap: Int) -> List<Int> {
   phases
 }
 
+// Lengthens the phases that have one role, until they can't grow or the period is full.
+fn stretch(
+  edit phases: List<Int>,
+  roles: [Role],
+  windows: [Window],
+  stretched: Role,
+  period: Millis,
+) {
+  proved require stretched is not :gap and is_partial(roles, windows, phases, period)
+  claim is_partial(roles, windows, phases, period)
+  claim is_stretched(roles, windows, stretched, period, old phases, phases)
+
+  ceiling = if stretched is :pause { phases[phases.size - 1] } else { period }
+  var spare = period - phases.sum()
+  spec before = phases
+  prove roles[roles.size - 1] is :rest
+  prove every phase in phases { phase >= 1 }
+  prove every phase in phases { phase <= phases.sum() }
+  prove every index, role in roles { role != stretched or phases[index] <= ceiling }
+  for index, role in roles {
+    invariant phases.size == roles.size
+      and 0 <= spare <= period - before.sum()
+      and spare == period - phases.sum()
+    invariant every at, phase in phases {
+      if at < index and roles[at] == stretched and before.sum() < period {
+        before[at] <= phase <= min(windows[at].longest, ceiling)
+          and (spare == 0 or phase == min(windows[at].longest, ceiling))
+      } else {
+        phase == before[at]
+      }
+    }
+
+    if role != stretched { continue }
+    extra = min(spare, min(windows[index].longest, ceiling) - phases[index])
+    phases[index] += extra
+    spare -= extra
+  }
+}
+
 fn has_room(phases: [Int], windows: [Window], period: Millis) -> Bool {
   are_inside(phases, windows) and phases.sum() <= period
 }
@@ -160,8 +280,16 @@ fn are_inside(phases: [Int], windows: [Window]) -> Bool {
 // The first number from `low` that passes, by binary search. Those from `high` on are taken to
 // pass.
 fn first_where(low: Int, high: Int, passes: fn(Int) -> Bool) -> Int {
+  claim low <= result <= max(low, high)
+  claim result == low or not passes(result - 1)
+  claim result >= high or passes(result)
+
   var from = low, to = high
   while from < to {
+    invariant low <= from <= max(low, to) and to <= high and (low >= high or from <= to)
+    invariant from == low or not passes(from - 1)
+    invariant to == high or (from <= to and passes(to))
+
     middle = from + (to - from) / 2
     if passes(middle) { to = middle } else { from = middle + 1 }
   }

@@ -18,7 +18,7 @@ proof fn roles_in_group(groups: Groups, index: Int) {
   }
 }
 
-proof fn picked_marks(phases: [Int], roles: [Role], count: Int) {
+pub proof fn picked_marks(phases: [Int], roles: [Role], count: Int) {
   require 0 <= count <= phases.size, phases.size == roles.size, is_role_pattern(roles)
   claim picks(phases, roles, :mark, count).sum() == mark_time(phases[..count])
 

@@ -1,0 +1,222 @@
+// Why `solve` finds a timing whenever there is one. Take any solution. The widest gap is at least
+// as long as its gaps, and stretching then leaves the marks no more time than it does.
+part of fitting
+
+// The least that the rest can last, given the gap and the pauses among the first `count` phases.
+spec fn least_rest(roles: [Role], windows: [Window], gap: Int, count: Int) -> Int {
+  require 0 <= count <= roles.size, windows.size == roles.size
+  claim 2 * result >= 3 * gap
+  claim every index in 0..count {
+    roles[index] is not :pause or result >= windows[index].shortest
+  }
+
+  claim result == (3 * gap).ceil_div(2)
+    or any index in 0..count { roles[index] is :pause and result == windows[index].shortest }
+
+  if count == 0 { return (3 * gap).ceil_div(2) }
+  earlier = least_rest(roles, windows, gap, count - 1)
+  if roles[count - 1] is :pause { max(earlier, windows[count - 1].shortest) } else { earlier }
+}
+
+spec fn least_phase(roles: [Role], windows: [Window], gap: Int, index: Int) -> Int {
+  require 0 <= index < roles.size, windows.size == roles.size
+
+  match roles[index] {
+    :mark => windows[index].shortest
+    :gap => gap
+    :pause => max(windows[index].shortest, (3 * gap).ceil_div(2))
+    :rest => max(windows[index].shortest, least_rest(roles, windows, gap, index))
+  }
+}
+
+spec fn least_phases(roles: [Role], windows: [Window], gap: Int) -> List<Int> {
+  opaque
+
+  require windows.size == roles.size
+  claim result.size == roles.size
+  claim every index, phase in result { phase == least_phase(roles, windows, gap, index) }
+
+  range_list(0, roles.size).map(index => least_phase(roles, windows, gap, index))
+}
+
+spec fn has_room_for(roles: [Role], windows: [Window], gap: Int, period: Int) -> Bool {
+  require windows.size == roles.size
+
+  least = least_phases(roles, windows, gap)
+  lie_within(least, windows) and least.sum() <= period
+}
+
+// What a binary search gives, without supposing that a wider gap needs more room.
+spec fn is_widest_gap(roles: [Role], windows: [Window], gap: Int, period: Int) -> Bool {
+  require windows.size == roles.size
+
+  if not roles.has(:gap) { return gap == 0 }
+  is_shortest = any index, role in roles { role is :gap and windows[index].shortest == gap }
+  (is_shortest or has_room_for(roles, windows, gap, period))
+    and (gap >= period or not has_room_for(roles, windows, gap + 1, period))
+    and every index, role in roles { role is not :gap or windows[index].shortest <= gap }
+}
+
+// A timing that may not fill the period yet.
+spec fn is_partial(roles: [Role], windows: [Window], phases: [Int], period: Int) -> Bool {
+  is_role_pattern(roles)
+    and keeps_groups_apart(roles, phases)
+    and lie_within(phases, windows)
+    and phases.sum() <= period
+    and every window in windows { window.shortest >= 1 }
+}
+
+spec fn is_stretched(
+  roles: [Role],
+  windows: [Window],
+  stretched: Role,
+  period: Int,
+  before: [Int],
+  after: [Int],
+) -> Bool {
+  roles.size >= 1
+    and before.size == roles.size
+    and after.size == roles.size
+    and windows.size == roles.size
+    and before.sum() <= after.sum() <= period
+    and every index, role in roles {
+      if role != stretched or before.sum() == period {
+        after[index] == before[index]
+      } else {
+        after.sum() == period
+          or after[index] == min(
+            windows[index].longest,
+            if role is :pause { before[before.size - 1] } else { period },
+          )
+      }
+    }
+}
+
+// Its marks are no longer than the solution's, and its gaps are no shorter.
+spec fn starts_well(roles: [Role], least: [Int], solution: [Int]) -> Bool {
+  least.size == roles.size and solution.size == roles.size and every index, role in roles {
+    (role is not :mark or least[index] <= solution[index])
+      and (role is not :gap or least[index] >= solution[index])
+  }
+}
+
+proof fn halves_are_equal(rhythm: Rhythm, phases: [Int]) {
+  require rhythm.kind is :isophase
+  claim allows_phases(rhythm, phases)
+    == (phases.size == 2 and 2 * phases[0] == rhythm.period and phases[1] == phases[0])
+
+  prove roles_of(rhythm.groups).size == 2
+
+  if phases.size == 2 {
+    prove range_list(0, 2) == [0, 1]
+    prove mark_time(phases) == phases[0] and phases.sum() == phases[0] + phases[1]
+  }
+}
+
+proof fn least_keeps_groups_apart(roles: [Role], windows: [Window], gap: Int) {
+  require is_role_pattern(roles), windows.size == roles.size
+  claim keeps_groups_apart(roles, least_phases(roles, windows, gap))
+}
+
+proof fn shorter_gap_has_room(
+  roles: [Role],
+  windows: [Window],
+  gap: Int,
+  period: Int,
+  solution: [Int],
+) {
+  require is_partial(roles, windows, solution, period), roles.has(:gap) or gap == 0
+  require every index, role in roles {
+    role is not :gap or windows[index].shortest <= gap <= solution[index]
+  }
+
+  claim has_room_for(roles, windows, gap, period)
+
+  least = least_phases(roles, windows, gap)
+  prove every index, role in roles { role is :mark | :gap or 3 * gap <= 2 * solution[index] }
+  prove every index, phase in least { windows[index].shortest <= phase <= solution[index] }
+  sums_compare(least, solution)
+}
+
+proof fn widest_gap_has_room(
+  rhythm: Rhythm,
+  roles: [Role],
+  windows: [Window],
+  gap: Int,
+  solution: [Int],
+) {
+  require is_posed(rhythm, roles, windows), is_solution(rhythm, windows, solution)
+  require is_widest_gap(roles, windows, gap, rhythm.period)
+  claim has_room_for(roles, windows, gap, rhythm.period)
+  claim starts_well(roles, least_phases(roles, windows, gap), solution)
+
+  if roles.find(:gap) is some(index) {
+    prove every phase in solution { phase >= 1 }
+    prove solution[index] <= solution.sum()
+    if gap < solution[index] {
+      shorter_gap_has_room(roles, windows, gap + 1, rhythm.period, solution)
+    }
+
+    if gap == solution[index] {
+      shorter_gap_has_room(roles, windows, gap, rhythm.period, solution)
+    }
+  } else {
+    shorter_gap_has_room(roles, windows, gap, rhythm.period, solution)
+  }
+}
+
+proof fn stretching_is_best(
+  roles: [Role],
+  windows: [Window],
+  period: Int,
+  least: [Int],
+  with_rest: [Int],
+  with_pauses: [Int],
+  with_marks: [Int],
+  solution: [Int],
+) {
+  require is_partial(roles, windows, solution, period), solution.sum() == period
+  require starts_well(roles, least, solution)
+  require is_stretched(roles, windows, :rest, period, least, with_rest)
+  require is_stretched(roles, windows, :pause, period, with_rest, with_pauses)
+  require is_stretched(roles, windows, :mark, period, with_pauses, with_marks)
+  claim with_marks.sum() == period and mark_time(with_marks) <= mark_time(solution)
+
+  if with_pauses.sum() == period {
+    // The marks are still as short as they can be.
+    sums_compare(with_marks, solution)
+  } else {
+    prove every phase in solution { phase >= 1 }
+    prove every phase in solution { phase <= solution.sum() }
+    prove roles[roles.size - 1] is :rest and with_rest[roles.size - 1] >= solution[roles.size - 1]
+
+    // Every other phase is as long as it can be.
+    prove every index, phase in solution { index % 2 == 0 or phase <= with_marks[index] }
+    sums_compare(solution, with_marks)
+  }
+}
+
+proof fn sums_compare(lower: [Int], upper: [Int]) {
+  require lower.size == upper.size
+
+  spec has_shorter_marks = every index, phase in lower { index % 2 == 1 or phase <= upper[index] }
+  spec has_shorter_spaces = every index, phase in lower { index % 2 == 0 or phase <= upper[index] }
+  claim if has_shorter_marks { mark_time(lower) <= mark_time(upper) }
+  claim if has_shorter_spaces {
+    lower.sum() - mark_time(lower) <= upper.sum() - mark_time(upper)
+  }
+
+  if lower.size > 0 {
+    sums_compare(lower[..lower.size - 1], upper[..upper.size - 1])
+    last_mark_adds(lower)
+    last_mark_adds(upper)
+  }
+}
+
+proof fn last_mark_adds(phases: [Int]) {
+  require phases.size > 0
+
+  spec last = phases.size - 1
+  claim mark_time(phases)
+    == mark_time(phases[..last]) + if last % 2 == 0 { phases[last] } else { 0 }
+}
