@@ -1,36 +1,64 @@
 // A label gives no flash lengths. This finds the ones that best explain an observation.
 part proofs/solve
 
+part proofs/fitting
+
 import ./cycle { Cycle }
-import ./observation { Observation, Window, fits }
+import ./observation { Observation, Window, are_windows, fits, fits_windows, windows_decide_fit }
 import ./rhythm {
-  Rhythm, Role, allows_phases, is_role_pattern, keeps_groups_apart, mark_time, picked_marks,
+  Rhythm, Role, allows, allows_phases, is_role_pattern, keeps_groups_apart, mark_time, picked_marks,
   roles_of, shortest_long_flash, shortest_pause, with_role,
 }
 import ./seconds { Millis, Tolerance, max_millis }
 
 pub data Fit { cycle: Cycle, misfit: Size }
 
+// Whether any timing that the rhythm allows is within the tolerance of the readings.
+pub spec fn could_make(rhythm: Rhythm, seen: Observation, tolerance: Int) -> Bool {
+  opaque
+
+  any cycle: Cycle { allows(rhythm, cycle) and fits(seen, cycle, tolerance) }
+}
+
 // Returns none if no light of this rhythm is within the tolerance.
 pub fn best_fit(rhythm: Rhythm, seen: Observation, tolerance: Tolerance) -> Fit? {
+  claim (result is not none) == could_make(rhythm, seen, tolerance)
   claim if result is some(fit) {
-    fits(seen, fit.cycle, tolerance)
-      and fit.cycle.period == rhythm.period
-      and rhythm.fault(fit.cycle.phases) is none
+    allows(rhythm, fit.cycle) and fits(seen, fit.cycle, fit.misfit) and fit.misfit <= tolerance
+  }
+
+  // No timing is closer.
+  claim if result is some(fit) {
+    every slack in 0..=tolerance { could_make(rhythm, seen, slack) == (slack >= fit.misfit) }
   }
 
   phase_count = 2 * rhythm.groups.sum()
+  prove every cycle: Cycle {
+    if allows(rhythm, cycle) { cycle.phases.size == phase_count }
+  }
+
   if seen.readings.size < phase_count { return none }
 
   windows = seen.windows(phase_count)
+  proof windows_decide_rhythm(rhythm, seen, windows, tolerance)
   if propose(rhythm, seen.starts_lit, windows, tolerance) is none { return none }
-  least =
+  misfit =
     first_where(0, tolerance, slack => propose(rhythm, seen.starts_lit, windows, slack) is not none)
-  cycle = propose(rhythm, seen.starts_lit, windows, least) else panic("the search found this fit")
+  cycle = propose(rhythm, seen.starts_lit, windows, misfit) else panic("the search found this fit")
+  prove fits(seen, cycle, misfit) by { windows_decide_fit(seen, windows, cycle, misfit) }
+  prove could_make(rhythm, seen, misfit)
+  prove if misfit > 0 { not could_make(rhythm, seen, misfit - 1) } by {
+    windows_decide_rhythm(rhythm, seen, windows, misfit - 1)
+  }
 
-  // The search isn't proved, so its answer is checked.
-  misfit = seen.misfit(cycle) else panic("the readings cover the cycle")
-  if misfit > tolerance or rhythm.fault(cycle.phases) is not none { panic("the fit is wrong") }
+  prove every slack in 0..=tolerance { could_make(rhythm, seen, slack) == (slack >= misfit) } by {
+    if slack < misfit {
+      more_slack_fits(rhythm, seen, slack, misfit - 1)
+    } else {
+      more_slack_fits(rhythm, seen, misfit, slack)
+    }
+  }
+
   Fit { cycle, misfit }
 }
 
@@ -75,6 +103,14 @@ fn allowed_lengths(
   first_mark: Size,
   slack: Int,
 ) -> List<Window> {
+  proved require roles == roles_of(rhythm.groups), windows.size == roles.size
+  claim is_posed(rhythm, roles, result)
+  claim every cycle: Cycle {
+    if allows(rhythm, cycle) {
+      lie_within(cycle.phases, result) == fits_windows(windows, cycle, first_mark, slack)
+    }
+  }
+
   List.filled_by(roles.size, phase => {
     window = windows[(first_mark + phase) % windows.size]
     is_long = rhythm.kind is :long_flashing and roles[phase] is :mark
@@ -85,15 +121,52 @@ fn allowed_lengths(
   })
 }
 
+spec fn fits_somewhere(cycle: Cycle, starts_lit: Bool, windows: [Window], slack: Int) -> Bool {
+  any first in 0..cycle.phases.size {
+    cycle.is_lit(first) == starts_lit and fits_windows(windows, cycle, first, slack)
+  }
+}
+
+spec fn can_propose(rhythm: Rhythm, starts_lit: Bool, windows: [Window], slack: Int) -> Bool {
+  opaque
+
+  any cycle: Cycle {
+    allows(rhythm, cycle) and fits_somewhere(cycle, starts_lit, windows, slack)
+  }
+}
+
 // Tries each phase that the watch could have begun in.
 fn propose(rhythm: Rhythm, starts_lit: Bool, windows: [Window], slack: Int) -> Cycle? {
+  require windows.size == 2 * rhythm.groups.sum()
+  claim if result is some(found) {
+    allows(rhythm, found) and fits_somewhere(found, starts_lit, windows, slack)
+  }
+
+  claim (result is not none) == can_propose(rhythm, starts_lit, windows, slack)
+
   roles = rhythm.roles()
-  for first_mark in earliest_mark(rhythm, starts_lit)..windows.size by 2 {
+  for pair in 0..windows.size / 2 {
+    invariant every cycle: Cycle {
+      every first in 0..2 * pair {
+        if allows(rhythm, cycle) and cycle.is_lit(first) == starts_lit {
+          not fits_windows(windows, cycle, first, slack)
+        }
+      }
+    }
+
+    first_mark = 2 * pair + earliest_mark(rhythm, starts_lit)
     allowed = allowed_lengths(rhythm, roles, windows, first_mark, slack)
     phases = solve(rhythm, roles, allowed) else continue
     leading =
       phases[..phases.size - 1].map(phase => Millis.of(phase) else panic("it's part of a period"))
-    return Cycle.close(rhythm.starts_lit(), leading, rhythm.period)
+    prove leading == phases[..phases.size - 1]
+    prove leading.sum() + phases[phases.size - 1] == rhythm.period
+    closed = Cycle.close(rhythm.starts_lit(), leading, rhythm.period)
+    prove closed is some(cycle) and cycle.phases == phases
+    prove closed is some(cycle)
+      and allows(rhythm, cycle)
+      and fits_windows(windows, cycle, first_mark, slack)
+    return closed
   }
 
   none

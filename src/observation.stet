@@ -1,4 +1,6 @@
 // A student's stopwatch readings, and how far they are from a light's cycle.
+part proofs/observation
+
 import ./cycle { Cycle }
 import ./refusal { Refusal }
 import ./seconds { Millis, max_millis }
@@ -53,12 +55,40 @@ pub fn Observation.longest(self, index: Size, phase_count: Size) -> Int {
 // How long a phase can be. Readings that disagree make `shortest` the greater.
 pub data Window { shortest: Int, longest: Int }
 
+// Whether each window is the tightest that the readings of its phase give.
+pub spec fn are_windows(seen: Observation, windows: [Window]) -> Bool {
+  1 <= windows.size <= seen.readings.size and sum_up(seen, windows, seen.readings.size)
+}
+
+spec fn sum_up(seen: Observation, windows: [Window], count: Int) -> Bool {
+  require 1 <= windows.size <= seen.readings.size, 0 <= count <= seen.readings.size
+
+  size = windows.size
+  (every index in 0..count {
+    windows[index % size].shortest >= seen.readings[index]
+      and windows[index % size].longest <= seen.longest(index, size)
+  })
+    and every phase, window in windows {
+      1 <= window.shortest <= max_millis
+        and 1 <= window.longest <= max_millis
+        and (window.shortest == 1 or any index in 0..count {
+          index % size == phase and window.shortest == seen.readings[index]
+        })
+        and (window.longest == max_millis or any index in 0..count {
+          index % size == phase and window.longest == seen.longest(index, size)
+        })
+    }
+}
+
 // What the readings say of each phase of a cycle, beginning with the first that was seen.
 pub fn Observation.windows(self, phase_count: Size) -> List<Window> {
   require 1 <= phase_count <= @readings.size
+  claim result.size == phase_count and are_windows(self, result)
 
   var windows = List.filled(phase_count, Window { shortest: 1, longest: max_millis })
   for index, reading in @readings {
+    invariant windows.size == phase_count and sum_up(self, windows, index)
+
     edit window = windows[index % phase_count]
     window.shortest = max(window.shortest, reading)
     window.longest = min(window.longest, @longest(index, phase_count))
@@ -79,6 +109,14 @@ pub spec fn fits_from(seen: Observation, cycle: Cycle, start: Int, tolerance: In
 pub spec fn fits(seen: Observation, cycle: Cycle, tolerance: Int) -> Bool {
   seen.readings.size >= cycle.phases.size and any start in 0..cycle.phases.size {
     cycle.is_lit(start) == seen.starts_lit and fits_from(seen, cycle, start, tolerance)
+  }
+}
+
+// Whether each phase is near its window, if the cycle's first is in `windows[first]`.
+pub spec fn fits_windows(windows: [Window], cycle: Cycle, first: Int, tolerance: Int) -> Bool {
+  windows.size == cycle.phases.size and first >= 0 and every index, phase in cycle.phases {
+    window = windows[(first + index) % windows.size]
+    window.shortest - tolerance <= phase <= window.longest + tolerance
   }
 }
 
