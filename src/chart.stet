@@ -5,7 +5,7 @@ import ./cycle { Cycle }
 import ./label { Label }
 import ./label_parser
 import ./refusal { Refusal }
-import ./rhythm { Rhythm, rhythm_of }
+import ./rhythm { Rhythm, allows, is_rhythm_of, rhythm_of }
 import ./schedule { Lengths }
 import ./seconds
 
@@ -22,7 +22,20 @@ data Row { name: Text, label: Text, flash: Text?, eclipse: Text?, gap: Text? }
 
 Row is csv.Csv
 
+// Whether the timing that a light is matched by is one of the label that it's listed with.
+spec fn agrees(light: Label, timing: Timing) -> Bool {
+  match timing {
+    :steady => light.kind is :fixed
+    :known(cycle) => any rhythm: Rhythm { is_rhythm_of(rhythm, light) and allows(rhythm, cycle) }
+    :label_only(rhythm) => is_rhythm_of(rhythm, light)
+  }
+}
+
 pub fn parse(text: Str) -> List<Light> {
+  claim if succeeds {
+    every light in result { agrees(light.label, light.timing) }
+  }
+
   read_lights(text) catch e {
     fail match e {
       Refusal(refusal) => refusal
@@ -33,6 +46,10 @@ pub fn parse(text: Str) -> List<Light> {
 }
 
 fn read_lights(text: Str) -> List<Light> {
+  claim if succeeds {
+    every light in result { agrees(light.label, light.timing) }
+  }
+
   options = csv.RecordOptions { allow_missing: ["flash", "eclipse", "gap"], trim_cells: true }
   var reader = csv.named_reader(text, ','), lights = List<Light>()
   reader.rename_columns(name => name.trim().lower_ascii())
@@ -57,6 +74,9 @@ fn read_light(row: Row) -> Light {
 
 // Usual lengths are never assumed here, since a wrong guess would hide a light that fits.
 fn timing_of(light: Label, lengths: Lengths) -> Timing {
+  claim if succeeds { agrees(light, result) }
+  claim if succeeds and lengths == Lengths {} { result is not :known(_) or light.kind is :isophase }
+
   rhythm = rhythm_of(light) else {
     lengths.check_for_fixed_light()
     return :steady

@@ -87,3 +87,42 @@ test "finds a period whenever trying every period does" (
         .any(period => best_fit(Rhythm { ..beat, period }, seen, tolerance) is not none)
   }
 }
+
+// Every timing whose phases are each within a millisecond of these.
+fn neighbors(phases: [Millis]) -> List<List<Millis>> {
+  last = phases.last() else return [[]]
+  var all = List<List<Millis>>()
+  for others in neighbors(phases[..phases.size - 1]) {
+    for length in last - 1..=last + 1 { all.push(others + [length]) }
+  }
+
+  all
+}
+
+type Nudge = Int where -2 <= it <= 2
+
+const long_groups: List<Groups> = [[1], [2], [2, 1], [1, 1, 1], [1, 2, 1]]
+
+// Each length is at the edge of a rule: a flash of 2 s, a pause of 1.5 gaps and a rest as long.
+test "finds a long-flashing light whenever trying every nearby timing does" (
+  nudges: [Nudge; 8],
+  drift: Nudge,
+  start: u8,
+) {
+  for groups in long_groups {
+    roles = Rhythm { kind: :long_flashing, groups, period: 1 }.roles()
+    phases: List<Millis> = List.filled_by(roles.size, index => {
+      nudges[index] + if roles[index] is :mark | :gap { 2000 } else { 3000 }
+    })
+
+    beat = Rhythm { kind: :long_flashing, groups, period: phases.sum() + drift }
+    has_timing = List.filled_by(groups.sum(), mark => 2 * mark).any(first => {
+      neighbors(phases[first..] + phases[..first])
+        .any(timing => timing.sum() == beat.period and beat.fault(timing) is none)
+    })
+
+    turn = Int(start) % phases.size
+    seen = Observation { starts_lit: turn % 2 == 0, readings: phases[turn..] + phases[..turn] }
+    expect (best_fit(beat, seen, 1) is not none) == has_timing
+  }
+}

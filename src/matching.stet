@@ -1,7 +1,7 @@
 // Finds the lights of a chart that could have made an observation.
 import unicode
-import ./chart { Light }
-import ./fitting
+import ./chart { Light, Timing }
+import ./fitting { could_make }
 import ./label { Color }
 import ./observation { Observation, fits }
 import ./seconds { Tolerance }
@@ -16,8 +16,28 @@ spec fn has_color(light: Light, wanted: Color?) -> Bool {
   light.label.colors.has(color) or (color is :white and light.label.colors.size == 0)
 }
 
+pub spec fn timing_fits(timing: Timing, seen: Observation, tolerance: Int) -> Bool {
+  match timing {
+    :steady => seen.starts_lit and seen.readings.size == 1
+    :known(cycle) => fits(seen, cycle, tolerance)
+    :label_only(rhythm) => could_make(rhythm, seen, tolerance)
+  }
+}
+
+// Whether `misfit` is the least tolerance within which the light fits.
+pub spec fn is_off_by(light: Light, sighting: Sighting, misfit: Int) -> Bool {
+  misfit <= sighting.tolerance and every slack in 0..=sighting.tolerance {
+    timing_fits(light.timing, sighting.seen, slack) == (slack >= misfit)
+  }
+}
+
 // Returns none if the light doesn't fit.
 fn misfit_of(light: Light, sighting: Sighting) -> Size? {
+  claim (result is not none)
+    == (has_color(light, sighting.color)
+      and timing_fits(light.timing, sighting.seen, sighting.tolerance))
+  claim if result is some(least) { is_off_by(light, sighting, least) }
+
   if sighting.color is some(color) and not light.label.shows(color) { return none }
 
   misfit = match light.timing {
@@ -33,15 +53,13 @@ pub fn find(lights: [Light], sighting: Sighting) -> List<Match> {
   // A light is reported exactly when it fits, however well the others do.
   claim every index, light in lights {
     result.any(found => found.index == index)
-      == (has_color(light, sighting.color) and match light.timing {
-        :steady => sighting.seen.starts_lit and sighting.seen.readings.size == 1
-        :known(cycle) => fits(sighting.seen, cycle, sighting.tolerance)
-        :label_only(rhythm) =>
-          fitting.best_fit(rhythm, sighting.seen, sighting.tolerance) is not none
-      })
+      == (has_color(light, sighting.color)
+        and timing_fits(light.timing, sighting.seen, sighting.tolerance))
   }
 
-  claim every found in result { found.index < lights.size }
+  claim every found in result {
+    found.index < lights.size and is_off_by(lights[found.index], sighting, found.misfit)
+  }
 
   // The closest come first, those that tie are in chart order, and none is listed twice.
   claim every place, later in result {
@@ -52,7 +70,10 @@ pub fn find(lights: [Light], sighting: Sighting) -> List<Match> {
 
   var matches = List<Match>()
   for index, light in lights {
-    invariant every found in matches { found.index < index }
+    invariant every found in matches {
+      found.index < index and is_off_by(lights[found.index], sighting, found.misfit)
+    }
+
     invariant every later in 0..matches.size {
       every earlier in 0..later { matches[earlier].index < matches[later].index }
     }

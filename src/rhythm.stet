@@ -85,9 +85,13 @@ pub spec fn is_role_pattern(roles: [Role]) -> Bool {
   }
 }
 
+pub spec fn is_rhythm_of(rhythm: Rhythm, light: Label) -> Bool {
+  light.kind == rhythm.kind and light.groups == rhythm.groups and light.period == rhythm.period
+}
+
 // Returns none for a fixed light.
 pub fn rhythm_of(light: Label) -> Rhythm? {
-  claim if succeeds and result is some(rhythm) { light.period == rhythm.period }
+  claim if succeeds and result is some(rhythm) { is_rhythm_of(rhythm, light) }
 
   if light.kind is :fixed { return none }
   period = light.period
