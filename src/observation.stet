@@ -160,3 +160,16 @@ pub proof fn whole_phases_are_close(seen: Observation, cycle: Cycle, start: Size
     }
   }
 }
+
+// An end may only be shorter than its phase, and two ends in one period's same phase have to fill
+// it.
+pub proof fn ends_are_only_cut(seen: Observation, cycle: Cycle, start: Size, tolerance: Size) {
+  require start < cycle.phases.size, fits_from(seen, cycle, start, tolerance)
+
+  spec last = seen.readings.size - 1
+  claim seen.readings[0] <= cycle.phases[start] + tolerance
+  claim seen.readings[last] <= cycle.phases[(start + last).floor_mod(cycle.phases.size)] + tolerance
+  claim if last == cycle.phases.size {
+    seen.readings[0] + seen.readings[last] >= cycle.phases[start] - tolerance
+  }
+}
