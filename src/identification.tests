@@ -2,7 +2,7 @@ import ./chart
 import ./cycle { Cycle }
 import ./label { Groups, Kind }
 import ./label_parser
-import ./stopwatch { watch }
+import ./stopwatch { rough_watch, watch }
 
 fn codes_for(text: Str, tolerance: Tolerance = 250) -> List<Text> {
   likely_labels(Sighting { seen: Observation.parse(text), color: none, tolerance })
@@ -170,6 +170,44 @@ test "a single light gets each label that its halves allow, the likelier first" 
   expect kinds == expected
 }
 
+type Percent = Int where 0 <= it <= 100
+
+test "a roughly timed single light is labeled by its midway halves" (
+  shorter: Length,
+  leeway: Leeway,
+  roughness: Percent,
+  is_mostly_lit: Bool,
+  start: u16,
+  seed: u32,
+) {
+  tolerance = 10 * leeway
+  short = 10 * shorter
+  spread = min(tolerance, short - 1) * roughness / 100
+  unequal: Kind = if is_mostly_lit { :occulting } else { :flashing }
+
+  // These are the differences at which the answer changes. Even ones let Iso have the same period.
+  for edge in [tolerance, 2 * (tolerance - spread), short / 4 * 2] {
+    for excess in max(edge - 2, 0)..=edge + 2 by 2 {
+      long = short + excess
+      light = Cycle.close(not is_mostly_lit, [short], short + long) else panic("it has room")
+      kinds = likely_rhythms(rough_watch(light, start, spread, seed), tolerance)
+        .map(found => if found.kind is :long_flashing { Kind.flashing } else { found.kind })
+
+      expected: List<Kind> = if excess > 2 * (tolerance - spread) {
+        [unequal]
+      } else if excess <= tolerance {
+        if 2 * long <= 3 * short { [:isophase] } else { [unequal] }
+      } else if 2 * long >= 3 * short {
+        [unequal, :isophase]
+      } else {
+        [:isophase, unequal]
+      }
+
+      expect kinds == expected
+    }
+  }
+}
+
 const composites: List<Groups> = [[2, 1], [1, 2], [3, 1], [2, 2], [2, 1, 1], [3, 2, 1]]
 
 // Its period is 30 s, so the space that ends it is far longer than the others.
@@ -202,6 +240,37 @@ test "gaps of two lengths get each grouping that fits, the likelier first" (
       beat => fitting.best_fit(beat, seen, tolerance) is not none
     )
     if not expected.is_empty() { expect likely_rhythms(seen, tolerance) == expected }
+  }
+}
+
+test "roughly timed gaps are grouped by their midway lengths" (
+  length: Length,
+  leeway: Leeway,
+  roughness: Percent,
+  is_occulting: Bool,
+  start: u16,
+  seed: u32,
+) {
+  tolerance = 10 * leeway
+  gap = 10 * length
+  spread = min(tolerance, min(gap, 500) - 1) * roughness / 100
+  for groups in composites {
+    for pause in [gap + tolerance, gap + tolerance + 1, 3 * gap / 2 - 1, 3 * gap / 2] {
+      (unequal, light) = composite(is_occulting, groups, gap, pause)
+      equal = Rhythm { ..unequal, groups: [groups.sum()] }
+      seen = rough_watch(light, start, spread, seed)
+      found = likely_rhythms(seen, tolerance)
+      expected = (if 2 * pause >= 3 * gap { [unequal, equal] } else { [equal, unequal] }).filter(
+        beat => fitting.best_fit(beat, seen, tolerance) is not none
+      )
+
+      if expected.is_empty() { continue }
+      if pause - gap > tolerance {
+        expect found == expected
+      } else if expected.has(equal) {
+        expect found.size == 1 and expected.has(found[0])
+      }
+    }
   }
 }
 

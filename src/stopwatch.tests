@@ -1,4 +1,5 @@
 // A helper for tests, which times a light as a faultless student would.
+import random
 import ./cycle { Cycle }
 import ./observation { Observation }
 import ./seconds { Millis }
@@ -20,4 +21,17 @@ pub fn watch(light: Cycle, start: Int, duration: Int) -> Observation {
   }
 
   Observation { starts_lit, readings }
+}
+
+// Times six periods, with each whole reading off by up to `spread`. Each phase is off by just that
+// much once in each direction, so its true length is midway, though seldom its mean or its median.
+pub fn rough_watch(light: Cycle, start: Int, spread: Int, seed: u32) -> Observation {
+  var seen = watch(light, start, 6 * light.period), rng = random.new(seed)
+  for phase in 0..light.phases.size {
+    var slips = List.filled_by(3, _ => rng.below(2 * spread + 1) - spread) + [spread, -spread]
+    rng.shuffle(edit slips)
+    for turn, slip in slips { seen.readings[1 + phase + turn * light.phases.size] += slip }
+  }
+
+  seen
 }
