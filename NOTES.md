@@ -43,7 +43,8 @@
   can be split into cycles in several ways, it gives a label for each, with customary periods first.
 - `identify` advises a longer watch only if the labels that it writes don't all have one period.
 - A midway length is rounded down to a millisecond. Each of two candidates gets the roundest period
-  that fits it, from the measured one, so `on 0.2 off 0.6` is Fl.1s or Iso.0.8s.
+  that fits it, from the measured one, so `on 0.2 off 0.6` is Fl.1s or Iso.0.8s. If none does, the
+  equal one is left out, but a split group gets any period that fits, so long as the equal one is written.
 - The gaps of all of a light's groups are compared together, since its label makes them all equal.
 - Rule 8 holds whatever the shorter label's kind and period are, and outranks a second candidate.
   So `on 0.5 off 1 on 0.5 off 8 on 0.5 off 1 on 0.5 off 4` is Fl(2)10s cut short, and never

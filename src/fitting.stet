@@ -4,6 +4,7 @@ part proofs/solve
 part proofs/fitting
 
 import ./cycle { Cycle }
+import ./label { Groups, Kind }
 import ./observation { Observation, Window, are_windows, fits, fits_windows, windows_decide_fit }
 import ./rhythm {
   Rhythm, Role, allows, allows_phases, is_role_pattern, keeps_groups_apart, mark_time, picked_marks,
@@ -62,11 +63,17 @@ pub fn best_fit(rhythm: Rhythm, seen: Observation, tolerance: Tolerance) -> Fit?
   Fit { cycle, misfit }
 }
 
-// The same kind and groups, with a period that fits. Returns none if no period does.
-pub fn with_any_period(rhythm: Rhythm, seen: Observation, tolerance: Tolerance) -> Rhythm? {
-  require rhythm.kind is not :isophase
-  claim if result is some(found) { best_fit(found, seen, tolerance) is not none }
+// A rhythm of this kind and these groups, with a period that fits. Returns none if no period does.
+pub fn with_any_period(
+  kind: Kind,
+  groups: Groups,
+  seen: Observation,
+  tolerance: Tolerance,
+) -> Rhythm? {
+  require kind is not :fixed | :isophase
+  claim if result is some(found) { could_make(found, seen, tolerance) }
 
+  rhythm = Rhythm { kind, groups, period: max_millis }
   roles = rhythm.roles()
   if seen.readings.size < roles.size { return none }
 

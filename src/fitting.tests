@@ -81,7 +81,7 @@ test "finds a period whenever trying every period does" (
   count = 2 * groups.sum() + extra
   seen = Observation { starts_lit, readings: List.filled_by(count, i => readings[i]) }
   for tolerance in 0..4 {
-    expect (with_any_period(beat, seen, tolerance) is not none)
+    expect (with_any_period(shape.kind, groups, seen, tolerance) is not none)
       == List
         .filled_by(100, i => i + 1)
         .any(period => best_fit(Rhythm { ..beat, period }, seen, tolerance) is not none)

@@ -1,7 +1,7 @@
 // Writes the likely label for an observation. Of the shapes that are proposed, only those that
 // could have made the readings are kept and ranked.
 import ./explanation
-import ./fitting
+import ./fitting { could_make }
 import ./label { Groups, Label, max_marks }
 import ./matching { Sighting }
 import ./observation { Observation }
@@ -25,7 +25,7 @@ data Guess { rhythm: Rhythm, phases: List<Int> }
 data Split { guesses: List<Guess>, ranked_by: Guess }
 
 spec fn all_fit(guesses: [Guess], seen: Observation, tolerance: Tolerance) -> Bool {
-  every guess in guesses { fitting.best_fit(guess.rhythm, seen, tolerance) is not none }
+  every guess in guesses { could_make(guess.rhythm, seen, tolerance) }
 }
 
 // The likeliest comes first. There can be several if the watch was too short to see a repeat, or
@@ -42,7 +42,7 @@ pub fn likely_labels(sighting: Sighting) -> List<Label> {
 }
 
 fn likely_rhythms(seen: Observation, tolerance: Tolerance) -> List<Rhythm> {
-  claim every rhythm in result { fitting.best_fit(rhythm, seen, tolerance) is not none }
+  claim every rhythm in result { could_make(rhythm, seen, tolerance) }
 
   var splits = List<Split>()
   for phase_count in 2..=min(seen.readings.size, 2 * max_marks) by 2 {
@@ -63,9 +63,13 @@ fn likely_rhythms(seen: Observation, tolerance: Tolerance) -> List<Rhythm> {
   // Only the likeliest split gets a second label.
   var rhythms = List<Rhythm>()
   for index, split in splits {
-    for guess in split.guesses.first_items(if index == 0 { 2 } else { 1 }) {
-      rhythms.push_unique(guess.rhythm)
+    guesses = if index == 0 {
+      with_split_group(split.guesses, seen, tolerance)
+    } else {
+      copy split.guesses.first_items(1)
     }
+
+    for guess in guesses { rhythms.push_unique(guess.rhythm) }
   }
 
   rhythms
@@ -106,7 +110,8 @@ fn name_cycle(phases: [Int], earlier: [Split], seen: Observation, tolerance: Tol
   for proposed in proposal.for_cycle(phases, seen.starts_lit, tolerance) {
     var guesses = List<Guess>()
     for shapes in [proposed.usual, proposed.rival] {
-      guess = first_fit(shapes, phases, seen, tolerance) else continue
+      rhythm = first_fit(shapes, likely_periods(phases.sum()), seen, tolerance) else continue
+      guess = Guess { rhythm, phases }
       guesses.push(without_repeats(guess, seen, tolerance) else guess)
     }
 
@@ -122,14 +127,51 @@ fn name_cycle(phases: [Int], earlier: [Split], seen: Observation, tolerance: Tol
   none
 }
 
-// The first shape that fits, with the roundest period that does.
-fn first_fit(shapes: [Shape], phases: [Int], seen: Observation, tolerance: Tolerance) -> Guess? {
-  claim if result is some(found) { fitting.best_fit(found.rhythm, seen, tolerance) is not none }
+// A lone guess may take gaps as equal that differ, if the split group fits at no likely period, or
+// if the guess stands in for repeated groups. The split group is then added, at any period that
+// fits.
+fn with_split_group(guesses: [Guess], seen: Observation, tolerance: Tolerance) -> List<Guess> {
+  claim if all_fit(guesses, seen, tolerance) { all_fit(result, seen, tolerance) }
+
+  [equal] = guesses else return copy guesses
+  shape = Shape { kind: equal.rhythm.kind, groups: equal.rhythm.groups }
+  proposed =
+    proposal.for_uneven_gaps(shape, equal.phases, seen.starts_lit, tolerance) else return [equal]
+  periods = likely_periods(equal.phases.sum()) + [equal.rhythm.period]
+  rhythm = any_fit(proposed.rival, periods, seen, tolerance) else return [equal]
+  unequal = Guess { ..equal, rhythm }
+  if without_repeats(unequal, seen, tolerance) is not none { return [equal] }
+  if proposed.is_rival_first { [unequal, equal] } else { [equal, unequal] }
+}
+
+// The first shape that fits, with the first period that does.
+fn first_fit(
+  shapes: [Shape],
+  periods: [Millis],
+  seen: Observation,
+  tolerance: Tolerance,
+) -> Rhythm? {
+  claim if result is some(found) { could_make(found, seen, tolerance) }
 
   for shape in shapes {
-    for period in likely_periods(phases.sum()) {
+    for period in periods {
       rhythm = Rhythm { kind: shape.kind, groups: shape.groups, period }
-      if fitting.best_fit(rhythm, seen, tolerance) is not none { return Guess { rhythm, phases } }
+      if fitting.best_fit(rhythm, seen, tolerance) is not none { return rhythm }
+    }
+  }
+
+  none
+}
+
+// The same, but if none of the periods fits, any other will do.
+fn any_fit(shapes: [Shape], periods: [Millis], seen: Observation, tolerance: Tolerance) -> Rhythm? {
+  claim if result is some(found) { could_make(found, seen, tolerance) }
+
+  if first_fit(shapes, periods, seen, tolerance) is some(found) { return found }
+
+  for shape in shapes {
+    if fitting.with_any_period(shape.kind, shape.groups, seen, tolerance) is some(found) {
+      return found
     }
   }
 
@@ -138,16 +180,12 @@ fn first_fit(shapes: [Shape], phases: [Int], seen: Observation, tolerance: Toler
 
 // Groups such as 2+1+2+1 become 2+1 or 1+2, if a light of any kind and period fits with those.
 fn without_repeats(guess: Guess, seen: Observation, tolerance: Tolerance) -> Guess? {
-  claim if result is some(found) { fitting.best_fit(found.rhythm, seen, tolerance) is not none }
+  claim if result is some(found) { could_make(found.rhythm, seen, tolerance) }
 
   for groups in repeated_parts(guess.rhythm.groups) {
     for phases in estimates(seen, 2 * groups.sum(), tolerance) {
       shapes = proposal.with_groups(groups, phases, seen.starts_lit)
-      if first_fit(shapes, phases, seen, tolerance) is some(found) { return found }
-
-      for shape in shapes {
-        shorter = Rhythm { ..guess.rhythm, kind: shape.kind, groups: shape.groups }
-        rhythm = fitting.with_any_period(shorter, seen, tolerance) else continue
+      if any_fit(shapes, likely_periods(phases.sum()), seen, tolerance) is some(rhythm) {
         return Guess { rhythm, phases }
       }
     }

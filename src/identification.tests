@@ -1,6 +1,7 @@
+import random
 import ./chart
 import ./cycle { Cycle }
-import ./label { Groups, Kind }
+import ./label { Groups, GroupSize, Kind }
 import ./label_parser
 import ./stopwatch { rough_watch, watch }
 
@@ -290,6 +291,96 @@ test "a roughly timed composite light is offered its groups, and no longer cycle
     found = likely_rhythms(seen, 250)
     expect found.any(other => other.kind == beat.kind and other.groups == groups)
     expect found.all(other => other.groups.sum() == groups.sum())
+  }
+}
+
+test "a split group is offered even if it only fits at another period" {
+  expect codes_for(
+    "on 2.15 off 0.75 on 2.1 off 0.85 on 2.05 off 3.55 on 2.15 off 0.75 on 2.15 off 1.25"
+  ) == ["Fl(3)11.5s", "Fl(2+1)11.233s"]
+}
+
+test "a label that stands in for repeated groups gets its split group too" {
+  first = "on 1.95 off 1.35 on 1.95 off 3.85 on 2.15 off 1.1 on 2.05 off 1.25 on 1.95 off 1.6"
+  second = "on 1.9 off 1.15 on 2 off 3.9 on 2 off 1.2 on 1.95 off 1.3 on 2 off 1.5"
+  expect codes_for("{first} {second} on 2.05 off 1.2 on 2 off 3.9 on 2.15")
+    == ["Fl(5)18.5s", "Fl(3+2)18.5s"]
+}
+
+// Each phase's length by README.md's rule, from the first that was seen.
+fn midway_lengths(seen: Observation, phase_count: Int) -> List<Int> {
+  List.filled_by(phase_count, phase => {
+    var longest = 0, whole = List<Int>()
+    for index, reading in seen.readings {
+      if index % phase_count != phase { continue }
+      longest = max(longest, reading)
+      if 0 < index < seen.readings.size - 1 { whole.push(reading) }
+    }
+
+    (longest + (whole.min() else longest)) / 2
+  })
+}
+
+// Each order of the groups that are parted by spaces of at least `pause`.
+fn groupings(spaces: [Int], pause: Int) -> List<Groups> {
+  var all = List<Groups>()
+  for rest, space in spaces {
+    if space < pause { continue }
+    var groups = List<GroupSize>(), size = 0
+    for turn in 1..=spaces.size {
+      size += 1
+      if spaces[(rest + turn) % spaces.size] >= pause { groups.push(replace(edit size, 0)) }
+    }
+
+    all.push(groups)
+  }
+
+  all
+}
+
+// A group with one longer gap. Its marks take about half of the period, so that few timings fit.
+fn crowded_watch(edit rng: random.Rng) -> Observation {
+  count = 3 + rng.below(3)
+  gap = 600 + 50 * rng.below(20)
+  var spaces = List.filled(count, gap)
+  spaces[rng.below(count - 1)] += 200 + 50 * rng.below(7)
+  spaces[count - 1] += gap / 2 + 100 * rng.below(20)
+  mark = spaces.sum() / count + 50 * rng.below(8)
+  start = rng.below(2 * count)
+  readings: List<Millis> = List.filled_by(2 * count + rng.below(4 * count), index => {
+    phase = (start + index) % (2 * count)
+    50 * (rng.below(5) - 2) + if phase % 2 == 0 { mark } else { spaces[phase / 2] }
+  })
+
+  Observation { starts_lit: rng.below(2) == 0, readings }
+}
+
+test "gaps that differ are never only called equal, if a split group fits at any period" (
+  seed: u32,
+) {
+  var rng = random.new(seed)
+  for _ in 0..10 {
+    seen = crowded_watch(edit rng)
+    found = likely_rhythms(seen, 250)
+    likeliest = found.first() else continue
+    count = likeliest.groups.sum()
+
+    // Here the first phase may have been timed in two parts, so it has no one midway length.
+    if seen.readings.size == 2 * count + 1 { continue }
+
+    first_space = if seen.starts_lit == likeliest.starts_lit() { 1 } else { 0 }
+    spaces = midway_lengths(seen, 2 * count).chunks(2).map(pair => pair[first_space])
+    gaps = copy spaces.sorted()[..count - likeliest.groups.size]
+    kind: Kind = if likeliest.starts_lit() { :flashing } else { :occulting }
+    for step in 1..gaps.size {
+      if gaps[step] - gaps[step - 1] <= 250 { continue }
+      split = groupings(spaces, gaps[step]).filter(groups => {
+        repeated_parts(groups).is_empty()
+          and fitting.with_any_period(kind, groups, seen, 250) is not none
+      })
+
+      if not split.is_empty() { expect found.any(other => split.has(other.groups)) }
+    }
   }
 }
 

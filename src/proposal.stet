@@ -33,6 +33,31 @@ pub fn for_cycle(phases: [Int], starts_lit: Bool, tolerance: Tolerance) -> List<
   })
 }
 
+// Returns none unless the shape takes two gaps as equal that differ by more than the tolerance.
+pub fn for_uneven_gaps(
+  equal: Shape,
+  phases: [Int],
+  starts_lit: Bool,
+  tolerance: Tolerance,
+) -> Proposal? {
+  (lit, dark) = lit_and_dark(phases, starts_lit)
+  is_occulting = equal.kind is :occulting
+  spaces = if is_occulting { lit } else { dark }
+  gap_count = spaces.size - equal.groups.size
+  if gap_count < 2 { return none }
+
+  steps = possible_steps(spaces.sorted()[..gap_count], tolerance)
+  step = try steps.first_where(other => other.exceeds(tolerance))
+  kinds = likely_kinds(lit, dark)
+    .flat_map(family => family)
+    .filter(kind => (kind is :occulting) == is_occulting)
+  Proposal {
+    usual: [equal],
+    rival: split_at(step, kinds, spaces, tolerance),
+    is_rival_first: step.is_likely_real(),
+  }
+}
+
 // Each kind that could have these groups, the likeliest first.
 pub fn with_groups(groups: Groups, phases: [Int], starts_lit: Bool) -> List<Shape> {
   (lit, dark) = lit_and_dark(phases, starts_lit)
@@ -79,8 +104,7 @@ fn for_groups(kinds: [Kind], spaces: [Int], tolerance: Tolerance) -> Proposal? {
   step = steps.first_where(other => other.below <= gap and other.exceeds(tolerance))
     else return Proposal { usual }
 
-  // If the order that charts prefer doesn't fit, the one that ends with the very longest space may.
-  unequal = [tolerance, 0].flat_map(tie => shapes(kinds, find_groups(spaces, step.below, tie)))
+  unequal = split_at(step, kinds, spaces, tolerance)
   if step.below < gap {
     return Proposal { usual, rival: unequal, is_rival_first: step.is_likely_real() }
   }
@@ -88,6 +112,11 @@ fn for_groups(kinds: [Kind], spaces: [Int], tolerance: Tolerance) -> Proposal? {
   wider_gap = longest_gap(steps.filter(other => other.below > gap)) else return Proposal { usual }
   equal = shapes(kinds, find_groups(spaces, wider_gap, tolerance))
   Proposal { usual: unequal, rival: equal, is_rival_first: not step.is_likely_real() }
+}
+
+// If the order that charts prefer doesn't fit, the one that ends with the very longest space may.
+fn split_at(step: Step, kinds: [Kind], spaces: [Int], tolerance: Tolerance) -> List<Shape> {
+  [tolerance, 0].flat_map(tie => shapes(kinds, find_groups(spaces, step.below, tie)))
 }
 
 // Counts the marks between the spaces that are longer than `gap`.
