@@ -63,6 +63,12 @@ pub fn best_fit(rhythm: Rhythm, seen: Observation, tolerance: Tolerance) -> Fit?
   Fit { cycle, misfit }
 }
 
+pub spec fn fits_no_period(kind: Kind, groups: Groups, seen: Observation, tolerance: Int) -> Bool {
+  every rhythm: Rhythm {
+    if rhythm.kind == kind and rhythm.groups == groups { not could_make(rhythm, seen, tolerance) }
+  }
+}
+
 // A rhythm of this kind and these groups, with a period that fits. Returns none if no period does.
 pub fn with_any_period(
   kind: Kind,
@@ -72,17 +78,49 @@ pub fn with_any_period(
 ) -> Rhythm? {
   require kind is not :fixed | :isophase
   claim if result is some(found) { could_make(found, seen, tolerance) }
+  claim if result is some(found) { found.kind == kind and found.groups == groups }
+  claim if result is none { fits_no_period(kind, groups, seen, tolerance) }
 
-  rhythm = Rhythm { kind, groups, period: max_millis }
-  roles = rhythm.roles()
+  longest = Rhythm { kind, groups, period: max_millis }
+  roles = longest.roles()
+  prove every other: Rhythm {
+    every cycle: Cycle {
+      if other.groups == groups and allows(other, cycle) { cycle.phases.size == roles.size }
+    }
+  }
+
   if seen.readings.size < roles.size { return none }
 
   windows = seen.windows(roles.size)
-  for first_mark in earliest_mark(rhythm, seen.starts_lit)..windows.size by 2 {
-    allowed = allowed_lengths(rhythm, roles, windows, first_mark, tolerance)
-    period = Millis.of(min(roomiest_period(roles, allowed), max_millis)) else continue
-    found = Rhythm { ..rhythm, period }
-    if best_fit(found, seen, tolerance) is not none { return found }
+  for pair in 0..windows.size / 2 {
+    invariant every other: Rhythm {
+      every cycle: Cycle {
+        every first in 0..2 * pair {
+          if other.kind == kind
+              and other.groups == groups
+              and allows(other, cycle)
+              and cycle.is_lit(first) == seen.starts_lit {
+            not fits_windows(windows, cycle, first, tolerance)
+          }
+        }
+      }
+    }
+
+    first_mark = 2 * pair + earliest_mark(longest, seen.starts_lit)
+    allowed = allowed_lengths(longest, roles, windows, first_mark, tolerance)
+    roomiest = roomiest_cycle(longest, roles, allowed) else continue
+    prove fits_windows(windows, roomiest, first_mark, tolerance)
+    prove fits(seen, roomiest, tolerance) by {
+      windows_decide_fit(seen, windows, roomiest, tolerance)
+    }
+
+    return Rhythm { kind, groups, period: roomiest.period }
+  }
+
+  prove every other: Rhythm {
+    if other.kind == kind and other.groups == groups { not could_make(other, seen, tolerance) }
+  } by {
+    windows_decide_rhythm(other, seen, windows, tolerance)
   }
 
   none
@@ -90,12 +128,25 @@ pub fn with_any_period(
 
 // Marks have to take under half of the period. So if any timing fits, the one with the shortest
 // marks and the longest spaces does.
-fn roomiest_period(roles: [Role], windows: [Window]) -> Int {
-  rest = windows[windows.size - 1].longest
-  pauses = with_role(windows, roles, :pause).map(window => min(window.longest, rest)) + [rest]
-  gaps = with_role(windows, roles, :gap).map(window => window.longest)
-  gap = (gaps + pauses.map(pause => 2 * pause / 3)).min() else panic("there's a rest")
-  with_role(windows, roles, :mark).sum(window => window.shortest) + gap * gaps.size + pauses.sum()
+fn roomiest_cycle(longest: Rhythm, roles: [Role], windows: [Window]) -> Cycle? {
+  proved require is_posed(longest, roles, windows), longest.kind is not :isophase
+  claim if result is some(found) {
+    allows(Rhythm { ..longest, period: found.period }, found) and lie_within(found.phases, windows)
+  }
+
+  claim if result is none {
+    every other: Rhythm {
+      every cycle: Cycle {
+        if other.kind == longest.kind and other.groups == longest.groups {
+          not is_solution(other, windows, cycle.phases)
+        }
+      }
+    }
+  }
+
+  phases = try with_longest_spaces(roles, windows, max_millis)
+  if not is_mostly_spaces(phases, roles) { return none }
+  cycle_of(longest.starts_lit(), phases)
 }
 
 fn earliest_mark(rhythm: Rhythm, starts_lit: Bool) -> Size {
@@ -112,9 +163,11 @@ fn allowed_lengths(
 ) -> List<Window> {
   proved require roles == roles_of(rhythm.groups), windows.size == roles.size
   claim is_posed(rhythm, roles, result)
-  claim every cycle: Cycle {
-    if allows(rhythm, cycle) {
-      lie_within(cycle.phases, result) == fits_windows(windows, cycle, first_mark, slack)
+  claim every other: Rhythm {
+    every cycle: Cycle {
+      if other.kind == rhythm.kind and other.groups == rhythm.groups and allows(other, cycle) {
+        lie_within(cycle.phases, result) == fits_windows(windows, cycle, first_mark, slack)
+      }
     }
   }
 
@@ -164,19 +217,25 @@ fn propose(rhythm: Rhythm, starts_lit: Bool, windows: [Window], slack: Int) -> C
     first_mark = 2 * pair + earliest_mark(rhythm, starts_lit)
     allowed = allowed_lengths(rhythm, roles, windows, first_mark, slack)
     phases = solve(rhythm, roles, allowed) else continue
-    leading =
-      phases[..phases.size - 1].map(phase => Millis.of(phase) else panic("it's part of a period"))
-    prove leading == phases[..phases.size - 1]
-    prove leading.sum() + phases[phases.size - 1] == rhythm.period
-    closed = Cycle.close(rhythm.starts_lit(), leading, rhythm.period)
-    prove closed is some(cycle) and cycle.phases == phases
-    prove closed is some(cycle)
-      and allows(rhythm, cycle)
-      and fits_windows(windows, cycle, first_mark, slack)
-    return closed
+    found = cycle_of(rhythm.starts_lit(), phases)
+    prove allows(rhythm, found) and fits_windows(windows, found, first_mark, slack)
+    return found
   }
 
   none
+}
+
+fn cycle_of(starts_lit: Bool, phases: [Int]) -> Cycle {
+  proved require phases.size >= 2, phases.size % 2 == 0, phases.sum() <= max_millis
+  proved require every phase in phases { phase >= 1 }
+  claim result.starts_lit == starts_lit and result.phases == phases
+
+  prove every phase in phases { phase <= phases.sum() }
+  leading =
+    phases[..phases.size - 1].map(phase => Millis.of(phase) else panic("it's part of a period"))
+  prove leading == phases[..phases.size - 1]
+  prove leading.sum() + phases[phases.size - 1] == phases.sum()
+  Cycle.close(starts_lit, leading, phases.sum()) else panic("the last phase takes time")
 }
 
 spec fn lie_within(phases: [Int], windows: [Window]) -> Bool {
@@ -224,45 +283,67 @@ fn solve(rhythm: Rhythm, roles: [Role], windows: [Window]) -> List<Int>? {
   }
 
   // Marks have to take under half of the period, so every other phase is stretched before them.
-  // Gaps go first, since they set how short the pauses can be.
-  gap = widest_gap(roles, windows, rhythm.period)
-  var phases = shortest_phases(roles, windows, gap)
-  spec least = phases
-  prove every cycle: Cycle {
-    if is_solution(rhythm, windows, cycle.phases) {
-      has_room_for(roles, windows, gap, rhythm.period) and starts_well(roles, least, cycle.phases)
-    }
-  } by {
-    widest_gap_has_room(rhythm, roles, windows, gap, cycle.phases)
-  }
-
-  if not has_room(phases, windows, rhythm.period) { return none }
-
-  proof least_keeps_groups_apart(roles, windows, gap)
-  stretch(edit phases, roles, windows, :rest, rhythm.period)
-  spec with_rest = phases
-  stretch(edit phases, roles, windows, :pause, rhythm.period)
-  spec with_pauses = phases
+  var phases = try with_longest_spaces(roles, windows, rhythm.period)
+  spec spaced = phases
   stretch(edit phases, roles, windows, :mark, rhythm.period)
-
   prove every cycle: Cycle {
     if is_solution(rhythm, windows, cycle.phases) {
       phases.sum() == rhythm.period and 2 * mark_time(phases) < rhythm.period
     }
   } by {
-    stretching_is_best(
-      roles, windows, rhythm.period, least, with_rest, with_pauses, phases, cycle.phases,
-    )
+    marks_fill_period(roles, windows, rhythm.period, spaced, phases, cycle.phases)
   }
+
+  if phases.sum() == rhythm.period and is_mostly_spaces(phases, roles) { phases } else { none }
+}
+
+fn is_mostly_spaces(phases: [Int], roles: [Role]) -> Bool {
+  proved require is_role_pattern(roles), phases.size == roles.size
+  claim result == (2 * mark_time(phases) < phases.sum())
 
   proof picked_marks(phases, roles, phases.size)
   prove phases[..phases.size] == phases
+  2 * with_role(phases, roles, :mark).sum() < phases.sum()
+}
 
-  if phases.sum() == rhythm.period and 2 * with_role(phases, roles, :mark).sum() < rhythm.period {
-    phases
-  } else {
-    none
+// The shortest marks, with as much time between them as the windows and the period allow.
+fn with_longest_spaces(roles: [Role], windows: [Window], period: Millis) -> List<Int>? {
+  proved require is_role_pattern(roles), windows.size == roles.size
+  proved require every window in windows { window.shortest >= 1 }
+  claim if result is some(found) { is_partial(roles, windows, found, period) }
+  claim every cycle: Cycle {
+    if is_partial(roles, windows, cycle.phases, period) {
+      result is some(found) and is_as_roomy(found, cycle.phases, period)
+    }
   }
+
+  // Gaps go first, since they set how short the pauses can be.
+  gap = widest_gap(roles, windows, period)
+  var phases = shortest_phases(roles, windows, gap)
+  spec least = phases
+  prove every cycle: Cycle {
+    if is_partial(roles, windows, cycle.phases, period) {
+      has_room_for(roles, windows, gap, period) and starts_well(roles, least, cycle.phases)
+    }
+  } by {
+    widest_gap_has_room(roles, windows, gap, period, cycle.phases)
+  }
+
+  if not has_room(phases, windows, period) { return none }
+
+  proof least_keeps_groups_apart(roles, windows, gap)
+  stretch(edit phases, roles, windows, :rest, period)
+  spec with_rest = phases
+  stretch(edit phases, roles, windows, :pause, period)
+  prove every cycle: Cycle {
+    if is_partial(roles, windows, cycle.phases, period) {
+      is_as_roomy(phases, cycle.phases, period)
+    }
+  } by {
+    stretching_is_best(roles, windows, period, least, with_rest, phases, cycle.phases)
+  }
+
+  phases
 }
 
 // The longest that the gaps inside groups can be, if any length leaves room for the other phases.

@@ -126,3 +126,11 @@ test "finds a long-flashing light whenever trying every nearby timing does" (
     expect (best_fit(beat, seen, 1) is not none) == has_timing
   }
 }
+
+test "finds a period just under a day, when a whole day doesn't fit" {
+  // Only the two gaps have any play, so the periods that fit are 2 ms apart.
+  short = "on 0.999 off 1 on 0.999 off 1 on 0.999 off 86394.998"
+  long = "on 1.001 off 1 on 1.001 off 1 on 1.001 off 86395"
+  seen = Observation.parse("{long} {short} on 1")
+  expect with_any_period(:flashing, [3], seen, 1)?.period == 86_399_999
+}

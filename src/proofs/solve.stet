@@ -100,6 +100,14 @@ spec fn starts_well(roles: [Role], least: [Int], solution: [Int]) -> Bool {
   }
 }
 
+// Its marks take no more time than the solution's. Its spaces take no less, unless the period is
+// full.
+spec fn is_as_roomy(phases: [Int], solution: [Int], period: Int) -> Bool {
+  mark_time(phases) <= mark_time(solution)
+    and (phases.sum() == period
+      or phases.sum() - mark_time(phases) >= solution.sum() - mark_time(solution))
+}
+
 proof fn halves_are_equal(rhythm: Rhythm, phases: [Int]) {
   require rhythm.kind is :isophase
   claim allows_phases(rhythm, phases)
@@ -139,29 +147,26 @@ proof fn shorter_gap_has_room(
 }
 
 proof fn widest_gap_has_room(
-  rhythm: Rhythm,
   roles: [Role],
   windows: [Window],
   gap: Int,
+  period: Int,
   solution: [Int],
 ) {
-  require is_posed(rhythm, roles, windows), is_solution(rhythm, windows, solution)
-  require is_widest_gap(roles, windows, gap, rhythm.period)
-  claim has_room_for(roles, windows, gap, rhythm.period)
+  require is_partial(roles, windows, solution, period), is_widest_gap(roles, windows, gap, period)
+  claim has_room_for(roles, windows, gap, period)
   claim starts_well(roles, least_phases(roles, windows, gap), solution)
 
   if roles.find(:gap) is some(index) {
     prove every phase in solution { phase >= 1 }
     prove solution[index] <= solution.sum()
     if gap < solution[index] {
-      shorter_gap_has_room(roles, windows, gap + 1, rhythm.period, solution)
+      shorter_gap_has_room(roles, windows, gap + 1, period, solution)
     }
 
-    if gap == solution[index] {
-      shorter_gap_has_room(roles, windows, gap, rhythm.period, solution)
-    }
+    if gap == solution[index] { shorter_gap_has_room(roles, windows, gap, period, solution) }
   } else {
-    shorter_gap_has_room(roles, windows, gap, rhythm.period, solution)
+    shorter_gap_has_room(roles, windows, gap, period, solution)
   }
 }
 
@@ -172,28 +177,44 @@ proof fn stretching_is_best(
   least: [Int],
   with_rest: [Int],
   with_pauses: [Int],
-  with_marks: [Int],
   solution: [Int],
 ) {
-  require is_partial(roles, windows, solution, period), solution.sum() == period
-  require starts_well(roles, least, solution)
+  require is_partial(roles, windows, solution, period), starts_well(roles, least, solution)
   require is_stretched(roles, windows, :rest, period, least, with_rest)
   require is_stretched(roles, windows, :pause, period, with_rest, with_pauses)
-  require is_stretched(roles, windows, :mark, period, with_pauses, with_marks)
-  claim with_marks.sum() == period and mark_time(with_marks) <= mark_time(solution)
+  claim is_as_roomy(with_pauses, solution, period)
 
-  if with_pauses.sum() == period {
-    // The marks are still as short as they can be.
-    sums_compare(with_marks, solution)
-  } else {
+  // The marks are still as short as they can be.
+  sums_compare(with_pauses, solution)
+  if with_pauses.sum() < period {
     prove every phase in solution { phase >= 1 }
     prove every phase in solution { phase <= solution.sum() }
     prove roles[roles.size - 1] is :rest and with_rest[roles.size - 1] >= solution[roles.size - 1]
 
     // Every other phase is as long as it can be.
-    prove every index, phase in solution { index % 2 == 0 or phase <= with_marks[index] }
-    sums_compare(solution, with_marks)
+    prove every index, phase in solution { index % 2 == 0 or phase <= with_pauses[index] }
+    sums_compare(solution, with_pauses)
   }
+}
+
+proof fn marks_fill_period(
+  roles: [Role],
+  windows: [Window],
+  period: Int,
+  spaced: [Int],
+  filled: [Int],
+  solution: [Int],
+) {
+  require is_partial(roles, windows, solution, period), solution.sum() == period
+  require is_as_roomy(spaced, solution, period),
+    is_stretched(roles, windows, :mark, period, spaced, filled)
+  claim filled.sum() == period and mark_time(filled) <= mark_time(solution)
+
+  prove every phase in solution { phase >= 1 }
+  prove every phase in solution { phase <= solution.sum() }
+
+  sums_compare(spaced, filled)
+  sums_compare(solution, filled)
 }
 
 proof fn sums_compare(lower: [Int], upper: [Int]) {
