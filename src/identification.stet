@@ -1,12 +1,15 @@
 // Writes the likely label for an observation. Of the shapes that are proposed, only those that
 // could have made the readings are kept and ranked.
+part proofs/identification
+
+import ./cycle { Cycle }
 import ./explanation
-import ./fitting { could_make }
+import ./fitting { could_make, fits_no_period }
 import ./label { Groups, Label, max_marks }
 import ./matching { Sighting }
-import ./observation { Observation }
+import ./observation { Observation, Window, are_windows, fits }
 import ./proposal { Shape }
-import ./rhythm { Rhythm }
+import ./rhythm { Rhythm, allows }
 import ./seconds { Millis, Tolerance }
 
 const customary_periods = [
@@ -24,8 +27,27 @@ data Guess { rhythm: Rhythm, phases: List<Int> }
 // ranked by the usual one, so that offering a rival doesn't make a split more or less likely.
 data Split { guesses: List<Guess>, ranked_by: Guess }
 
-spec fn all_fit(guesses: [Guess], seen: Observation, tolerance: Tolerance) -> Bool {
-  every guess in guesses { could_make(guess.rhythm, seen, tolerance) }
+// Whether a light with these groups fits, whatever its kind and period. An Iso light has no groups.
+spec fn can_group(groups: Groups, seen: Observation, tolerance: Int) -> Bool {
+  opaque
+
+  any rhythm: Rhythm {
+    rhythm.groups == groups and rhythm.kind is not :isophase and could_make(rhythm, seen, tolerance)
+  }
+}
+
+spec fn is_needless_repeat(groups: Groups, seen: Observation, tolerance: Int) -> Bool {
+  opaque
+
+  any part: Groups { repeats(groups, part) and can_group(part, seen, tolerance) }
+}
+
+spec fn may_offer(rhythm: Rhythm, seen: Observation, tolerance: Int) -> Bool {
+  could_make(rhythm, seen, tolerance) and not is_needless_repeat(rhythm.groups, seen, tolerance)
+}
+
+spec fn may_offer_all(guesses: [Guess], seen: Observation, tolerance: Tolerance) -> Bool {
+  every guess in guesses { may_offer(guess.rhythm, seen, tolerance) }
 }
 
 // The likeliest comes first. There can be several if the watch was too short to see a repeat, or
@@ -42,11 +64,11 @@ pub fn likely_labels(sighting: Sighting) -> List<Label> {
 }
 
 fn likely_rhythms(seen: Observation, tolerance: Tolerance) -> List<Rhythm> {
-  claim every rhythm in result { could_make(rhythm, seen, tolerance) }
+  claim every rhythm in result { may_offer(rhythm, seen, tolerance) }
 
   var splits = List<Split>()
   for phase_count in 2..=min(seen.readings.size, 2 * max_marks) by 2 {
-    invariant every split in splits { all_fit(split.guesses, seen, tolerance) }
+    invariant every split in splits { may_offer_all(split.guesses, seen, tolerance) }
 
     var is_settled = false
     for phases in estimates(seen, phase_count, tolerance) {
@@ -84,7 +106,21 @@ fn Guess.rank(self, seen: Observation) -> (Bool, Bool, Int) {
 
 // The lengths that a cycle of this many phases may have, from the first phase that was seen.
 fn estimates(seen: Observation, phase_count: Size, tolerance: Tolerance) -> List<List<Int>> {
+  claim every rhythm: Rhythm {
+    if 2 * rhythm.groups.sum() == phase_count and could_make(rhythm, seen, tolerance) {
+      result.size > 0
+    }
+  }
+
   windows = seen.windows(phase_count)
+  prove every rhythm: Rhythm {
+    if 2 * rhythm.groups.sum() == phase_count and could_make(rhythm, seen, tolerance) {
+      every window in windows { window.shortest - window.longest <= 2 * tolerance }
+    }
+  } by {
+    fitting_windows_are_open(rhythm, seen, windows, tolerance)
+  }
+
   if windows.any(window => window.shortest - window.longest > 2 * tolerance) { return [] }
   if seen.readings.size != phase_count + 1 {
     return [windows.map(window => (window.shortest + window.longest) / 2)]
@@ -105,7 +141,7 @@ fn was_seen_twice(phases: [Int], seen: Observation, tolerance: Tolerance) -> Boo
 
 // Takes the first proposal that fits in either of its ways, and keeps each way that does.
 fn name_cycle(phases: [Int], earlier: [Split], seen: Observation, tolerance: Tolerance) -> Split? {
-  claim if result is some(split) { all_fit(split.guesses, seen, tolerance) }
+  claim if result is some(split) { may_offer_all(split.guesses, seen, tolerance) }
 
   for proposed in proposal.for_cycle(phases, seen.starts_lit, tolerance) {
     var guesses = List<Guess>()
@@ -131,7 +167,7 @@ fn name_cycle(phases: [Int], earlier: [Split], seen: Observation, tolerance: Tol
 // if the guess stands in for repeated groups. The split group is then added, at any period that
 // fits.
 fn with_split_group(guesses: [Guess], seen: Observation, tolerance: Tolerance) -> List<Guess> {
-  claim if all_fit(guesses, seen, tolerance) { all_fit(result, seen, tolerance) }
+  claim if may_offer_all(guesses, seen, tolerance) { may_offer_all(result, seen, tolerance) }
 
   [equal] = guesses else return copy guesses
   shape = Shape { kind: equal.rhythm.kind, groups: equal.rhythm.groups }
@@ -166,6 +202,13 @@ fn first_fit(
 // The same, but if none of the periods fits, any other will do.
 fn any_fit(shapes: [Shape], periods: [Millis], seen: Observation, tolerance: Tolerance) -> Rhythm? {
   claim if result is some(found) { could_make(found, seen, tolerance) }
+  claim if result is some(found) {
+    any shape in shapes { found.groups == shape.groups }
+  }
+
+  claim if result is none {
+    every shape in shapes { fits_no_period(shape.kind, shape.groups, seen, tolerance) }
+  }
 
   if first_fit(shapes, periods, seen, tolerance) is some(found) { return found }
 
@@ -182,13 +225,48 @@ fn any_fit(shapes: [Shape], periods: [Millis], seen: Observation, tolerance: Tol
 fn without_repeats(guess: Guess, seen: Observation, tolerance: Tolerance) -> Guess? {
   claim if result is some(found) { could_make(found.rhythm, seen, tolerance) }
 
-  for groups in repeated_parts(guess.rhythm.groups) {
-    for phases in estimates(seen, 2 * groups.sum(), tolerance) {
-      shapes = proposal.with_groups(groups, phases, seen.starts_lit)
-      if any_fit(shapes, likely_periods(phases.sum()), seen, tolerance) is some(rhythm) {
-        return Guess { rhythm, phases }
-      }
+  claim not is_needless_repeat((result else guess).rhythm.groups, seen, tolerance)
+
+  parts = repeated_parts(guess.rhythm.groups)
+  for index, groups in parts {
+    invariant every tried in parts[..index] { not can_group(tried, seen, tolerance) }
+
+    found = with_groups(groups, seen, tolerance) else continue
+    prove every piece: Groups {
+      if repeats(groups, piece) { not can_group(piece, seen, tolerance) }
+    } by {
+      repeat_of_repeat(guess.rhythm.groups, groups, piece)
+      prove parts.has(piece) and piece.size < groups.size
+      prove parts[..index].has(piece)
     }
+
+    return found
+  }
+
+  none
+}
+
+// A guess with these groups, of the likeliest kind that fits.
+fn with_groups(groups: Groups, seen: Observation, tolerance: Tolerance) -> Guess? {
+  claim if result is some(found) {
+    found.rhythm.groups == groups and could_make(found.rhythm, seen, tolerance)
+  }
+
+  claim if result is none { not can_group(groups, seen, tolerance) }
+
+  cycles = estimates(seen, 2 * groups.sum(), tolerance)
+  prove if can_group(groups, seen, tolerance) { cycles.size > 0 }
+  for index, phases in cycles {
+    invariant index == 0 or not can_group(groups, seen, tolerance)
+
+    shapes = proposal.with_groups(groups, phases, seen.starts_lit)
+    if any_fit(shapes, likely_periods(phases.sum()), seen, tolerance) is some(rhythm) {
+      return Guess { rhythm, phases }
+    }
+
+    prove fits_no_period(:flashing, groups, seen, tolerance)
+      and fits_no_period(:occulting, groups, seen, tolerance)
+    proof two_kinds_are_enough(groups, seen, tolerance)
   }
 
   none
@@ -196,13 +274,66 @@ fn without_repeats(guess: Guess, seen: Observation, tolerance: Tolerance) -> Gue
 
 // The shorter runs of groups that go round to make these, the shortest first.
 fn repeated_parts(groups: Groups) -> List<Groups> {
+  claim every part in result { repeats(groups, part) }
+  claim every part: Groups {
+    if repeats(groups, part) { result.has(part) }
+  }
+
+  claim are_by_size(result)
+
   var parts = List<Groups>()
   for size in 1..groups.size {
-    if groups.chunks(size).any(chunk => chunk != groups[..size]) { continue }
-    for first in 0..size { parts.push(copy groups[first..first + size]) }
+    invariant are_by_size(parts)
+      and every part in parts { part.size < size and repeats(groups, part) }
+    invariant every part: Groups {
+      if repeats(groups, part) and part.size < size { parts.has(part) }
+    }
+
+    if groups.size % size != 0
+        or any index in size..groups.size { groups[index] != groups[index - size] } {
+      continue
+    }
+
+    for first in 0..size {
+      invariant are_by_size(parts)
+        and every part in parts { part.size <= size and repeats(groups, part) }
+      invariant every part: Groups {
+        if repeats(groups, part) and part.size < size { parts.has(part) }
+      }
+
+      invariant every part: Groups {
+        every start in 0..first {
+          if part.size == size and begins_at(groups, part, start) { parts.has(part) }
+        }
+      }
+
+      prove begins_at(groups, groups[first..first + size], first)
+      parts.push(copy groups[first..first + size])
+    }
   }
 
   parts
+}
+
+spec fn are_by_size(parts: [Groups]) -> Bool {
+  every later in 0..parts.size {
+    every earlier in 0..later { parts[earlier].size <= parts[later].size }
+  }
+}
+
+spec fn begins_at(groups: [Int], part: [Int], first: Int) -> Bool {
+  0 <= first <= groups.size - part.size and part == groups[first..first + part.size]
+}
+
+spec fn goes_round(groups: [Int], size: Int) -> Bool {
+  1 <= size < groups.size
+    and groups.size % size == 0
+    and every index in size..groups.size { groups[index] == groups[index - size] }
+}
+
+// As 2+1+2+1 repeats both 2+1 and 1+2.
+spec fn repeats(groups: [Int], part: [Int]) -> Bool {
+  goes_round(groups, part.size) and any first in 0..part.size { begins_at(groups, part, first) }
 }
 
 // Charts give round periods, so the rounder come first.

@@ -60,6 +60,10 @@ pub fn for_uneven_gaps(
 
 // Each kind that could have these groups, the likeliest first.
 pub fn with_groups(groups: Groups, phases: [Int], starts_lit: Bool) -> List<Shape> {
+  claim every shape in result { shape.groups == groups }
+  claim result.any(shape => shape.kind is :flashing)
+    and result.any(shape => shape.kind is :occulting)
+
   (lit, dark) = lit_and_dark(phases, starts_lit)
   likely_kinds(lit, dark).flat_map(kinds => shapes(kinds, groups))
 }
