@@ -6,10 +6,10 @@ import ./cycle { Cycle }
 import ./explanation
 import ./fitting { could_make, fits_no_period }
 import ./label { Groups, Label, max_marks }
-import ./matching { Sighting }
+import ./matching { Sighting, has_color }
 import ./observation { Observation, Window, are_windows, fits }
 import ./proposal { Shape }
-import ./rhythm { Rhythm, allows }
+import ./rhythm { Rhythm, allows, is_rhythm_of }
 import ./seconds { Millis, Tolerance }
 
 const customary_periods = [
@@ -50,9 +50,27 @@ spec fn may_offer_all(guesses: [Guess], seen: Observation, tolerance: Tolerance)
   every guess in guesses { may_offer(guess.rhythm, seen, tolerance) }
 }
 
+spec fn label_could_make(light: Label, seen: Observation, tolerance: Int) -> Bool {
+  if light.kind is :fixed { return seen.starts_lit and seen.readings.size == 1 }
+  any rhythm: Rhythm {
+    is_rhythm_of(rhythm, light) and could_make(rhythm, seen, tolerance)
+  }
+}
+
 // The likeliest comes first. There can be several if the watch was too short to see a repeat, or
 // if two of its lengths may or may not be equal.
 pub fn likely_labels(sighting: Sighting) -> List<Label> {
+  spec seen = sighting.seen
+  spec tolerance = sighting.tolerance
+  claim every written in result {
+    label_could_make(written, seen, tolerance) and has_color(written, sighting.color)
+  }
+
+  claim every written in result { not is_needless_repeat(written.groups, seen, tolerance) }
+  claim if seen.starts_lit and seen.readings.size == 1 {
+    result.size == 1 and result[0].kind is :fixed
+  }
+
   labels: List<Label> = if sighting.seen.is_steady() {
     [Label { kind: :fixed }]
   } else {

@@ -2,7 +2,7 @@
 import unicode
 import ./chart { Light, Timing }
 import ./fitting { could_make }
-import ./label { Color }
+import ./label { Color, Label }
 import ./observation { Observation, fits }
 import ./seconds { Tolerance }
 
@@ -11,9 +11,9 @@ pub data Sighting { seen: Observation, color: Color?, tolerance: Tolerance }
 // `index` is the light's place in the chart.
 pub data Match { index: Size, misfit: Size }
 
-spec fn has_color(light: Light, wanted: Color?) -> Bool {
+pub spec fn has_color(light: Label, wanted: Color?) -> Bool {
   color = wanted else return true
-  light.label.colors.has(color) or (color is :white and light.label.colors.size == 0)
+  light.colors.has(color) or (color is :white and light.colors.size == 0)
 }
 
 pub spec fn timing_fits(timing: Timing, seen: Observation, tolerance: Int) -> Bool {
@@ -34,7 +34,7 @@ pub spec fn is_off_by(light: Light, sighting: Sighting, misfit: Int) -> Bool {
 // Returns none if the light doesn't fit.
 fn misfit_of(light: Light, sighting: Sighting) -> Size? {
   claim (result is not none)
-    == (has_color(light, sighting.color)
+    == (has_color(light.label, sighting.color)
       and timing_fits(light.timing, sighting.seen, sighting.tolerance))
   claim if result is some(least) { is_off_by(light, sighting, least) }
 
@@ -53,7 +53,7 @@ pub fn find(lights: [Light], sighting: Sighting) -> List<Match> {
   // A light is reported exactly when it fits, however well the others do.
   claim every index, light in lights {
     result.any(found => found.index == index)
-      == (has_color(light, sighting.color)
+      == (has_color(light.label, sighting.color)
         and timing_fits(light.timing, sighting.seen, sighting.tolerance))
   }
 
