@@ -25,6 +25,13 @@ pub fn Cycle.close(starts_lit: Bool, leading: [Millis], period: Millis) -> Cycle
   Cycle { starts_lit, phases, period }
 }
 
+// For a proof that has to show a cycle.
+pub spec fn cycle_of_two(starts_lit: Bool, first: Millis, second: Millis) -> Cycle {
+  require first + second <= seconds.max_millis
+
+  Cycle { starts_lit, phases: [first, second], period: first + second }
+}
+
 pub fn Cycle.is_lit(self, phase: Size) -> Bool { (phase % 2 == 0) == @starts_lit }
 
 expect Cycle.close(true, [500, 1000, 500], 6000)?.phases == [500, 1000, 500, 4000]

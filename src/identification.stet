@@ -2,15 +2,15 @@
 // could have made the readings are kept and ranked.
 part proofs/identification
 
-import ./cycle { Cycle }
+import ./cycle { Cycle, cycle_of_two }
 import ./explanation
 import ./fitting { could_make, fits_no_period }
 import ./label { Groups, Label, max_marks }
 import ./matching { Sighting, has_color }
 import ./observation { Observation, Window, are_windows, fits }
-import ./proposal { Shape }
+import ./proposal { Shape, kind_of }
 import ./rhythm { Rhythm, allows, is_rhythm_of }
-import ./seconds { Millis, Tolerance }
+import ./seconds { Millis, Tolerance, max_millis }
 
 const customary_periods = [
   1000, 1500, 2000, 2500, 3000, 4000, 5000, 6000, 7500, 8000, 10_000, 12_000, 15_000, 20_000,
@@ -57,6 +57,16 @@ spec fn label_could_make(light: Label, seen: Observation, tolerance: Int) -> Boo
   }
 }
 
+// No reading is over 8 hours, so that even three of them make a period of a day at most.
+spec fn has_short_readings(seen: Observation) -> Bool {
+  every reading in seen.readings { reading <= max_millis / 3 }
+}
+
+// Whether a light that blinks once in each period fits.
+spec fn could_be_single(seen: Observation, tolerance: Int) -> Bool {
+  any rhythm: Rhythm { rhythm.groups == [1] and could_make(rhythm, seen, tolerance) }
+}
+
 // The likeliest comes first. There can be several if the watch was too short to see a repeat, or
 // if two of its lengths may or may not be equal.
 pub fn likely_labels(sighting: Sighting) -> List<Label> {
@@ -71,6 +81,11 @@ pub fn likely_labels(sighting: Sighting) -> List<Label> {
     result.size == 1 and result[0].kind is :fixed
   }
 
+  claim if has_short_readings(seen) and could_be_single(seen, tolerance) {
+    result.any(written => written.kind is not :fixed and written.groups == [1])
+  }
+
+  prove if could_be_single(seen, tolerance) { seen.readings.size >= 2 }
   labels: List<Label> = if sighting.seen.is_steady() {
     [Label { kind: :fixed }]
   } else {
@@ -83,13 +98,24 @@ pub fn likely_labels(sighting: Sighting) -> List<Label> {
 
 fn likely_rhythms(seen: Observation, tolerance: Tolerance) -> List<Rhythm> {
   claim every rhythm in result { may_offer(rhythm, seen, tolerance) }
+  spec is_single = has_short_readings(seen) and could_be_single(seen, tolerance)
+  claim if is_single { result.any(rhythm => rhythm.groups == [1]) }
 
+  prove if is_single { seen.readings.size >= 2 }
   var splits = List<Split>()
   for phase_count in 2..=min(seen.readings.size, 2 * max_marks) by 2 {
     invariant every split in splits { may_offer_all(split.guesses, seen, tolerance) }
+    invariant if phase_count == 2 { splits.size == 0 } else { not is_single or has_single(splits) }
 
     var is_settled = false
-    for phases in estimates(seen, phase_count, tolerance) {
+    for tried, phases in estimates(seen, phase_count, tolerance) {
+      invariant every split in splits { may_offer_all(split.guesses, seen, tolerance) }
+      invariant if phase_count == 2 and tried == 0 {
+        splits.size == 0
+      } else {
+        not is_single or has_single(splits)
+      }
+
       split = name_cycle(phases, splits, seen, tolerance) else continue
       is_settled = was_seen_twice(split.ranked_by.phases, seen, tolerance)
       splits.push(split)
@@ -103,13 +129,25 @@ fn likely_rhythms(seen: Observation, tolerance: Tolerance) -> List<Rhythm> {
   // Only the likeliest split gets a second label.
   var rhythms = List<Rhythm>()
   for index, split in splits {
+    invariant every rhythm in rhythms { may_offer(rhythm, seen, tolerance) }
+    invariant every done in splits[..index] {
+      done.guesses.size == 0 or rhythms.has(done.guesses[0].rhythm)
+    }
+
     guesses = if index == 0 {
       with_split_group(split.guesses, seen, tolerance)
     } else {
       copy split.guesses.first_items(1)
     }
 
-    for guess in guesses { rhythms.push_unique(guess.rhythm) }
+    prove split.guesses.size == 0 or guesses.has(split.guesses[0])
+    spec before = rhythms
+    for count, guess in guesses {
+      invariant every rhythm in before { rhythms.has(rhythm) }
+      invariant every done in guesses[..count] { rhythms.has(done.rhythm) }
+
+      rhythms.push_unique(guess.rhythm)
+    }
   }
 
   rhythms
@@ -124,6 +162,11 @@ fn Guess.rank(self, seen: Observation) -> (Bool, Bool, Int) {
 
 // The lengths that a cycle of this many phases may have, from the first phase that was seen.
 fn estimates(seen: Observation, phase_count: Size, tolerance: Tolerance) -> List<List<Int>> {
+  claim every phases in result { phases.size == phase_count }
+  claim if phase_count == 2 and has_short_readings(seen) {
+    every phases in result { is_single_timing(phases, seen, tolerance) }
+  }
+
   claim every rhythm: Rhythm {
     if 2 * rhythm.groups.sum() == phase_count and could_make(rhythm, seen, tolerance) {
       result.size > 0
@@ -140,6 +183,7 @@ fn estimates(seen: Observation, phase_count: Size, tolerance: Tolerance) -> List
   }
 
   if windows.any(window => window.shortest - window.longest > 2 * tolerance) { return [] }
+  proof estimates_fit(seen, windows, tolerance)
   if seen.readings.size != phase_count + 1 {
     return [windows.map(window => (window.shortest + window.longest) / 2)]
   }
@@ -160,15 +204,16 @@ fn was_seen_twice(phases: [Int], seen: Observation, tolerance: Tolerance) -> Boo
 // Takes the first proposal that fits in either of its ways, and keeps each way that does.
 fn name_cycle(phases: [Int], earlier: [Split], seen: Observation, tolerance: Tolerance) -> Split? {
   claim if result is some(split) { may_offer_all(split.guesses, seen, tolerance) }
+  claim if earlier.is_empty() and is_single_timing(phases, seen, tolerance) {
+    result is some(split) and are_single(split.guesses)
+  }
 
-  for proposed in proposal.for_cycle(phases, seen.starts_lit, tolerance) {
+  for index, proposed in proposal.for_cycle(phases, seen.starts_lit, tolerance) {
+    invariant index == 0 or not is_single_timing(phases, seen, tolerance)
+
     var guesses = List<Guess>()
-    for shapes in [proposed.usual, proposed.rival] {
-      rhythm = first_fit(shapes, likely_periods(phases.sum()), seen, tolerance) else continue
-      guess = Guess { rhythm, phases }
-      guesses.push(without_repeats(guess, seen, tolerance) else guess)
-    }
-
+    if guess_from(proposed.usual, phases, seen, tolerance) is some(usual) { guesses.push(usual) }
+    if guess_from(proposed.rival, phases, seen, tolerance) is some(rival) { guesses.push(rival) }
     ranked_by = guesses.first() else continue
 
     // Taking out repeats leads back to a shorter cycle, which may have its labels already.
@@ -181,11 +226,30 @@ fn name_cycle(phases: [Int], earlier: [Split], seen: Observation, tolerance: Tol
   none
 }
 
+// The first shape that fits, with the roundest period that does.
+fn guess_from(shapes: [Shape], phases: [Int], seen: Observation, tolerance: Tolerance) -> Guess? {
+  claim if result is some(found) { may_offer(found.rhythm, seen, tolerance) }
+  claim if result is some(found) and (every shape in shapes { shape.groups == [1] }) {
+    found.rhythm.groups == [1]
+  }
+
+  claim if is_single_timing(phases, seen, tolerance)
+      and proposal.has_single_shape(shapes, kind_of(phases[0], phases[1], seen.starts_lit)) {
+    result is not none
+  }
+
+  prove if phases.size == 2 { phases.sum() == phases[0] + phases[1] }
+  rhythm = try first_fit(shapes, likely_periods(phases.sum()), seen, tolerance)
+  guess = Guess { rhythm, phases }
+  without_repeats(guess, seen, tolerance) else guess
+}
+
 // A lone guess may take gaps as equal that differ, if the split group fits at no likely period, or
 // if the guess stands in for repeated groups. The split group is then added, at any period that
 // fits.
 fn with_split_group(guesses: [Guess], seen: Observation, tolerance: Tolerance) -> List<Guess> {
   claim if may_offer_all(guesses, seen, tolerance) { may_offer_all(result, seen, tolerance) }
+  claim every guess in guesses { result.has(guess) }
 
   [equal] = guesses else return copy guesses
   shape = Shape { kind: equal.rhythm.kind, groups: equal.rhythm.groups }
@@ -206,6 +270,19 @@ fn first_fit(
   tolerance: Tolerance,
 ) -> Rhythm? {
   claim if result is some(found) { could_make(found, seen, tolerance) }
+  claim if result is some(found) {
+    any shape in shapes { found.kind == shape.kind and found.groups == shape.groups }
+  }
+
+  claim if result is none {
+    every shape in shapes {
+      every other: Rhythm {
+        if other.kind == shape.kind and other.groups == shape.groups and periods.has(other.period) {
+          not could_make(other, seen, tolerance)
+        }
+      }
+    }
+  }
 
   for shape in shapes {
     for period in periods {
@@ -356,6 +433,8 @@ spec fn repeats(groups: [Int], part: [Int]) -> Bool {
 
 // Charts give round periods, so the rounder come first.
 fn likely_periods(measured: Int) -> List<Millis> {
+  claim if 1 <= measured <= max_millis { result.has(measured) }
+
   whole = nearest(measured, 1000)
   half = nearest(measured, 500)
   var periods: List<Int> = [half, nearest(measured, 100), measured]

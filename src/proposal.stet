@@ -19,13 +19,31 @@ fn Step.exceeds(self, tolerance: Tolerance) -> Bool { @above - @below > toleranc
 
 fn Step.is_likely_real(self) -> Bool { 2 * @above >= 3 * @below }
 
+// The kind of a light that has just these two phases.
+pub spec fn kind_of(first: Int, second: Int, starts_lit: Bool) -> Kind {
+  if first == second { return :isophase }
+  if (first < second) == starts_lit { :flashing } else { :occulting }
+}
+
+pub spec fn has_single_shape(tried: [Shape], kind: Kind) -> Bool {
+  any shape in tried { shape.kind == kind and shape.groups == [1] }
+}
+
 // The likeliest comes first.
 pub fn for_cycle(phases: [Int], starts_lit: Bool, tolerance: Tolerance) -> List<Proposal> {
+  claim if phases is [first, second] and first >= 1 and second >= 1 {
+    kind = kind_of(first, second, starts_lit)
+    result is [proposed]
+      and (has_single_shape(proposed.usual, kind) or has_single_shape(proposed.rival, kind))
+      and (every shape in proposed.usual { shape.groups == [1] })
+      and every shape in proposed.rival { shape.groups == [1] }
+  }
+
   (lit, dark) = lit_and_dark(phases, starts_lit)
   families = likely_kinds(lit, dark)
   if lit.size == 1 {
     halves = Step { below: min(lit[0], dark[0]), above: max(lit[0], dark[0]) }
-    return [for_single(families.flat_map(kinds => kinds), halves, tolerance)]
+    return [for_single(families[0] + families[1], halves, tolerance)]
   }
 
   families.filter_map(kinds => {
@@ -69,12 +87,20 @@ pub fn with_groups(groups: Groups, phases: [Int], starts_lit: Bool) -> List<Shap
 }
 
 fn lit_and_dark(phases: [Int], starts_lit: Bool) -> (List<Int>, List<Int>) {
+  claim if phases is [first, second] {
+    result.0 == [if starts_lit { first } else { second }]
+      and result.1 == [if starts_lit { second } else { first }]
+  }
+
+  prove if phases.size == 2 { phases.chunks(2).remaining() == [phases] }
   lit_index = if starts_lit { 0 } else { 1 }
   (phases.chunks(2).map(pair => pair[lit_index]), phases.chunks(2).map(pair => pair[1 - lit_index]))
 }
 
 // The kinds whose marks are lit, and the one whose marks are dark. The likelier come first.
 fn likely_kinds(lit: [Int], dark: [Int]) -> List<List<Kind>> {
+  claim result is [one, other] and (one + other).has(:flashing) and (one + other).has(:occulting)
+
   var flashing: List<Kind> = [:flashing]
   if lit.all(length => length >= likely_long_flash) { flashing.insert(0, :long_flashing) }
   if lit.sum() > dark.sum() { [[:occulting], flashing] } else { [flashing, [:occulting]] }
@@ -85,8 +111,22 @@ fn shapes(kinds: [Kind], groups: [GroupSize]) -> List<Shape> {
 }
 
 fn for_single(kinds: [Kind], halves: Step, tolerance: Tolerance) -> Proposal {
+  claim every kind in kinds {
+    has_single_shape(result.usual, kind) or has_single_shape(result.rival, kind)
+  }
+
+  claim if halves.above == halves.below and halves.below >= 0 {
+    has_single_shape(result.usual, :isophase)
+  }
+
   equal = shapes([:isophase], [1])
   unequal = shapes(kinds, [1])
+  prove equal[0].kind is :isophase and has_single_shape(equal + unequal, :isophase)
+  prove every index, kind in kinds {
+    unequal[index].kind == kind and has_single_shape(unequal, kind)
+  }
+
+  prove every kind in kinds { has_single_shape(equal + unequal, kind) }
   if not halves.exceeds(tolerance) {
     // However wide the tolerance is, halves that differ by more than 2 to 3 don't look equal.
     look_equal = 2 * halves.above <= 3 * halves.below

@@ -135,3 +135,101 @@ proof fn multiple_drops(number: Int, multiple: Int, size: Int) {
   require number >= 0, multiple >= 0, size >= 1, multiple % size == 0
   claim (number + multiple) % size == number % size
 }
+
+spec fn are_single(guesses: [Guess]) -> Bool {
+  guesses.size >= 1 and every guess in guesses { guess.rhythm.groups == [1] }
+}
+
+spec fn has_single(splits: [Split]) -> Bool {
+  any split in splits { are_single(split.guesses) }
+}
+
+// Whether these are the two phases of a light that fits.
+spec fn is_single_timing(phases: [Int], seen: Observation, tolerance: Int) -> Bool {
+  phases.size == 2 and are_halves(phases[0], phases[1], seen, tolerance)
+}
+
+spec fn are_halves(first: Int, second: Int, seen: Observation, tolerance: Int) -> Bool {
+  first >= 1
+    and second >= 1
+    and first + second <= max_millis
+    and could_make(
+      Rhythm { kind: kind_of(first, second, seen.starts_lit), groups: [1], period: first + second },
+      seen,
+      tolerance,
+    )
+}
+
+proof fn estimates_fit(seen: Observation, windows: [Window], tolerance: Int) {
+  require are_windows(seen, windows), tolerance >= 0
+  require every window in windows { window.shortest - window.longest <= 2 * tolerance }
+  claim if windows is [one, other] and has_short_readings(seen) {
+    if seen.readings.size == 3 {
+      are_halves(one.shortest, other.shortest, seen, tolerance)
+        and are_halves(one.longest, other.longest, seen, tolerance)
+    } else {
+      are_halves(
+        (one.shortest + one.longest) / 2,
+        (other.shortest + other.longest) / 2,
+        seen,
+        tolerance,
+      )
+    }
+  }
+
+  if windows is [one, other] and has_short_readings(seen) {
+    prove one.shortest <= max_millis / 3 and other.shortest <= max_millis / 3
+    prove other.longest <= seen.readings[1]
+    if seen.readings.size == 3 {
+      prove one.longest == seen.readings[0] + seen.readings[2] and one.shortest <= one.longest
+      prove other.shortest == other.longest
+      halves_in_windows_fit(seen, windows, one.shortest, other.shortest, tolerance)
+      halves_in_windows_fit(seen, windows, one.longest, other.longest, tolerance)
+    } else {
+      prove one.longest <= seen.readings[if seen.readings.size == 2 { 0 } else { 2 }]
+      halves_in_windows_fit(
+        seen,
+        windows,
+        (one.shortest + one.longest) / 2,
+        (other.shortest + other.longest) / 2,
+        tolerance,
+      )
+    }
+  }
+}
+
+proof fn halves_in_windows_fit(
+  seen: Observation,
+  windows: [Window],
+  first: Millis,
+  second: Millis,
+  tolerance: Int,
+) {
+  require are_windows(seen, windows),
+    windows.size == 2,
+    tolerance >= 0,
+    first + second <= max_millis
+  require windows[0].shortest - tolerance <= first <= windows[0].longest + tolerance
+  require windows[1].shortest - tolerance <= second <= windows[1].longest + tolerance
+  claim are_halves(first, second, seen, tolerance)
+
+  single = Rhythm {
+    kind: kind_of(first, second, seen.starts_lit),
+    groups: [1],
+    period: first + second,
+  }
+
+  cycle = cycle_of_two(single.starts_lit(), min(first, second), max(first, second))
+  prove range_list(0, 2) == [0, 1]
+  prove rhythm.mark_time(cycle.phases) == min(first, second)
+  prove rhythm.roles_of(single.groups).size == 2
+  prove allows(single, cycle)
+  prove observation.fits_windows(
+    windows,
+    cycle,
+    if cycle.starts_lit == seen.starts_lit { 0 } else { 1 },
+    tolerance,
+  )
+  observation.windows_decide_fit(seen, windows, cycle, tolerance)
+  prove fits(seen, cycle, tolerance)
+}
