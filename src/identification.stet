@@ -8,7 +8,7 @@ import ./fitting { could_make, fits_no_period }
 import ./label { Groups, Label, max_marks }
 import ./matching { Sighting, has_color }
 import ./observation { Observation, Window, are_windows, fits }
-import ./proposal { Shape, kind_of }
+import ./proposal { Shape, has_no_iso, kind_of }
 import ./rhythm { Rhythm, allows, is_rhythm_of }
 import ./seconds { Millis, Tolerance, max_millis }
 
@@ -67,6 +67,18 @@ spec fn could_be_single(seen: Observation, tolerance: Int) -> Bool {
   any rhythm: Rhythm { rhythm.groups == [1] and could_make(rhythm, seen, tolerance) }
 }
 
+// Whether a single light's two midway lengths differ by more than the tolerance. Three readings
+// give no one length for the first phase, which may have been timed in two parts.
+spec fn halves_differ(seen: Observation, tolerance: Int) -> Bool {
+  seen.readings.size != 3 and any windows: List<Window> {
+    are_windows(seen, windows)
+      and windows.size == 2
+      and (midway(windows[0]) - midway(windows[1])).abs() > tolerance
+  }
+}
+
+spec fn midway(window: Window) -> Int { (window.shortest + window.longest) / 2 }
+
 // The likeliest comes first. There can be several if the watch was too short to see a repeat, or
 // if two of its lengths may or may not be equal.
 pub fn likely_labels(sighting: Sighting) -> List<Label> {
@@ -85,6 +97,16 @@ pub fn likely_labels(sighting: Sighting) -> List<Label> {
     result.any(written => written.kind is not :fixed and written.groups == [1])
   }
 
+  // Halves that differ are never only called equal.
+  claim if has_short_readings(seen)
+      and halves_differ(seen, tolerance)
+      and result.size > 0
+      and result[0].kind is :isophase {
+    result.any(
+      written => written.kind is :flashing | :long_flashing | :occulting and written.groups == [1]
+    )
+  }
+
   prove if could_be_single(seen, tolerance) { seen.readings.size >= 2 }
   labels: List<Label> = if sighting.seen.is_steady() {
     [Label { kind: :fixed }]
@@ -100,12 +122,19 @@ fn likely_rhythms(seen: Observation, tolerance: Tolerance) -> List<Rhythm> {
   claim every rhythm in result { may_offer(rhythm, seen, tolerance) }
   spec is_single = has_short_readings(seen) and could_be_single(seen, tolerance)
   claim if is_single { result.any(rhythm => rhythm.groups == [1]) }
+  spec is_uneven = has_short_readings(seen) and halves_differ(seen, tolerance)
+  claim if is_uneven and result.size > 0 and result[0].kind is :isophase {
+    result.any(rhythm => is_unequal_single(rhythm))
+  }
 
   prove if is_single { seen.readings.size >= 2 }
   var splits = List<Split>()
   for phase_count in 2..=min(seen.readings.size, 2 * max_marks) by 2 {
     invariant every split in splits { may_offer_all(split.guesses, seen, tolerance) }
     invariant if phase_count == 2 { splits.size == 0 } else { not is_single or has_single(splits) }
+    invariant if is_uneven {
+      every split in splits { offers_unequal(split.guesses) }
+    }
 
     var is_settled = false
     for tried, phases in estimates(seen, phase_count, tolerance) {
@@ -114,6 +143,10 @@ fn likely_rhythms(seen: Observation, tolerance: Tolerance) -> List<Rhythm> {
         splits.size == 0
       } else {
         not is_single or has_single(splits)
+      }
+
+      invariant if is_uneven {
+        every split in splits { offers_unequal(split.guesses) }
       }
 
       split = name_cycle(phases, splits, seen, tolerance) else continue
@@ -134,6 +167,15 @@ fn likely_rhythms(seen: Observation, tolerance: Tolerance) -> List<Rhythm> {
       done.guesses.size == 0 or rhythms.has(done.guesses[0].rhythm)
     }
 
+    invariant if index == 0 {
+      rhythms.size == 0
+    } else {
+      not is_uneven
+        or (rhythms.size > 0
+          and (rhythms[0].kind is not :isophase
+            or rhythms.any(rhythm => is_unequal_single(rhythm))))
+    }
+
     guesses = if index == 0 {
       with_split_group(split.guesses, seen, tolerance)
     } else {
@@ -141,10 +183,19 @@ fn likely_rhythms(seen: Observation, tolerance: Tolerance) -> List<Rhythm> {
     }
 
     prove split.guesses.size == 0 or guesses.has(split.guesses[0])
+    prove if is_uneven and index == 0 { offers_unequal(guesses) }
     spec before = rhythms
     for count, guess in guesses {
       invariant every rhythm in before { rhythms.has(rhythm) }
       invariant every done in guesses[..count] { rhythms.has(done.rhythm) }
+
+      invariant if before.size > 0 {
+        rhythms.size > 0 and rhythms[0] == before[0]
+      } else if count > 0 {
+        rhythms.size > 0 and rhythms[0] == guesses[0].rhythm
+      } else {
+        rhythms.size == 0
+      }
 
       rhythms.push_unique(guess.rhythm)
     }
@@ -163,6 +214,10 @@ fn Guess.rank(self, seen: Observation) -> (Bool, Bool, Int) {
 // The lengths that a cycle of this many phases may have, from the first phase that was seen.
 fn estimates(seen: Observation, phase_count: Size, tolerance: Tolerance) -> List<List<Int>> {
   claim every phases in result { phases.size == phase_count }
+  claim if phase_count == 2 and halves_differ(seen, tolerance) {
+    result.size <= 1 and every phases in result { (phases[0] - phases[1]).abs() > tolerance }
+  }
+
   claim if phase_count == 2 and has_short_readings(seen) {
     every phases in result { is_single_timing(phases, seen, tolerance) }
   }
@@ -184,6 +239,12 @@ fn estimates(seen: Observation, phase_count: Size, tolerance: Tolerance) -> List
 
   if windows.any(window => window.shortest - window.longest > 2 * tolerance) { return [] }
   proof estimates_fit(seen, windows, tolerance)
+  prove every other: List<Window> {
+    if are_windows(seen, other) and other.size == phase_count { other == windows }
+  } by {
+    observation.windows_are_unique(seen, windows, other)
+  }
+
   if seen.readings.size != phase_count + 1 {
     return [windows.map(window => (window.shortest + window.longest) / 2)]
   }
@@ -208,6 +269,14 @@ fn name_cycle(phases: [Int], earlier: [Split], seen: Observation, tolerance: Tol
     result is some(split) and are_single(split.guesses)
   }
 
+  claim if result is some(split)
+      and (phases.size > 2
+        or (earlier.is_empty()
+          and is_single_timing(phases, seen, tolerance)
+          and (phases[0] - phases[1]).abs() > tolerance)) {
+    offers_unequal(split.guesses)
+  }
+
   for index, proposed in proposal.for_cycle(phases, seen.starts_lit, tolerance) {
     invariant index == 0 or not is_single_timing(phases, seen, tolerance)
 
@@ -229,6 +298,7 @@ fn name_cycle(phases: [Int], earlier: [Split], seen: Observation, tolerance: Tol
 // The first shape that fits, with the roundest period that does.
 fn guess_from(shapes: [Shape], phases: [Int], seen: Observation, tolerance: Tolerance) -> Guess? {
   claim if result is some(found) { may_offer(found.rhythm, seen, tolerance) }
+  claim if result is some(found) and has_no_iso(shapes) { found.rhythm.kind is not :isophase }
   claim if result is some(found) and (every shape in shapes { shape.groups == [1] }) {
     found.rhythm.groups == [1]
   }
@@ -250,6 +320,7 @@ fn guess_from(shapes: [Shape], phases: [Int], seen: Observation, tolerance: Tole
 fn with_split_group(guesses: [Guess], seen: Observation, tolerance: Tolerance) -> List<Guess> {
   claim if may_offer_all(guesses, seen, tolerance) { may_offer_all(result, seen, tolerance) }
   claim every guess in guesses { result.has(guess) }
+  claim if offers_unequal(guesses) { offers_unequal(result) }
 
   [equal] = guesses else return copy guesses
   shape = Shape { kind: equal.rhythm.kind, groups: equal.rhythm.groups }
@@ -320,6 +391,7 @@ fn any_fit(shapes: [Shape], periods: [Millis], seen: Observation, tolerance: Tol
 fn without_repeats(guess: Guess, seen: Observation, tolerance: Tolerance) -> Guess? {
   claim if result is some(found) { could_make(found.rhythm, seen, tolerance) }
 
+  claim if result is some(found) { found.rhythm.kind is not :isophase }
   claim not is_needless_repeat((result else guess).rhythm.groups, seen, tolerance)
 
   parts = repeated_parts(guess.rhythm.groups)
@@ -347,6 +419,7 @@ fn with_groups(groups: Groups, seen: Observation, tolerance: Tolerance) -> Guess
     found.rhythm.groups == groups and could_make(found.rhythm, seen, tolerance)
   }
 
+  claim if result is some(found) { found.rhythm.kind is not :isophase }
   claim if result is none { not can_group(groups, seen, tolerance) }
 
   cycles = estimates(seen, 2 * groups.sum(), tolerance)

@@ -29,6 +29,10 @@ pub spec fn has_single_shape(tried: [Shape], kind: Kind) -> Bool {
   any shape in tried { shape.kind == kind and shape.groups == [1] }
 }
 
+pub spec fn has_no_iso(tried: [Shape]) -> Bool {
+  every shape in tried { shape.kind is not :isophase }
+}
+
 // The likeliest comes first.
 pub fn for_cycle(phases: [Int], starts_lit: Bool, tolerance: Tolerance) -> List<Proposal> {
   claim if phases is [first, second] and first >= 1 and second >= 1 {
@@ -37,6 +41,19 @@ pub fn for_cycle(phases: [Int], starts_lit: Bool, tolerance: Tolerance) -> List<
       and (has_single_shape(proposed.usual, kind) or has_single_shape(proposed.rival, kind))
       and (every shape in proposed.usual { shape.groups == [1] })
       and every shape in proposed.rival { shape.groups == [1] }
+  }
+
+  // Halves that differ get a candidate that doesn't call them equal, and only two phases make an
+  // Iso.
+  claim if phases is [first, second] and (first - second).abs() > tolerance {
+    kind = kind_of(first, second, starts_lit)
+    result is [proposed] and any tried in [proposed.usual, proposed.rival] {
+      has_single_shape(tried, kind) and has_no_iso(tried)
+    }
+  }
+
+  claim if phases.size > 2 {
+    every proposed in result { has_no_iso(proposed.usual) and has_no_iso(proposed.rival) }
   }
 
   (lit, dark) = lit_and_dark(phases, starts_lit)
@@ -58,6 +75,8 @@ pub fn for_uneven_gaps(
   starts_lit: Bool,
   tolerance: Tolerance,
 ) -> Proposal? {
+  claim if result is some(proposed) { has_no_iso(proposed.rival) }
+
   (lit, dark) = lit_and_dark(phases, starts_lit)
   is_occulting = equal.kind is :occulting
   spaces = if is_occulting { lit } else { dark }
@@ -78,7 +97,7 @@ pub fn for_uneven_gaps(
 
 // Each kind that could have these groups, the likeliest first.
 pub fn with_groups(groups: Groups, phases: [Int], starts_lit: Bool) -> List<Shape> {
-  claim every shape in result { shape.groups == groups }
+  claim every shape in result { shape.groups == groups and shape.kind is not :isophase }
   claim result.any(shape => shape.kind is :flashing)
     and result.any(shape => shape.kind is :occulting)
 
@@ -92,6 +111,8 @@ fn lit_and_dark(phases: [Int], starts_lit: Bool) -> (List<Int>, List<Int>) {
       and result.1 == [if starts_lit { second } else { first }]
   }
 
+  claim if phases.size > 2 { result.0.size > 1 }
+
   prove if phases.size == 2 { phases.chunks(2).remaining() == [phases] }
   lit_index = if starts_lit { 0 } else { 1 }
   (phases.chunks(2).map(pair => pair[lit_index]), phases.chunks(2).map(pair => pair[1 - lit_index]))
@@ -100,6 +121,7 @@ fn lit_and_dark(phases: [Int], starts_lit: Bool) -> (List<Int>, List<Int>) {
 // The kinds whose marks are lit, and the one whose marks are dark. The likelier come first.
 fn likely_kinds(lit: [Int], dark: [Int]) -> List<List<Kind>> {
   claim result is [one, other] and (one + other).has(:flashing) and (one + other).has(:occulting)
+  claim every kinds in result { not kinds.has(:isophase) }
 
   var flashing: List<Kind> = [:flashing]
   if lit.all(length => length >= likely_long_flash) { flashing.insert(0, :long_flashing) }
@@ -140,6 +162,10 @@ fn for_single(kinds: [Kind], halves: Step, tolerance: Tolerance) -> Proposal {
 
 // A space is the time from one mark to the next.
 fn for_groups(kinds: [Kind], spaces: [Int], tolerance: Tolerance) -> Proposal? {
+  claim if result is some(proposed) and not kinds.has(:isophase) {
+    has_no_iso(proposed.usual) and has_no_iso(proposed.rival)
+  }
+
   steps = possible_steps(spaces, tolerance)
   gap = try longest_gap(steps)
   usual = shapes(kinds, find_groups(spaces, gap, tolerance))
@@ -160,6 +186,8 @@ fn for_groups(kinds: [Kind], spaces: [Int], tolerance: Tolerance) -> Proposal? {
 
 // If the order that charts prefer doesn't fit, the one that ends with the very longest space may.
 fn split_at(step: Step, kinds: [Kind], spaces: [Int], tolerance: Tolerance) -> List<Shape> {
+  claim every shape in result { kinds.has(shape.kind) }
+
   [tolerance, 0].flat_map(tie => shapes(kinds, find_groups(spaces, step.below, tie)))
 }
 

@@ -233,3 +233,14 @@ proof fn halves_in_windows_fit(
   observation.windows_decide_fit(seen, windows, cycle, tolerance)
   prove fits(seen, cycle, tolerance)
 }
+
+spec fn is_unequal_single(rhythm: Rhythm) -> Bool {
+  rhythm.kind is not :isophase and rhythm.groups == [1]
+}
+
+// There's a guess, and if one is Iso, then another is a single light that isn't.
+spec fn offers_unequal(guesses: [Guess]) -> Bool {
+  guesses.size >= 1
+    and ((every guess in guesses { guess.rhythm.kind is not :isophase })
+      or any guess in guesses { is_unequal_single(guess.rhythm) })
+}
