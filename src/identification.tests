@@ -294,6 +294,41 @@ test "a roughly timed composite light is offered its groups, and no longer cycle
   }
 }
 
+type SmallGroup = Int where 1 <= it <= 4
+
+// Some group has two marks or more, since identify never writes a label such as Fl(1+1).
+type FewGroups = List<SmallGroup> where 1 <= it.size <= 4 and it.any(size => size > 1)
+
+test "a faultless watch of any light with groups gets a label" (
+  groups: FewGroups,
+  is_occulting: Bool,
+  mark: Length,
+  gap: Length,
+  extras: [Excess; 3],
+  leeway: Leeway,
+  start: u16,
+  overrun: u16,
+) {
+  kind: Kind = if is_occulting { :occulting } else { :flashing }
+  roles = Rhythm { kind, groups: groups.map(size => GroupSize(size)), period: 1 }.roles()
+  phases: List<Millis> = List.filled_by(roles.size, index => match roles[index] {
+    :mark => 10 * mark
+    :gap => 10 * gap
+    :pause => 15 * gap + 10 * extras[index % 3]
+    :rest => 15 * gap + 1000 + 10 * mark * groups.sum()
+  })
+
+  light =
+    Cycle.close(not is_occulting, phases[..phases.size - 1], phases.sum()) else panic("it has room")
+  seen = watch(light, start, light.period + overrun)
+  expect not likely_rhythms(seen, 10 * leeway).is_empty()
+
+  // If the watch's two ends are all that it has of one phase, that phase's length can't be known.
+  if seen.readings.size == phases.size + 1 { return }
+  expect likely_rhythms(seen, 0)
+    .any(found => found.groups == groups and found.period == light.period)
+}
+
 test "a split group is offered even if it only fits at another period" {
   expect codes_for(
     "on 2.15 off 0.75 on 2.1 off 0.85 on 2.05 off 3.55 on 2.15 off 0.75 on 2.15 off 1.25"

@@ -75,6 +75,17 @@ test "a label that's written reads back as the same light" (
   expect parse(written.code()) == written
 }
 
+test "a label at the limits reads back as the same light" {
+  written = Label {
+    kind: each(Kind.flashing, :long_flashing, :occulting),
+    groups: each([max_marks], [max_marks - 1, 1], List.filled(max_marks, 1)),
+    colors: Color.all.map(color => color),
+    period: each(1, seconds.max_millis - 1, seconds.max_millis),
+  }
+
+  expect parse(written.code()) == written
+}
+
 test "a damaged label is refused, or else reads back" (position: u8, replacement: Char?) {
   whole = "Fl(2+1)WR.2.5s12m9-5M"
   at = Int(position) % whole.size
