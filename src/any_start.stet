@@ -81,7 +81,6 @@ pub proof fn rough_watch_matches(
   true_watch_fits(faultless, cycle, start)
   prove phase_at(cycle, start) == cycle.phases[start]
     and phase_at(cycle, start + cycle.phases.size) == cycle.phases[start]
-  prove fits_from(rough, cycle, start, tolerance)
 }
 
 // However badly one cycle was timed, it matches just as well if it's begun `shift` phases later.

@@ -1,7 +1,5 @@
 // A label gives no flash lengths. This finds the ones that best explain an observation.
-part proofs/solve
-
-part proofs/fitting
+part proofs/fitting, proofs/solve
 
 import ./cycle { Cycle }
 import ./label { Groups, Kind }
@@ -83,12 +81,6 @@ pub fn with_any_period(
 
   longest = Rhythm { kind, groups, period: max_millis }
   roles = longest.roles()
-  prove every other: Rhythm {
-    every cycle: Cycle {
-      if other.groups == groups and allows(other, cycle) { cycle.phases.size == roles.size }
-    }
-  }
-
   if seen.readings.size < roles.size { return none }
 
   windows = seen.windows(roles.size)
@@ -109,7 +101,6 @@ pub fn with_any_period(
     first_mark = 2 * pair + earliest_mark(longest, seen.starts_lit)
     allowed = allowed_lengths(longest, roles, windows, first_mark, tolerance)
     roomiest = roomiest_cycle(longest, roles, allowed) else continue
-    prove fits_windows(windows, roomiest, first_mark, tolerance)
     prove fits(seen, roomiest, tolerance) by {
       windows_decide_fit(seen, windows, roomiest, tolerance)
     }
@@ -230,11 +221,8 @@ fn cycle_of(starts_lit: Bool, phases: [Int]) -> Cycle {
   proved require every phase in phases { phase >= 1 }
   claim result.starts_lit == starts_lit and result.phases == phases
 
-  prove every phase in phases { phase <= phases.sum() }
   leading =
     phases[..phases.size - 1].map(phase => Millis.of(phase) else panic("it's part of a period"))
-  prove leading == phases[..phases.size - 1]
-  prove leading.sum() + phases[phases.size - 1] == phases.sum()
   Cycle.close(starts_lit, leading, phases.sum()) else panic("the last phase takes time")
 }
 
@@ -267,7 +255,6 @@ fn solve(rhythm: Rhythm, roles: [Role], windows: [Window]) -> List<Int>? {
 
   if rhythm.kind is :isophase {
     halves = List.filled(2, rhythm.period / 2)
-    proof halves_are_equal(rhythm, halves)
     prove every cycle: Cycle {
       if allows_phases(rhythm, cycle.phases) {
         rhythm.period % 2 == 0
@@ -302,7 +289,6 @@ fn is_mostly_spaces(phases: [Int], roles: [Role]) -> Bool {
   claim result == (2 * mark_time(phases) < phases.sum())
 
   proof picked_marks(phases, roles, phases.size)
-  prove phases[..phases.size] == phases
   2 * with_role(phases, roles, :mark).sum() < phases.sum()
 }
 
@@ -331,7 +317,6 @@ fn with_longest_spaces(roles: [Role], windows: [Window], period: Millis) -> List
 
   if not has_room(phases, windows, period) { return none }
 
-  proof least_keeps_groups_apart(roles, windows, gap)
   stretch(edit phases, roles, windows, :rest, period)
   spec with_rest = phases
   stretch(edit phases, roles, windows, :pause, period)
@@ -375,7 +360,6 @@ fn shortest_phases(roles: [Role], windows: [Window], gap: Int) -> List<Int> {
   var phases = List<Int>(), longest_pause = shortest_pause(gap)
   for index, role in roles {
     invariant longest_pause == least_rest(roles, windows, gap, index) and phases.size == index
-    invariant every done, phase in phases { phase == least_phase(roles, windows, gap, done) }
 
     length = match role {
       :mark => windows[index].shortest
@@ -406,10 +390,6 @@ fn stretch(
   ceiling = if stretched is :pause { phases[phases.size - 1] } else { period }
   var spare = period - phases.sum()
   spec before = phases
-  prove roles[roles.size - 1] is :rest
-  prove every phase in phases { phase >= 1 }
-  prove every phase in phases { phase <= phases.sum() }
-  prove every index, role in roles { role != stretched or phases[index] <= ceiling }
   for index, role in roles {
     invariant phases.size == roles.size
       and 0 <= spare <= period - before.sum()

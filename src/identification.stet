@@ -107,7 +107,6 @@ pub fn likely_labels(sighting: Sighting) -> List<Label> {
     )
   }
 
-  prove if could_be_single(seen, tolerance) { seen.readings.size >= 2 }
   labels: List<Label> = if sighting.seen.is_steady() {
     [Label { kind: :fixed }]
   } else {
@@ -239,11 +238,6 @@ fn estimates(seen: Observation, phase_count: Size, tolerance: Tolerance) -> List
 
   if windows.any(window => window.shortest - window.longest > 2 * tolerance) { return [] }
   proof estimates_fit(seen, windows, tolerance)
-  prove every other: List<Window> {
-    if are_windows(seen, other) and other.size == phase_count { other == windows }
-  } by {
-    observation.windows_are_unique(seen, windows, other)
-  }
 
   if seen.readings.size != phase_count + 1 {
     return [windows.map(window => (window.shortest + window.longest) / 2)]
@@ -308,7 +302,6 @@ fn guess_from(shapes: [Shape], phases: [Int], seen: Observation, tolerance: Tole
     result is not none
   }
 
-  prove if phases.size == 2 { phases.sum() == phases[0] + phases[1] }
   rhythm = try first_fit(shapes, likely_periods(phases.sum()), seen, tolerance)
   guess = Guess { rhythm, phases }
   without_repeats(guess, seen, tolerance) else guess
@@ -390,7 +383,6 @@ fn any_fit(shapes: [Shape], periods: [Millis], seen: Observation, tolerance: Tol
 // Groups such as 2+1+2+1 become 2+1 or 1+2, if a light of any kind and period fits with those.
 fn without_repeats(guess: Guess, seen: Observation, tolerance: Tolerance) -> Guess? {
   claim if result is some(found) { could_make(found.rhythm, seen, tolerance) }
-
   claim if result is some(found) { found.rhythm.kind is not :isophase }
   claim not is_needless_repeat((result else guess).rhythm.groups, seen, tolerance)
 
@@ -403,8 +395,6 @@ fn without_repeats(guess: Guess, seen: Observation, tolerance: Tolerance) -> Gue
       if repeats(groups, piece) { not can_group(piece, seen, tolerance) }
     } by {
       repeat_of_repeat(guess.rhythm.groups, groups, piece)
-      prove parts.has(piece) and piece.size < groups.size
-      prove parts[..index].has(piece)
     }
 
     return found
@@ -423,7 +413,6 @@ fn with_groups(groups: Groups, seen: Observation, tolerance: Tolerance) -> Guess
   claim if result is none { not can_group(groups, seen, tolerance) }
 
   cycles = estimates(seen, 2 * groups.sum(), tolerance)
-  prove if can_group(groups, seen, tolerance) { cycles.size > 0 }
   for index, phases in cycles {
     invariant index == 0 or not can_group(groups, seen, tolerance)
 
@@ -432,8 +421,6 @@ fn with_groups(groups: Groups, seen: Observation, tolerance: Tolerance) -> Guess
       return Guess { rhythm, phases }
     }
 
-    prove fits_no_period(:flashing, groups, seen, tolerance)
-      and fits_no_period(:occulting, groups, seen, tolerance)
     proof two_kinds_are_enough(groups, seen, tolerance)
   }
 
@@ -451,12 +438,6 @@ fn repeated_parts(groups: Groups) -> List<Groups> {
 
   var parts = List<Groups>()
   for size in 1..groups.size {
-    invariant are_by_size(parts)
-      and every part in parts { part.size < size and repeats(groups, part) }
-    invariant every part: Groups {
-      if repeats(groups, part) and part.size < size { parts.has(part) }
-    }
-
     if groups.size % size != 0
         or any index in size..groups.size { groups[index] != groups[index - size] } {
       continue
@@ -475,7 +456,6 @@ fn repeated_parts(groups: Groups) -> List<Groups> {
         }
       }
 
-      prove begins_at(groups, groups[first..first + size], first)
       parts.push(copy groups[first..first + size])
     }
   }

@@ -57,10 +57,10 @@ pub data Window { shortest: Int, longest: Int }
 
 // Whether each window is the tightest that the readings of its phase give.
 pub spec fn are_windows(seen: Observation, windows: [Window]) -> Bool {
-  1 <= windows.size <= seen.readings.size and sum_up(seen, windows, seen.readings.size)
+  1 <= windows.size <= seen.readings.size and are_tightest(seen, windows, seen.readings.size)
 }
 
-spec fn sum_up(seen: Observation, windows: [Window], count: Int) -> Bool {
+spec fn are_tightest(seen: Observation, windows: [Window], count: Int) -> Bool {
   require 1 <= windows.size <= seen.readings.size, 0 <= count <= seen.readings.size
 
   size = windows.size
@@ -87,7 +87,7 @@ pub fn Observation.windows(self, phase_count: Size) -> List<Window> {
 
   var windows = List.filled(phase_count, Window { shortest: 1, longest: max_millis })
   for index, reading in @readings {
-    invariant windows.size == phase_count and sum_up(self, windows, index)
+    invariant windows.size == phase_count and are_tightest(self, windows, index)
 
     edit window = windows[index % phase_count]
     window.shortest = max(window.shortest, reading)

@@ -54,8 +54,6 @@ fn bar(cycle: Cycle) -> Text {
 
   var cells = ""
   for index, phase in cycle.phases {
-    invariant cells.bytes == runs(cycle, index)
-
     cell = if cycle.is_lit(index) { lit_cell } else { dark_cell }
     cells += cell.repeat(width(phase, cycle.period))
   }

@@ -3,10 +3,6 @@ part of fitting
 proof fn more_slack_fits(rhythm: Rhythm, seen: Observation, less: Int, more: Int) {
   require less <= more
   claim if could_make(rhythm, seen, less) { could_make(rhythm, seen, more) }
-
-  prove every cycle: Cycle {
-    if fits(seen, cycle, less) { fits(seen, cycle, more) }
-  }
 }
 
 proof fn windows_decide_rhythm(rhythm: Rhythm, seen: Observation, windows: [Window], slack: Int) {

@@ -43,12 +43,12 @@ proof fn fitting_windows_are_open(
       }
     } by {
       phase = if index >= first { index - first } else { index - first + windows.size }
-      prove (first + phase) % windows.size == index
       prove window.shortest - tolerance <= cycle.phases[phase] <= window.longest + tolerance
     }
   }
 }
 
+// This is why the shortest part that fits repeats no other that does.
 proof fn repeat_of_repeat(groups: [Int], part: [Int], piece: [Int]) {
   require repeats(groups, part), repeats(part, piece)
   claim repeats(groups, piece)
@@ -68,11 +68,9 @@ proof fn piece_of_part(groups: [Int], part: [Int], piece: [Int], first: Int, inn
   claim repeats(groups, piece)
 
   size = piece.size
-  prove groups.size % size == 0 by { divisor_of_divisor(groups.size, part.size, size) }
   prove every index in size..groups.size { groups[index] == groups[index - size] } by {
     group_in_part(groups, part, first, size, index)
     group_in_part(groups, part, first, size, index - size)
-    multiple_drops(index - size + part.size - first, size, size)
   }
 
   any_run_repeats(groups, piece, first + inner)
@@ -85,15 +83,10 @@ proof fn group_in_part(groups: [Int], part: [Int], first: Int, size: Int, index:
   claim groups[index] == part[(index + part.size - first) % size]
 
   if index < first {
-    prove groups[index + part.size] == groups[index]
     round_groups_recur(part, size, index + part.size - first)
   } else {
     multiple_drops(index - first, part.size, size)
-    if index < first + part.size {
-      round_groups_recur(part, size, index - first)
-    } else {
-      group_in_part(groups, part, first, size, index - part.size)
-    }
+    if index >= first + part.size { group_in_part(groups, part, first, size, index - part.size) }
   }
 }
 
@@ -101,34 +94,14 @@ proof fn round_groups_recur(groups: [Int], size: Int, index: Int) {
   require goes_round(groups, size), 0 <= index < groups.size
   claim groups[index] == groups[index % size]
 
-  if index >= size {
-    round_groups_recur(groups, size, index - size)
-    prove (index - size) % size == index % size
-  }
+  if index >= size { round_groups_recur(groups, size, index - size) }
 }
 
 proof fn any_run_repeats(groups: [Int], piece: [Int], first: Int) {
   require goes_round(groups, piece.size), begins_at(groups, piece, first)
   claim repeats(groups, piece)
 
-  if first >= piece.size {
-    prove every index, group in piece {
-      group == groups[first + index] and group == groups[first + index - piece.size]
-    }
-
-    any_run_repeats(groups, piece, first - piece.size)
-  }
-}
-
-proof fn divisor_of_divisor(whole: Int, part: Int, piece: Int) {
-  require whole >= 0, part >= 1, piece >= 1, whole % part == 0, part % piece == 0
-  claim whole % piece == 0
-
-  if whole >= part {
-    multiple_drops(whole - part, part, part)
-    divisor_of_divisor(whole - part, part, piece)
-    multiple_drops(whole - part, part, piece)
-  }
+  if first >= piece.size { any_run_repeats(groups, piece, first - piece.size) }
 }
 
 proof fn multiple_drops(number: Int, multiple: Int, size: Int) {
@@ -160,6 +133,7 @@ spec fn are_halves(first: Int, second: Int, seen: Observation, tolerance: Int) -
     )
 }
 
+// Each estimate of a single light is inside its windows, so it fits just as it was measured.
 proof fn estimates_fit(seen: Observation, windows: [Window], tolerance: Int) {
   require are_windows(seen, windows), tolerance >= 0
   require every window in windows { window.shortest - window.longest <= 2 * tolerance }
@@ -178,22 +152,10 @@ proof fn estimates_fit(seen: Observation, windows: [Window], tolerance: Int) {
   }
 
   if windows is [one, other] and has_short_readings(seen) {
-    prove one.shortest <= max_millis / 3 and other.shortest <= max_millis / 3
     prove other.longest <= seen.readings[1]
     if seen.readings.size == 3 {
       prove one.longest == seen.readings[0] + seen.readings[2] and one.shortest <= one.longest
-      prove other.shortest == other.longest
       halves_in_windows_fit(seen, windows, one.shortest, other.shortest, tolerance)
-      halves_in_windows_fit(seen, windows, one.longest, other.longest, tolerance)
-    } else {
-      prove one.longest <= seen.readings[if seen.readings.size == 2 { 0 } else { 2 }]
-      halves_in_windows_fit(
-        seen,
-        windows,
-        (one.shortest + one.longest) / 2,
-        (other.shortest + other.longest) / 2,
-        tolerance,
-      )
     }
   }
 }
@@ -222,8 +184,6 @@ proof fn halves_in_windows_fit(
   cycle = cycle_of_two(single.starts_lit(), min(first, second), max(first, second))
   prove range_list(0, 2) == [0, 1]
   prove rhythm.mark_time(cycle.phases) == min(first, second)
-  prove rhythm.roles_of(single.groups).size == 2
-  prove allows(single, cycle)
   prove observation.fits_windows(
     windows,
     cycle,
@@ -231,7 +191,6 @@ proof fn halves_in_windows_fit(
     tolerance,
   )
   observation.windows_decide_fit(seen, windows, cycle, tolerance)
-  prove fits(seen, cycle, tolerance)
 }
 
 spec fn is_unequal_single(rhythm: Rhythm) -> Bool {

@@ -25,8 +25,6 @@ pub proof fn windows_decide_fit(
     if fits_windows(windows, cycle, first, tolerance) {
       fits_from(seen, cycle, opposite(first, size), tolerance)
     }
-  } by {
-    windows_decide_start(seen, windows, cycle, opposite(first, size), first, tolerance)
   }
 }
 
@@ -62,11 +60,6 @@ proof fn turns_cancel(start: Int, index: Int, phase: Int, size: Int) {
   require 0 <= start < size, 0 <= phase < size, index >= 0
   claim ((start + index).floor_mod(size) == phase)
     == ((opposite(start, size) + phase) % size == index % size)
-
-  prove (start + index).floor_mod(size) == (start + index % size) % size
-  prove every small in 0..2 * size {
-    small % size == if small < size { small } else { small - size }
-  }
 }
 
 // The turn that undoes this one, in a cycle of `size` phases.
@@ -77,7 +70,4 @@ spec fn opposite(turn: Int, size: Int) -> Int {
 pub proof fn windows_are_unique(seen: Observation, one: [Window], other: [Window]) {
   require are_windows(seen, one), are_windows(seen, other), one.size == other.size
   claim one == other
-
-  prove every phase, window in one { window.shortest == other[phase].shortest }
-  prove every phase, window in one { window.longest == other[phase].longest }
 }

@@ -11,11 +11,6 @@ proof fn roles_in_group(groups: Groups, index: Int) {
   }
 
   claim role_at(groups, last) == if index + 1 < groups.size { Role.pause } else { :rest }
-
-  prove every count in 0..=index { groups[..count].sum() <= groups[..index].sum() }
-  prove every count in index + 1..=groups.size {
-    groups[..count].sum() >= groups[..index + 1].sum()
-  }
 }
 
 pub proof fn picked_marks(phases: [Int], roles: [Role], count: Int) {

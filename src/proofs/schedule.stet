@@ -19,9 +19,5 @@ proof fn spaces_in_turn(roles: [Role], count: Int) {
   claim spaces.size == if 2 * count == roles.size { count - 1 } else { count }
   claim every index, role in spaces { role == roles[2 * index + 1] }
 
-  if count > 0 {
-    spaces_in_turn(roles, count - 1)
-    prove roles[..2 * count]
-      == roles[..2 * (count - 1)] + [roles[2 * count - 2]] + [roles[2 * count - 1]]
-  }
+  if count > 0 { spaces_in_turn(roles, count - 1) }
 }

@@ -112,18 +112,6 @@ proof fn halves_are_equal(rhythm: Rhythm, phases: [Int]) {
   require rhythm.kind is :isophase
   claim allows_phases(rhythm, phases)
     == (phases.size == 2 and 2 * phases[0] == rhythm.period and phases[1] == phases[0])
-
-  prove roles_of(rhythm.groups).size == 2
-
-  if phases.size == 2 {
-    prove range_list(0, 2) == [0, 1]
-    prove mark_time(phases) == phases[0] and phases.sum() == phases[0] + phases[1]
-  }
-}
-
-proof fn least_keeps_groups_apart(roles: [Role], windows: [Window], gap: Int) {
-  require is_role_pattern(roles), windows.size == roles.size
-  claim keeps_groups_apart(roles, least_phases(roles, windows, gap))
 }
 
 proof fn shorter_gap_has_room(
@@ -140,10 +128,8 @@ proof fn shorter_gap_has_room(
 
   claim has_room_for(roles, windows, gap, period)
 
-  least = least_phases(roles, windows, gap)
-  prove every index, role in roles { role is :mark | :gap or 3 * gap <= 2 * solution[index] }
-  prove every index, phase in least { windows[index].shortest <= phase <= solution[index] }
-  sums_compare(least, solution)
+  // No phase has to be longer than the solution's.
+  prove every index, phase in least_phases(roles, windows, gap) { phase <= solution[index] }
 }
 
 proof fn widest_gap_has_room(
@@ -158,15 +144,10 @@ proof fn widest_gap_has_room(
   claim starts_well(roles, least_phases(roles, windows, gap), solution)
 
   if roles.find(:gap) is some(index) {
-    prove every phase in solution { phase >= 1 }
-    prove solution[index] <= solution.sum()
+    // If the solution's gaps were longer, a wider gap would have had room.
     if gap < solution[index] {
       shorter_gap_has_room(roles, windows, gap + 1, period, solution)
     }
-
-    if gap == solution[index] { shorter_gap_has_room(roles, windows, gap, period, solution) }
-  } else {
-    shorter_gap_has_room(roles, windows, gap, period, solution)
   }
 }
 
@@ -187,13 +168,10 @@ proof fn stretching_is_best(
   // The marks are still as short as they can be.
   sums_compare(with_pauses, solution)
   if with_pauses.sum() < period {
-    prove every phase in solution { phase >= 1 }
-    prove every phase in solution { phase <= solution.sum() }
     prove roles[roles.size - 1] is :rest and with_rest[roles.size - 1] >= solution[roles.size - 1]
 
     // Every other phase is as long as it can be.
     prove every index, phase in solution { index % 2 == 0 or phase <= with_pauses[index] }
-    sums_compare(solution, with_pauses)
   }
 }
 
@@ -211,7 +189,6 @@ proof fn marks_fill_period(
   claim filled.sum() == period and mark_time(filled) <= mark_time(solution)
 
   prove every phase in solution { phase >= 1 }
-  prove every phase in solution { phase <= solution.sum() }
 
   sums_compare(spaced, filled)
   sums_compare(solution, filled)
@@ -229,8 +206,10 @@ proof fn sums_compare(lower: [Int], upper: [Int]) {
 
   if lower.size > 0 {
     sums_compare(lower[..lower.size - 1], upper[..upper.size - 1])
-    last_mark_adds(lower)
+
+    // Each list's last phase adds to its marks or to its spaces.
     last_mark_adds(upper)
+    last_mark_adds(lower)
   }
 }
 
