@@ -5,6 +5,16 @@
   The program leaves out a first or last reading, unless it's the phase's longest.
 - Should rule 7 reach across cycles? Three periods of `on 0.5 off 1 on 0.5 off 1.5` are taken as six
   of one flash, timed roughly, so Fl(2)3.5s isn't offered, though it fits without fault.
+- Should `identify` search further when its rules of thumb miss? No rule asks for that, so it doesn't,
+  though `match` finds each of these:
+  - Gaps that differ by the tolerance or less get no second candidate, even if one group doesn't
+    fit. Two periods of Fl(2+1)10s with gaps of 0.85, 1.4 and 1.15, 1.1 get Fl(2+1+1+1+1)19.5s.
+  - A phase that's only timed at the two ends is taken as the longer end, or as their sum. So
+    `off 1.2 on 0.5 off 2 on 0.5 off 9.5 on 0.5 off 1.4` isn't offered Fl(3)15s.
+  - A label of several groups always has one of two or more. So `on 1.5 off 4 on 0.5 off 4` is told
+    that no label fits, though Fl(1+1)10s does.
+  - The equal candidate is only tried at the measured period and rounder ones. So
+    `off 1.58 on 1.1 off 1.58 on 1.5 off 1.58` is only Fl.3s, though Iso.2.7s fits.
 
 ## Rules that must always hold
 1. The light and dark phases add up exactly to the stated period.
@@ -21,6 +31,7 @@
 - A watch lasts at least one whole period. Its first and last readings may be cut short, and
   students don't mark them. So moving the same readings around can lower a longer watch's error, or
   admit a light of fewer phases: `on 2 off 1 on 8 off 1` fits Oc(2)12s, and also Oc.9s joined late.
+- A phase that's only timed in two parts, at the watch's ends, has one tolerance for their sum.
 - A charted light without lengths fits if any lengths that its label allows would.
 - Quick, Morse, alternating and combined lights (Q, Mo, Al, FFl) are refused. A quick light's
   readings are labeled as flashing, as in Fl.1s.
@@ -43,8 +54,8 @@
   can be split into cycles in several ways, it gives a label for each, with customary periods first.
 - `identify` advises a longer watch only if the labels that it writes don't all have one period.
 - A midway length is rounded down to a millisecond. Each of two candidates gets the roundest period
-  that fits it, from the measured one, so `on 0.2 off 0.6` is Fl.1s or Iso.0.8s. If none does, the
-  equal one is left out, but a split group gets any period that fits, so long as the equal one is written.
+  that fits it, from the measured one, so `on 0.2 off 0.6` is Fl.1s or Iso.0.8s. A split group that
+  fits none of those gets the equal label's period, or else any that fits, such as 11.233 s.
 - The gaps of all of a light's groups are compared together, since its label makes them all equal.
 - Rule 8 holds whatever the shorter label's kind and period are, and outranks a second candidate.
   So `on 0.5 off 1 on 0.5 off 8 on 0.5 off 1 on 0.5 off 4` is Fl(2)10s cut short, and never
