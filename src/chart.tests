@@ -20,6 +20,15 @@ test "a bad row is refused with its line" {
   expect parse("name,label,flash,gap\nA,F,,\n{row}\n") fails Refusal { message: "line 3: {reason}" }
 }
 
+test "the gap between a light's groups is never guessed" {
+  expect parse("name,label,flash,gap\nA,Fl(2+1)10s,0.5,1\n") fails Refusal {
+    message: "line 2: give the between-group gap length too, or no lengths at all",
+  }
+
+  expect list(parse("name,label,flash,gap\nA,Fl(2+1)10s,0.5,\"1,2\"\n"))
+    .ends_with("on 0.5 off 1 on 0.5 off 2 on 0.5 off 5.5\n")
+}
+
 test "what isn't a chart is refused" {
   expect parse(each("", "Spit,Fl.4s", "name,label\nSpit", "name,label\n\"Spit,F")) fails Refusal {
     ..,

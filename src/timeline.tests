@@ -8,6 +8,12 @@ test "an occulting light begins with its eclipse, and says that its length was a
   expect lines.last() == "5 s light + 1 s dark = 6 s"
 }
 
+test "a timeline says when it assumed the gap between groups" {
+  (gaps, heading) =
+    each(("1", "Fl(2+1)10s (with usual between-group gap lengths)"), ("1,3", "Fl(2+1)10s"))
+  expect draw(parse("Fl(2+1)10s"), Lengths.read("0.5", none, gaps)).lines()[0] == heading
+}
+
 test "a fixed light is always lit" {
   expect draw(parse("F.R"), Lengths {}) == "F.R\n\n{"█".repeat(60)}\nalways lit\n"
   expect draw(parse("F.R"), Lengths { flashes: [500] }) fails Refusal { .. }
