@@ -6,7 +6,7 @@ import ./label { Label }
 import ./label_parser
 import ./refusal { Refusal }
 import ./rhythm { Rhythm, allows, is_rhythm_of, rhythm_of }
-import ./schedule { Lengths }
+import ./schedule { Lengths, has_lengths }
 import ./seconds
 
 pub const made_up: Str = embed "gannet_sound.csv"
@@ -76,6 +76,15 @@ fn read_light(row: Row) -> Light {
 fn timing_of(light: Label, lengths: Lengths) -> Timing {
   claim if succeeds { agrees(light, result) }
   claim if succeeds and lengths == Lengths {} { result is not :known(_) or light.kind is :isophase }
+
+  // A light is only matched by one timing if its row allows no other.
+  claim every beat: Rhythm {
+    every other: Cycle {
+      if succeeds and is_rhythm_of(beat, light) and has_lengths(other, beat, lengths) {
+        result is not :known(_) or result == :known(other)
+      }
+    }
+  }
 
   rhythm = rhythm_of(light) else {
     lengths.check_for_fixed_light()

@@ -30,6 +30,15 @@ fn read_list(text: Str?) -> List<Millis> {
 
 // Names the lengths that the rhythm needs, and that weren't supplied.
 pub fn Lengths.missing(self, rhythm: Rhythm) -> List<Text> {
+  // If none is named, there's nothing left to assume.
+  claim every one: Cycle {
+    every other: Cycle {
+      if result.is_empty() and has_lengths(one, rhythm, self) and has_lengths(other, rhythm, self) {
+        one == other
+      }
+    }
+  }
+
   var names = List<Text>()
   if rhythm.kind is :flashing | :long_flashing and @flashes.is_empty() { names.push("flash") }
   if rhythm.kind is :occulting and @eclipses.is_empty() { names.push("eclipse") }
@@ -56,6 +65,14 @@ spec fn are_gaps_used(supplied: [Millis], roles: [Role], phases: [Millis]) -> Bo
   } else {
     every index, gap in supplied { phases.get(2 * index + 1) == gap }
   }
+}
+
+// Whether this is a timing of the rhythm that has every length that was supplied.
+pub spec fn has_lengths(cycle: Cycle, rhythm: Rhythm, lengths: Lengths) -> Bool {
+  allows(rhythm, cycle)
+    and is_used(lengths.flashes, cycle.phases)
+    and is_used(lengths.eclipses, cycle.phases)
+    and are_gaps_used(lengths.gaps, roles_of(rhythm.groups), cycle.phases)
 }
 
 // Whether the lengths give this cycle's marks, and each of the times between them.
