@@ -2,7 +2,7 @@ name,label,flash,eclipse,gap
 Gannet Head,Fl.10s42m22M,0.5,,
 Three Sisters,Fl(3)15s28m18M,0.5,,2
 Cinder Rock,Fl(2)10s9m6M,0.5,,1
-Middle Ground,Fl(2+1)R.10s12m5M,0.5,,1
+Middle Ground,Fl(2+1)R.10s12m5M,0.5,,"1,3"
 Tinker's Elbow,Fl(2+1)G.10s8m4M,0.6,,"1,2.8"
 Herring Spit,Fl.R.4s5m3M,0.5,,
 Widow's Ledge,Fl.G.4s5m3M,0.4,,

@@ -40,7 +40,7 @@ test "explains the spec's label" with scenarios {
 
 test "draws the spec's label with supplied lengths" with scenarios {
   expected = """
-    Fl(2+1)R.10s12m5M
+    Fl(2+1)R.10s12m5M (with usual between-group gap lengths)
 
     ███······███··················██████························
     0  0.5   1.5                  5     6                       10 s

@@ -37,12 +37,19 @@ pub fn Lengths.missing(self, rhythm: Rhythm) -> List<Text> {
         one == other
       }
     }
+  } by {
+    lengths_settle_timing(rhythm, self, one, other)
   }
 
   var names = List<Text>()
   if rhythm.kind is :flashing | :long_flashing and @flashes.is_empty() { names.push("flash") }
   if rhythm.kind is :occulting and @eclipses.is_empty() { names.push("eclipse") }
-  if rhythm.groups != [1] and @gaps.is_empty() { names.push("gap") }
+  if rhythm.groups != [1] and @gaps.is_empty() {
+    names.push("gap")
+  } else if rhythm.roles().has(:pause) and @gaps.size < rhythm.groups.sum() - 1 {
+    names.push("between-group gap")
+  }
+
   names
 }
 

@@ -21,3 +21,33 @@ proof fn spaces_in_turn(roles: [Role], count: Int) {
 
   if count > 0 { spaces_in_turn(roles, count - 1) }
 }
+
+proof fn lengths_settle_timing(rhythm: Rhythm, lengths: Lengths, one: Cycle, other: Cycle) {
+  require has_lengths(one, rhythm, lengths), has_lengths(other, rhythm, lengths)
+  require rhythm.kind is :isophase or lengths.flashes.size > 0 or lengths.eclipses.size > 0
+
+  spec roles = roles_of(rhythm.groups)
+
+  require lengths.gaps.size >= rhythm.groups.sum() - 1
+    or (lengths.gaps.size > 0 and not roles.has(:pause))
+
+  claim one == other
+
+  last = roles.size - 1
+  if rhythm.kind is :isophase {
+    prove range_list(0, 2) == [0, 1]
+    prove one.phases[0] == other.phases[0]
+  } else {
+    prove every mark in 0..roles.size / 2 { one.phases[2 * mark] == other.phases[2 * mark] }
+  }
+
+  prove every mark in 0..roles.size / 2 - 1 {
+    one.phases[2 * mark + 1] == other.phases[2 * mark + 1]
+  }
+
+  prove every index in 0..last { one.phases[index] == other.phases[index] }
+  prove one.phases[..last] == other.phases[..last]
+
+  // The last phase takes the rest of the period.
+  prove one.phases[last] == other.phases[last]
+}
