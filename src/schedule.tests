@@ -28,6 +28,13 @@ test "supplied lengths are used as they are" {
   expect phases_of("Fl(2)7s", flash: "1", gap: "2") == [1000, 2000, 1000, 3000]
 }
 
+test "flashes that weren't supplied make way for gaps that were" {
+  expect phases_of("Fl.10s", gap: "9") == [1000, 9000]
+  expect phases_of("Fl(3)4s", gap: "1") == [100, 1000, 100, 1000, 100, 1700]
+  expect phases_of("Oc(2)6s", gap: "2") == [500, 2000, 500, 3000]
+  expect phases_of("Fl(3)10s", gap: "1,1,7") == [333, 1000, 333, 1000, 334, 7000]
+}
+
 fn reason_for(code: Str, flash: Str? = none, eclipse: Str? = none, gap: Str? = none) -> Text {
   _ = phases_of(code, flash, eclipse, gap) catch e {
     return e.message.trim_prefix("can't time {code}: ")
