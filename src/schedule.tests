@@ -1,3 +1,4 @@
+import ./label { Groups, GroupSize, Kind }
 import ./label_parser { parse }
 import ./rhythm { rhythm_of }
 
@@ -81,4 +82,59 @@ test "any period of a second or more is filled exactly" (
   }
 
   expect phases.sum() == period and phases.size == 2 * beat.groups.sum()
+}
+
+type Step = Int where 1 <= it <= 30
+type FewMarks = Int where 1 <= it <= 3
+type FewGroups = List<FewMarks> where 1 <= it.size <= 3
+
+// What follows the last mark of each group is `extra` longer than it has to be.
+fn timing_with(kind: Kind, groups: Groups, mark: Int, gap: Int, extra: Int) -> (Rhythm, Cycle) {
+  var phases = List<Millis>()
+  for index, role in Rhythm { kind, groups, period: 1 }.roles() {
+    phases.push(match role {
+      :mark => mark + index % 4 / 2 + if kind is :long_flashing { 2000 } else { 0 }
+      :gap => gap
+      :pause => rhythm.shortest_pause(gap) + extra
+      :rest => rhythm.shortest_pause(gap) + 2 * extra
+    })
+  }
+
+  // The marks have to take under half of the period.
+  excess = phases.chunks(2).list().sum(pair => pair[0] - pair[1])
+  phases[phases.size - 1] += max(0, excess + 1)
+  beat = Rhythm { kind, groups, period: phases.sum() }
+  light = Cycle.close(beat.starts_lit(), phases[..phases.size - 1], beat.period)
+  (beat, light else panic("it has room"))
+}
+
+test "a light's true lengths aren't refused, whichever of them are left out" (
+  sizes: FewGroups,
+  mark: Step,
+  gap: Step,
+  extra: Step,
+) {
+  groups: Groups = sizes.map(size => GroupSize(size))
+  for kind in [Kind.flashing, :long_flashing, :occulting] {
+    for unit in [1, 10, 100] {
+      (beat, light) = timing_with(kind, groups, unit * mark, unit * gap, unit * (extra - 1))
+      expect beat.fault(light.phases) is none
+
+      marks: List<Millis> = light.phases.chunks(2).map(pair => pair[0])
+      spaces: List<Millis> = light.phases.chunks(2).map(pair => pair[1])
+      var gap_choices: List<List<Millis>> = [[], copy spaces[..spaces.size - 1], spaces]
+      if beat.roles().has(:gap) { gap_choices.push([unit * gap]) }
+      for gaps in gap_choices {
+        for given in [[], marks] {
+          lengths = if beat.starts_lit() {
+            Lengths { flashes: given, gaps }
+          } else {
+            Lengths { eclipses: given, gaps }
+          }
+
+          expect lay_out(beat, lengths).period == beat.period
+        }
+      }
+    }
+  }
 }
