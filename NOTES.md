@@ -47,7 +47,8 @@
 - A timeline's last phase takes the rest of the period. If it's supplied too, it has to agree.
 - A timeline says when it assumes lengths: 0.5 s for a flash, 2 s for a long one and its gap, and
   1 s for an eclipse or another gap. Groups are three gaps apart, unless each gap is supplied.
-  These shrink to fit a short period.
+  These shrink to fit a short period, or the lengths that were supplied. If every gap is supplied,
+  and the last one too, the flashes or eclipses share the time that's left.
 - A chart's row gives all the lengths that its light needs, or none. One bad row refuses the chart.
 - A single `on` reading, however short, is a fixed light. Lights that fit equally keep chart order.
 - `identify` rounds the period to a whole or half second if the tolerance allows. Where the watch

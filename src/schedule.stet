@@ -3,7 +3,7 @@ part proofs/schedule
 
 import ./cycle { Cycle }
 import ./refusal { Refusal }
-import ./rhythm { Rhythm, Role, allows, roles_of, shortest_long_flash }
+import ./rhythm { Rhythm, Role, allows, roles_of, shortest_long_flash, shortest_pause }
 import ./seconds { Millis }
 
 // Each list is empty if nothing was supplied, and one length stands for them all.
@@ -159,7 +159,8 @@ fn choose_marks(rhythm: Rhythm, lengths: Lengths) -> List<Millis> {
   count = rhythm.groups.sum()
   supplied = if rhythm.starts_lit() { lengths.flashes } else { lengths.eclipses }
   match supplied {
-    [] => List.filled(count, usual_mark(rhythm))
+    [] if lengths.gaps.size == count => share_out(rhythm.period - lengths.gaps.sum(), rhythm)
+    [] => List.filled(count, usual_mark(rhythm, lengths.gaps))
     [length] => List.filled(count, length)
     _ if supplied.size == count => supplied
     else =>
@@ -167,9 +168,18 @@ fn choose_marks(rhythm: Rhythm, lengths: Lengths) -> List<Millis> {
   }
 }
 
-// A short period gets shorter marks, so that there's room for gaps that are as long.
-fn usual_mark(rhythm: Rhythm) -> Millis {
-  share = tidy(rhythm.period / (rhythm.groups.sum() + gap_shares(rhythm)))
+// Marks that add up to `time`, and differ by a millisecond at most.
+fn share_out(time: Int, rhythm: Rhythm) -> List<Millis> {
+  count = rhythm.groups.sum()
+  List.filled_by(count, index => Millis.of((time + index) / count) else fail no_room(rhythm))
+}
+
+// A short period gets shorter marks, so that there's room for gaps that are as long, and for those
+// that were supplied.
+fn usual_mark(rhythm: Rhythm, gaps: [Millis]) -> Millis {
+  count = rhythm.groups.sum()
+  room = rhythm.period - least_time_between_marks(rhythm, gaps)
+  share = tidy(min(rhythm.period / (count + gap_shares(rhythm)), room / count))
   length = match rhythm.kind {
     :flashing => min(usual_flash, share)
     :occulting => min(usual_eclipse, share)
@@ -179,6 +189,22 @@ fn usual_mark(rhythm: Rhythm) -> Millis {
   }
 
   Millis.of(length) else fail no_room(rhythm)
+}
+
+// The supplied gaps, and the shortest pauses and rest that the label allows beside them.
+fn least_time_between_marks(rhythm: Rhythm, gaps: [Millis]) -> Int {
+  roles = rhythm.roles().filter(role => role is :gap | :pause)
+  if gaps.size != roles.size {
+    [gap] = gaps else return 0
+    return roles.count(role => role is :gap) * gap + rhythm.groups.size * shortest_pause(gap)
+  }
+
+  var rest = 0
+  for index, gap in gaps {
+    rest = max(rest, if roles[index] is :gap { shortest_pause(gap) } else { gap })
+  }
+
+  gaps.sum() + rest
 }
 
 // Returns what follows each mark. The last is left out unless it was supplied.
@@ -215,9 +241,9 @@ fn choose_gaps(rhythm: Rhythm, marks: [Millis], supplied: [Millis]) -> List<Mill
 // How many usual gaps would fill the gaps, the pauses and a rest as long as a pause.
 fn gap_shares(rhythm: Rhythm) -> Int { rhythm.groups.sum(size => size - 1 + gaps_per_pause) }
 
-// Rounds down to a tenth of a second, unless that would leave nothing.
+// Rounds down to a tenth of a second, unless that would leave nothing. No phase is under 1 ms.
 fn tidy(millis: Int) -> Int {
-  if millis < 100 { millis } else { millis - millis % 100 }
+  if millis < 100 { max(millis, 1) } else { millis - millis % 100 }
 }
 
 fn no_room(rhythm: Rhythm) -> Refusal { refuse(rhythm, "its phases don't fit in the period") }
