@@ -93,6 +93,11 @@ test "a watch that ends in the phase where it began is read both ways" {
   expect codes_for("on 2 off 2 on 2") == ["Iso.4s", "Oc.6s"]
 }
 
+test "the two ends of a watch may have timed part of one phase twice" {
+  expect codes_for("off 1.2 on 0.5 off 2 on 0.5 off 9.5 on 0.5 off 1.4")[0] == "Fl(3)15s"
+  expect codes_for("on 5 off 6 on 2") == ["Iso.12s", "Oc.13s", "LFl.11s"]
+}
+
 test "readings with no rhythm get no label" {
   slowing = "on 0.5 off 3 on 0.5 off 4 on 0.5 off 5 on 0.5 off 6"
   expect codes_for(slowing, 100) == []
