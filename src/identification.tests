@@ -144,6 +144,43 @@ test "one cycle from any moment has its label among those offered" (start: u16) 
   }
 }
 
+// Each has a phase of half its period or more, which a watch can easily begin and end in.
+fn plain_lights(period: Millis) -> List<(Rhythm, Cycle)> {
+  shapes: List<(Kind, Groups)> = [
+    (:isophase, [1]),
+    (:flashing, [1]),
+    (:occulting, [1]),
+    (:flashing, [2]),
+    (:occulting, [3]),
+    (:flashing, [2, 1]),
+  ]
+  shapes.map(((kind, groups)) => {
+    beat = Rhythm { kind, groups, period }
+    phases: List<Millis> = beat.roles().map(role => match role {
+      :mark if kind is :isophase => period / 2
+      :mark | :gap => period / 20
+      :pause | :rest => period / 5
+    })
+
+    light = Cycle.close(beat.starts_lit(), phases[..phases.size - 1], period)
+    (beat, light else panic("it has room"))
+  })
+}
+
+type Share = Int where 0 <= it <= 1000
+
+test "a light with a customary period is offered, wherever a watch of it starts and stops" (
+  start: Share,
+  overrun: Share,
+) {
+  for period in customary_periods {
+    for (beat, light) in plain_lights(period) {
+      seen = watch(light, period * start / 1000, period + period * overrun / 1000)
+      expect likely_rhythms(seen, period / 60).has(beat)
+    }
+  }
+}
+
 // In hundredths of a second, as a stopwatch shows them.
 type Length = Int where 20 <= it <= 250
 type Excess = Int where 0 <= it <= 100
