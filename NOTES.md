@@ -9,8 +9,6 @@
   though `match` finds each of these:
   - Gaps that differ by the tolerance or less get no second candidate, even if one group doesn't
     fit. Two periods of Fl(2+1)10s with gaps of 0.85, 1.4 and 1.15, 1.1 get Fl(2+1+1+1+1)19.5s.
-  - A phase that's only timed at the two ends is taken as the longer end, or as their sum. So
-    `off 1.2 on 0.5 off 2 on 0.5 off 9.5 on 0.5 off 1.4` isn't offered Fl(3)15s.
   - A label of several groups always has one of two or more. So `on 1.5 off 4 on 0.5 off 4` is told
     that no label fits, though Fl(1+1)10s does.
   - The equal candidate is only tried at the measured period and rounder ones. So
@@ -53,6 +51,9 @@
 - A single `on` reading, however short, is a fixed light. Lights that fit equally keep chart order.
 - `identify` rounds the period to a whole or half second if the tolerance allows. Where the watch
   can be split into cycles in several ways, it gives a label for each, with customary periods first.
+- A phase that's only timed at the two ends may be as long as the longer end, their sum, or anything
+  between. Of those between, `identify` tries the lengths that make a customary period (1, 1.5, 2,
+  2.5, 3, 4, 5, 6, 7.5, 8, 10, 12, 15, 20 or 30 s), and writes their labels last.
 - `identify` advises a longer watch only if the labels that it writes don't all have one period.
 - A midway length is rounded down to a millisecond. Each of two candidates gets the roundest period
   that fits it, from the measured one, so `on 0.2 off 0.6` is Fl.1s or Iso.0.8s. A split group that

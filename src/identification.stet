@@ -204,10 +204,11 @@ fn likely_rhythms(seen: Observation, tolerance: Tolerance) -> List<Rhythm> {
 }
 
 // The least is the likeliest.
-fn Guess.rank(self, seen: Observation) -> (Bool, Bool, Int) {
+fn Guess.rank(self, seen: Observation) -> (Bool, Bool, Bool, Int) {
   is_whole_cycles = seen.readings.size % @phases.size == 0
   drift = (@rhythm.period - @phases.sum()).abs()
-  (not is_customary(@rhythm), not is_whole_cycles, drift)
+  is_unmeasured = seen.ends_overlap_in(@phases[0], @phases.size)
+  (is_unmeasured, not is_customary(@rhythm), not is_whole_cycles, drift)
 }
 
 // The lengths that a cycle of this many phases may have, from the first phase that was seen.
@@ -247,7 +248,16 @@ fn estimates(seen: Observation, phase_count: Size, tolerance: Tolerance) -> List
   whole = windows.map(window => window.shortest)
   in_parts = windows.map(window => window.longest)
   ends_agree = (seen.readings[0] - seen.readings[phase_count]).abs() <= tolerance
-  if ends_agree { [whole, in_parts] } else { [in_parts, whole] }
+  var cycles: List<List<Int>> = if ends_agree { [whole, in_parts] } else { [in_parts, whole] }
+
+  // Or the parts overlap, which leaves the phase's length open. Only customary periods are tried.
+  others = whole[1..]
+  for period in customary_periods {
+    first = period - others.sum()
+    if seen.ends_overlap_in(first, phase_count) { cycles.push([first] + others) }
+  }
+
+  cycles
 }
 
 fn was_seen_twice(phases: [Int], seen: Observation, tolerance: Tolerance) -> Bool {

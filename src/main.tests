@@ -116,7 +116,7 @@ test "writes the likely label" with scenarios {
     Fl.10s
     One white flash every 10 seconds.
 
-    It could also be Fl.6s. Time more than two whole periods to be sure.
+    It could also be Fl.6s or Fl.7.5s or Fl.8s. Time more than two whole periods to be sure.
     """
   with_tool(() => {
     expect run_command("identify on 0.5 off 1.1 on 0.4 off 3 on 0.5 off 4.6 --color red")

@@ -52,6 +52,14 @@ pub fn Observation.longest(self, index: Size, phase_count: Size) -> Int {
   if last == phase_count { @readings[0] + @readings[last] } else { max_millis }
 }
 
+// Whether the first phase of a cycle was only timed at the watch's two ends, and a `length` for it
+// is more than either of them, but less than both together.
+pub fn Observation.ends_overlap_in(self, length: Int, phase_count: Size) -> Bool {
+  last = @readings.size - 1
+  last == phase_count
+    and max(@readings[0], @readings[last]) < length < @readings[0] + @readings[last]
+}
+
 // How long a phase can be. Readings that disagree make `shortest` the greater.
 pub data Window { shortest: Int, longest: Int }
 
