@@ -381,6 +381,12 @@ test "a split group is offered even if it only fits at another period" {
   ) == ["Fl(3)11.5s", "Fl(2+1)11.233s"]
 }
 
+test "the equal label is offered even if it only fits at another period" {
+  expect codes_for("off 1.58 on 1.1 off 1.58 on 1.5 off 1.58") == ["Iso.2.7s", "Fl.3s"]
+  expect codes_for("on 1.5 off 0.6 on 1.5 off 1.1 on 1.5 off 2.2 ".repeat(3))
+    == ["Fl(2+1)8.5s", "Fl(3)7.9s"]
+}
+
 test "a label that stands in for repeated groups gets its split group too" {
   first = "on 1.95 off 1.35 on 1.95 off 3.85 on 2.15 off 1.1 on 2.05 off 1.25 on 1.95 off 1.6"
   second = "on 1.9 off 1.15 on 2 off 3.9 on 2 off 1.2 on 1.95 off 1.3 on 2 off 1.5"
