@@ -471,6 +471,54 @@ test "gaps that differ are never only called equal, if a split group fits at any
   }
 }
 
+test "gaps that differ are also called equal, if one group fits at any period" (seed: u32) {
+  var rng = random.new(seed)
+  for _ in 0..10 {
+    seen = crowded_watch(edit rng)
+    found = likely_rhythms(seen, 250)
+    likeliest = found.first() else continue
+    count = likeliest.groups.sum()
+    if likeliest.groups.size == 1 or seen.readings.size == 2 * count + 1 { continue }
+
+    first_space = if seen.starts_lit == likeliest.starts_lit() { 1 } else { 0 }
+    spaces = midway_lengths(seen, 2 * count).chunks(2).map(pair => pair[first_space]).sorted()
+    gap_count = count - likeliest.groups.size
+    kind: Kind = if likeliest.starts_lit() { :flashing } else { :occulting }
+    if spaces[gap_count] - spaces[gap_count - 1] > 250
+        and fitting.with_any_period(kind, [count], seen, 250) is not none {
+      expect found.any(other => other.groups == [count])
+    }
+  }
+}
+
+type Spread = Int where 0 <= it <= 25
+
+test "halves that differ are also called equal, if Iso fits at any period" (
+  shorter: Length,
+  spreads: [Spread; 2],
+  starts_lit: Bool,
+) {
+  for excess in 260..=500 by 20 {
+    // Each half is timed once too short and once too long, and the ends say nothing.
+    short = 10 * shorter + 100
+    long = short + excess
+    (one, other) = (10 * spreads[0], 10 * spreads[1])
+    seen = Observation {
+      starts_lit,
+      readings: [1, short - one, long - other, short + one, long + other, 1],
+    }
+
+    can_be_even = List.filled_by(excess + 500, step => 2 * (short - 250 + step)).any(period => {
+      fitting.best_fit(Rhythm { kind: :isophase, groups: [1], period }, seen, 250) is not none
+    })
+
+    found = likely_rhythms(seen, 250)
+    if found[0].groups == [1] {
+      expect found.any(beat => beat.kind is :isophase) == can_be_even
+    }
+  }
+}
+
 type Tenths = Int where 3 <= it <= 30
 type Jitter = Int where -2 <= it <= 2
 type PeriodCount = Int where 2 <= it <= 4
