@@ -11,8 +11,6 @@
     fit. Two periods of Fl(2+1)10s with gaps of 0.85, 1.4 and 1.15, 1.1 get Fl(2+1+1+1+1)19.5s.
   - A label of several groups always has one of two or more. So `on 1.5 off 4 on 0.5 off 4` is told
     that no label fits, though Fl(1+1)10s does.
-  - The equal candidate is only tried at the measured period and rounder ones. So
-    `off 1.58 on 1.1 off 1.58 on 1.5 off 1.58` is only Fl.3s, though Iso.2.7s fits.
 
 ## Rules that must always hold
 1. The light and dark phases add up exactly to the stated period.
@@ -56,8 +54,8 @@
   2.5, 3, 4, 5, 6, 7.5, 8, 10, 12, 15, 20 or 30 s), and writes their labels last.
 - `identify` advises a longer watch only if the labels that it writes don't all have one period.
 - A midway length is rounded down to a millisecond. Each of two candidates gets the roundest period
-  that fits it, from the measured one, so `on 0.2 off 0.6` is Fl.1s or Iso.0.8s. A split group that
-  fits none of those gets the equal label's period, or else any that fits, such as 11.233 s.
+  that fits it, from the measured one, so `on 0.2 off 0.6` is Fl.1s or Iso.0.8s. If only one fits
+  like that, the other gets the same period, or else any that fits, such as 11.233 s.
 - The gaps of all of a light's groups are compared together, since its label makes them all equal.
 - Rule 8 holds whatever the shorter label's kind and period are, and outranks a second candidate.
   So `on 0.5 off 1 on 0.5 off 8 on 0.5 off 1 on 0.5 off 4` is Fl(2)10s cut short, and never

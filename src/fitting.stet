@@ -1,7 +1,7 @@
 // A label gives no flash lengths. This finds the ones that best explain an observation.
 part proofs/fitting, proofs/solve
 
-import ./cycle { Cycle }
+import ./cycle { Cycle, cycle_of_two }
 import ./label { Groups, Kind }
 import ./observation { Observation, Window, are_windows, fits, fits_windows, windows_decide_fit }
 import ./rhythm {
@@ -74,10 +74,12 @@ pub fn with_any_period(
   seen: Observation,
   tolerance: Tolerance,
 ) -> Rhythm? {
-  require kind is not :fixed | :isophase
+  require kind is not :fixed, kind is not :isophase or groups == [1]
   claim if result is some(found) { could_make(found, seen, tolerance) }
   claim if result is some(found) { found.kind == kind and found.groups == groups }
   claim if result is none { fits_no_period(kind, groups, seen, tolerance) }
+
+  if kind is :isophase { return with_equal_halves(seen, tolerance) }
 
   longest = Rhythm { kind, groups, period: max_millis }
   roles = longest.roles()
@@ -115,6 +117,32 @@ pub fn with_any_period(
   }
 
   none
+}
+
+// If any Iso light fits, the one whose halves are midway between the readings does.
+fn with_equal_halves(seen: Observation, tolerance: Tolerance) -> Rhythm? {
+  claim if result is some(found) {
+    found.kind is :isophase and could_make(found, seen, tolerance)
+  }
+
+  claim if result is none { fits_no_period(:isophase, [1], seen, tolerance) }
+
+  if seen.readings.size < 2 { return none }
+
+  windows = seen.windows(2)
+  shortest = max(windows[0].shortest, windows[1].shortest)
+  longest = min(windows[0].longest, windows[1].longest)
+  half = min((shortest + longest) / 2, max_millis / 2)
+  rhythm = Rhythm { kind: :isophase, groups: [1], period: 2 * half }
+  prove every other: Rhythm {
+    if other.kind is :isophase and could_make(other, seen, tolerance) {
+      could_make(rhythm, seen, tolerance)
+    }
+  } by {
+    midway_halves_fit(other, seen, windows, half, tolerance)
+  }
+
+  if best_fit(rhythm, seen, tolerance) is none { none } else { rhythm }
 }
 
 // Marks have to take under half of the period. So if any timing fits, the one with the shortest

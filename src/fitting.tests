@@ -74,8 +74,6 @@ test "finds a period whenever trying every period does" (
   readings: [TinyReading; 9],
   extra: TinyCount,
 ) {
-  if shape.kind is :isophase { return }
-
   groups: Groups = if shape.second is some(second) { [shape.first, second] } else { [shape.first] }
   beat = Rhythm { kind: shape.kind, groups, period: 1 }
   count = 2 * groups.sum() + extra

@@ -176,7 +176,7 @@ fn likely_rhythms(seen: Observation, tolerance: Tolerance) -> List<Rhythm> {
     }
 
     guesses = if index == 0 {
-      with_split_group(split.guesses, seen, tolerance)
+      with_other_candidate(split.guesses, seen, tolerance)
     } else {
       copy split.guesses.first_items(1)
     }
@@ -317,23 +317,22 @@ fn guess_from(shapes: [Shape], phases: [Int], seen: Observation, tolerance: Tole
   without_repeats(guess, seen, tolerance) else guess
 }
 
-// A lone guess may take gaps as equal that differ, if the split group fits at no likely period, or
-// if the guess stands in for repeated groups. The split group is then added, at any period that
-// fits.
-fn with_split_group(guesses: [Guess], seen: Observation, tolerance: Tolerance) -> List<Guess> {
+// A guess may be alone because the other candidate fits at no likely period, or because it stands
+// in for repeated groups. The other is then added, at any period that fits.
+fn with_other_candidate(guesses: [Guess], seen: Observation, tolerance: Tolerance) -> List<Guess> {
   claim if may_offer_all(guesses, seen, tolerance) { may_offer_all(result, seen, tolerance) }
   claim every guess in guesses { result.has(guess) }
   claim if offers_unequal(guesses) { offers_unequal(result) }
 
-  [equal] = guesses else return copy guesses
-  shape = Shape { kind: equal.rhythm.kind, groups: equal.rhythm.groups }
+  [lone] = guesses else return copy guesses
+  shape = Shape { kind: lone.rhythm.kind, groups: lone.rhythm.groups }
   proposed =
-    proposal.for_uneven_gaps(shape, equal.phases, seen.starts_lit, tolerance) else return [equal]
-  periods = likely_periods(equal.phases.sum()) + [equal.rhythm.period]
-  rhythm = any_fit(proposed.rival, periods, seen, tolerance) else return [equal]
-  unequal = Guess { ..equal, rhythm }
-  if without_repeats(unequal, seen, tolerance) is not none { return [equal] }
-  if proposed.is_rival_first { [unequal, equal] } else { [equal, unequal] }
+    proposal.for_other_candidate(shape, lone.phases, seen.starts_lit, tolerance) else return [lone]
+  periods = likely_periods(lone.phases.sum()) + [lone.rhythm.period]
+  rhythm = any_fit(proposed.rival, periods, seen, tolerance) else return [lone]
+  other = Guess { ..lone, rhythm }
+  if without_repeats(other, seen, tolerance) is not none { return [lone] }
+  if proposed.is_rival_first { [other, lone] } else { [lone, other] }
 }
 
 // The first shape that fits, with the first period that does.
@@ -372,7 +371,7 @@ fn first_fit(
 fn any_fit(shapes: [Shape], periods: [Millis], seen: Observation, tolerance: Tolerance) -> Rhythm? {
   claim if result is some(found) { could_make(found, seen, tolerance) }
   claim if result is some(found) {
-    any shape in shapes { found.groups == shape.groups }
+    any shape in shapes { found.kind == shape.kind and found.groups == shape.groups }
   }
 
   claim if result is none {

@@ -96,7 +96,7 @@ test "a watch that ends in the phase where it began is read each way" {
 test "the two ends of a watch may have timed part of one phase twice" {
   expect codes_for("off 1.2 on 0.5 off 2 on 0.5 off 9.5 on 0.5 off 1.4")
     == ["Fl(2)12.5s", "Fl(2+1)14.5s", "Fl(1+2)15.5s", "Fl(3)15s"]
-  expect codes_for("on 5 off 6 on 2") == ["Oc.13s", "LFl.11s", "Iso.12s"]
+  expect codes_for("on 5 off 6 on 2") == ["Iso.12s", "Oc.13s", "LFl.11s"]
 
   // A period that was only tried for being customary never comes before one that was measured.
   expect codes_for("on 7 off 1 on 8") == ["Oc.16s", "Oc.9s", "Oc.10s", "Oc.12s", "Oc.15s"]
@@ -382,7 +382,7 @@ test "a split group is offered even if it only fits at another period" {
 }
 
 test "the equal label is offered even if it only fits at another period" {
-  expect codes_for("off 1.58 on 1.1 off 1.58 on 1.5 off 1.58") == ["Iso.2.7s", "Fl.3s"]
+  expect codes_for("off 1.58 on 1.1 off 1.58 on 1.5 off 1.58") == ["Iso.2.68s", "Fl.3s"]
   expect codes_for("on 1.5 off 0.6 on 1.5 off 1.1 on 1.5 off 2.2 ".repeat(3))
     == ["Fl(2+1)8.5s", "Fl(3)7.9s"]
 }

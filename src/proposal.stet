@@ -68,30 +68,48 @@ pub fn for_cycle(phases: [Int], starts_lit: Bool, tolerance: Tolerance) -> List<
   })
 }
 
-// Returns none unless the shape takes two gaps as equal that differ by more than the tolerance.
-pub fn for_uneven_gaps(
-  equal: Shape,
+// If the shape takes two lengths one way that differ by more than the tolerance, its rival takes
+// them the other.
+pub fn for_other_candidate(
+  found: Shape,
   phases: [Int],
   starts_lit: Bool,
   tolerance: Tolerance,
 ) -> Proposal? {
-  claim if result is some(proposed) { has_no_iso(proposed.rival) }
+  claim if result is some(proposed) {
+    has_no_iso(proposed.rival) or (found.kind is not :isophase and found.groups == [1])
+  }
 
   (lit, dark) = lit_and_dark(phases, starts_lit)
-  is_occulting = equal.kind is :occulting
-  spaces = if is_occulting { lit } else { dark }
-  gap_count = spaces.size - equal.groups.size
-  if gap_count < 2 { return none }
+  if found.groups == [1] {
+    halves = Step { below: min(lit[0], dark[0]), above: max(lit[0], dark[0]) }
+    if found.kind is :isophase or not halves.exceeds(tolerance) { return none }
+    return Proposal {
+      usual: [found],
+      rival: shapes([:isophase], [1]),
+      is_rival_first: not halves.is_likely_real(),
+    }
+  }
 
-  steps = possible_steps(spaces.sorted()[..gap_count], tolerance)
-  step = try steps.first_where(other => other.exceeds(tolerance))
+  is_occulting = found.kind is :occulting
+  spaces = if is_occulting { lit } else { dark }
   kinds = likely_kinds(lit, dark)
     .flat_map(family => family)
     .filter(kind => (kind is :occulting) == is_occulting)
+  gap = spaces.sorted()[spaces.size - found.groups.size - 1]
+  steps = possible_steps(spaces, tolerance)
+  step = try steps.first_where(other => other.below <= gap and other.exceeds(tolerance))
+  is_taken_as_equal = step.below < gap
+  rival_gap = if is_taken_as_equal {
+    step.below
+  } else {
+    try longest_gap(steps.filter(other => other.below > gap))
+  }
+
   Proposal {
-    usual: [equal],
-    rival: split_at(step, kinds, spaces, tolerance),
-    is_rival_first: step.is_likely_real(),
+    usual: [found],
+    rival: split_above(rival_gap, kinds, spaces, tolerance),
+    is_rival_first: step.is_likely_real() == is_taken_as_equal,
   }
 }
 
@@ -174,7 +192,7 @@ fn for_groups(kinds: [Kind], spaces: [Int], tolerance: Tolerance) -> Proposal? {
   step = steps.first_where(other => other.below <= gap and other.exceeds(tolerance))
     else return Proposal { usual }
 
-  unequal = split_at(step, kinds, spaces, tolerance)
+  unequal = split_above(step.below, kinds, spaces, tolerance)
   if step.below < gap {
     return Proposal { usual, rival: unequal, is_rival_first: step.is_likely_real() }
   }
@@ -185,10 +203,10 @@ fn for_groups(kinds: [Kind], spaces: [Int], tolerance: Tolerance) -> Proposal? {
 }
 
 // If the order that charts prefer doesn't fit, the one that ends with the very longest space may.
-fn split_at(step: Step, kinds: [Kind], spaces: [Int], tolerance: Tolerance) -> List<Shape> {
+fn split_above(gap: Int, kinds: [Kind], spaces: [Int], tolerance: Tolerance) -> List<Shape> {
   claim every shape in result { kinds.has(shape.kind) }
 
-  [tolerance, 0].flat_map(tie => shapes(kinds, find_groups(spaces, step.below, tie)))
+  [tolerance, 0].flat_map(tie => shapes(kinds, find_groups(spaces, gap, tie)))
 }
 
 // Counts the marks between the spaces that are longer than `gap`.

@@ -17,3 +17,36 @@ proof fn windows_decide_rhythm(rhythm: Rhythm, seen: Observation, windows: [Wind
     windows_decide_fit(seen, windows, cycle, slack)
   }
 }
+
+proof fn midway_halves_fit(
+  other: Rhythm,
+  seen: Observation,
+  windows: [Window],
+  half: Millis,
+  tolerance: Int,
+) {
+  require are_windows(seen, windows), windows.size == 2, tolerance >= 0
+  require other.kind is :isophase, could_make(other, seen, tolerance)
+
+  spec shortest = max(windows[0].shortest, windows[1].shortest)
+  spec longest = min(windows[0].longest, windows[1].longest)
+
+  require half == min((shortest + longest) / 2, max_millis / 2)
+
+  claim could_make(Rhythm { ..other, period: 2 * half }, seen, tolerance)
+
+  prove every cycle: Cycle {
+    if allows(other, cycle) and fits(seen, cycle, tolerance) {
+      shortest - tolerance <= half <= longest + tolerance
+    }
+  } by {
+    halves_are_equal(other, cycle.phases)
+    windows_decide_fit(seen, windows, cycle, tolerance)
+  }
+
+  even = cycle_of_two(true, half, half)
+  prove range_list(0, 2) == [0, 1]
+  prove allows(Rhythm { ..other, period: 2 * half }, even)
+  prove fits_windows(windows, even, if seen.starts_lit { 0 } else { 1 }, tolerance)
+  windows_decide_fit(seen, windows, even, tolerance)
+}
