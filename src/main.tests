@@ -129,6 +129,13 @@ test "writes the likely label" with scenarios {
   })
 }
 
+test "reads readings that were saved with a byte-order mark" with scenarios {
+  with_tool(() => {
+    expect run_command("identify", input: "\u{FEFF}on 0.5\r\noff 9.5\r\n")
+      == printed("Fl.10s\nOne white flash every 10 seconds.")
+  })
+}
+
 test "a single light with near halves gets both labels" with scenarios {
   flashing = "Fl.2.5s\nOne white flash every 2.5 seconds."
   occulting = "Oc.R.2.5s\nRed light, briefly darkened once every 2.5 seconds."
