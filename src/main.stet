@@ -74,7 +74,14 @@ fn read_sighting(readings: [Text], color: Str?, tolerance: Str) -> Sighting {
 }
 
 fn read_input() -> Text {
-  bytes = io.read_stdin() catch e { fail Refusal { message: "{e.unquoted()}" } }
+  var bytes = List<u8>()
+  io.each_stdin_line(line => {
+    bytes.extend(line)
+    bytes.push('\n')
+  }) catch e {
+    fail Refusal { message: "{e.unquoted()}" }
+  }
+
   bytes.into_text() else fail Refusal { message: "the readings aren't UTF-8 text" }
 }
 
