@@ -77,11 +77,11 @@ fn timing_of(light: Label, lengths: Lengths) -> Timing {
   claim if succeeds { agrees(light, result) }
   claim if succeeds and lengths == Lengths {} { result is not :known(_) or light.kind is :isophase }
 
-  // A light is only matched by one timing if its row allows no other.
+  // A row's lengths are never ignored, and no other timing has them.
   claim every beat: Rhythm {
     every other: Cycle {
       if succeeds and is_rhythm_of(beat, light) and has_lengths(other, beat, lengths) {
-        result is not :known(_) or result == :known(other)
+        result == :known(other) or (lengths == Lengths {} and result is :label_only(_))
       }
     }
   }
