@@ -283,17 +283,6 @@ fn solve(rhythm: Rhythm, roles: [Role], windows: [Window]) -> List<Int>? {
 
   if rhythm.kind is :isophase {
     halves = List.filled(2, rhythm.period / 2)
-    prove every cycle: Cycle {
-      if allows_phases(rhythm, cycle.phases) {
-        rhythm.period % 2 == 0
-          and cycle.phases.size == 2
-          and cycle.phases[0] == halves[0]
-          and cycle.phases[1] == halves[1]
-      }
-    } by {
-      halves_are_equal(rhythm, cycle.phases)
-    }
-
     return if rhythm.period % 2 == 0 and are_inside(halves, windows) { halves } else { none }
   }
 

@@ -45,8 +45,5 @@ proof fn midway_halves_fit(
   }
 
   even = cycle_of_two(true, half, half)
-  prove range_list(0, 2) == [0, 1]
   prove allows(Rhythm { ..other, period: 2 * half }, even)
-  prove fits_windows(windows, even, if seen.starts_lit { 0 } else { 1 }, tolerance)
-  windows_decide_fit(seen, windows, even, tolerance)
 }

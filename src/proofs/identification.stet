@@ -184,12 +184,6 @@ proof fn halves_in_windows_fit(
   cycle = cycle_of_two(single.starts_lit(), min(first, second), max(first, second))
   prove range_list(0, 2) == [0, 1]
   prove rhythm.mark_time(cycle.phases) == min(first, second)
-  prove observation.fits_windows(
-    windows,
-    cycle,
-    if cycle.starts_lit == seen.starts_lit { 0 } else { 1 },
-    tolerance,
-  )
   observation.windows_decide_fit(seen, windows, cycle, tolerance)
 }
 

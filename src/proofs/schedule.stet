@@ -36,7 +36,6 @@ proof fn lengths_settle_timing(rhythm: Rhythm, lengths: Lengths, one: Cycle, oth
   last = roles.size - 1
   if rhythm.kind is :isophase {
     prove range_list(0, 2) == [0, 1]
-    prove one.phases[0] == other.phases[0]
   } else {
     prove every mark in 0..roles.size / 2 { one.phases[2 * mark] == other.phases[2 * mark] }
   }

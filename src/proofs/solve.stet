@@ -168,8 +168,6 @@ proof fn stretching_is_best(
   // The marks are still as short as they can be.
   sums_compare(with_pauses, solution)
   if with_pauses.sum() < period {
-    prove roles[roles.size - 1] is :rest and with_rest[roles.size - 1] >= solution[roles.size - 1]
-
     // Every other phase is as long as it can be.
     prove every index, phase in solution { index % 2 == 0 or phase <= with_pauses[index] }
   }
