@@ -5,12 +5,18 @@
   The program leaves out a first or last reading, unless it's the phase's longest.
 - Should rule 7 reach across cycles? Three periods of `on 0.5 off 1 on 0.5 off 1.5` are taken as six
   of one flash, timed roughly, so Fl(2)3.5s isn't offered, though it fits without fault.
-- Should `identify` search further when its rules of thumb miss? No rule asks for that, so it doesn't,
-  though `match` finds each of these:
-  - Gaps that differ by the tolerance or less get no second candidate, even if one group doesn't
-    fit. Two periods of Fl(2+1)10s with gaps of 0.85, 1.4 and 1.15, 1.1 get Fl(2+1+1+1+1)19.5s.
-  - A label of several groups always has one of two or more. So `on 1.5 off 4 on 0.5 off 4` is told
-    that no label fits, though Fl(1+1)10s does.
+- Should gaps that differ by the tolerance or less be split, if one group doesn't fit? The owner's
+  rule leaves them alone, so two periods of Fl(2+1)10s with gaps of 0.85, 1.4 and 1.15, 1.1 get
+  Fl(2+1+1+1+1)19.5s. The alternative is to try every grouping of a cycle that was seen twice.
+- Should `identify` write an unlikely label, or else none? It says that no label fits, though `match`
+  finds each of these:
+  - Groups that are all of one. `on 1.5 off 4 on 0.5 off 4` fits Fl(1+1)10s.
+  - Groups that fit at neither the measured period nor a rounder one.
+    `on 1.9 off 1.9 on 2 off 1.3 on 2 off 1.9 on 2 off 1.3 on 2 off 0.1` fits Fl(2)7.1s.
+- Should a phase that's only timed in two parts get a tolerance for each? It has one, so
+  `off 3.8 on 0.5 off 5.3` misses Gannet Head, though each end may be only 0.2 s short.
+- Should a chart's row with only some of its lengths be matched by those? It's refused, and that
+  includes a row for Fl(2+1) with one gap, which doesn't say how far apart the groups are.
 
 ## Rules that must always hold
 1. The light and dark phases add up exactly to the stated period.
@@ -27,7 +33,6 @@
 - A watch lasts at least one whole period. Its first and last readings may be cut short, and
   students don't mark them. So moving the same readings around can lower a longer watch's error, or
   admit a light of fewer phases: `on 2 off 1 on 8 off 1` fits Oc(2)12s, and also Oc.9s joined late.
-- A phase that's only timed in two parts, at the watch's ends, has one tolerance for their sum.
 - A charted light without lengths fits if any lengths that its label allows would.
 - Quick, Morse, alternating and combined lights (Q, Mo, Al, FFl) are refused. A quick light's
   readings are labeled as flashing, as in Fl.1s.
@@ -51,7 +56,7 @@
   can be split into cycles in several ways, it gives a label for each, with customary periods first.
 - A phase that's only timed at the two ends may be as long as the longer end, their sum, or anything
   between. Of those between, `identify` tries the lengths that make a customary period (1, 1.5, 2,
-  2.5, 3, 4, 5, 6, 7.5, 8, 10, 12, 15, 20 or 30 s), and writes their labels last.
+  2.5, 3, 4, 5, 6, 7.5, 8, 10, 12, 15, 20 or 30 s), and writes their labels after the others.
 - `identify` advises a longer watch only if the labels that it writes don't all have one period.
 - A midway length is rounded down to a millisecond. Each of two candidates gets the roundest period
   that fits it, from the measured one, so `on 0.2 off 0.6` is Fl.1s or Iso.0.8s. If only one fits
