@@ -11,6 +11,10 @@ pub fn explain(light: Label) -> Text {
     rows.push([code.trim_prefix(light.kind.code), describe_groups(light.groups)])
   }
 
+  if light.ends_long {
+    rows.push(["+LFl", "then one long flash, of 2 seconds or more"])
+  }
+
   rows.push([light.color_code(), describe_colors(light)])
   if light.period is some(period) {
     rows.push(["{seconds.show(period)}s", "period: the whole pattern repeats {how_often(period)}"])
@@ -41,11 +45,16 @@ pub fn sentence(light: Label) -> Text {
     :isophase => "equal spells of {color} light and darkness"
     :occulting if is_single => "{color} light, briefly darkened once"
     :occulting => "{color} light, briefly darkened {groups}"
+    :quick if is_single => "continuous quick {color} flashes"
+    :quick => "quick {color} flashes {groups}"
+    :very_quick if is_single => "continuous very quick {color} flashes"
+    :very_quick => "very quick {color} flashes {groups}"
   }
 
+  if light.ends_long { words += " and then one long flash" }
   if light.period is some(period) {
     words += " {how_often(period)}"
-  } else if light.kind is not :fixed {
+  } else if light.kind is not :fixed and not light.is_continuous() {
     words += " in a period that the label doesn't give"
   }
 
@@ -61,6 +70,8 @@ table definition(kind: Kind) -> Str {
   :long_flashing => "long-flashing: mostly dark, with flashes of 2 seconds or more"
   :isophase      => "isophase: lit and dark for equal times"
   :occulting     => "occulting: lit for longer than it's dark"
+  :quick         => "quick: 50 to 79 flashes a minute"
+  :very_quick    => "very quick: 80 to 159 flashes a minute"
 }
 
 fn color_names(light: Label) -> Text {

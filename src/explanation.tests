@@ -15,6 +15,10 @@ test "each kind of light has its sentence" {
     ("Iso.WRG.2.5s", "Equal spells of white, red or green light and darkness every 2.5 seconds."),
     ("Oc.Or.6s", "Orange light, briefly darkened once every 6 seconds."),
     ("Oc(3)12s", "White light, briefly darkened in groups of 3 every 12 seconds."),
+    ("Q", "Continuous quick white flashes."),
+    ("Q.G.1s", "Continuous quick green flashes every second."),
+    ("VQ(3)", "Very quick white flashes in groups of 3 in a period that the label doesn't give."),
+    ("Q(2)+LFl.R.9s", "Quick red flashes in groups of 2 and then one long flash every 9 seconds."),
     ("F.WR.15/10M", "A steady white or red light, with a range of 15 or 10 nautical miles."),
     ("F.WR.15-10M", "A steady white or red light, with a range of 10 to 15 nautical miles."),
   )

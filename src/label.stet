@@ -8,7 +8,28 @@ pub table Kind  | code: Str {
   long_flashing | "LFl"
   isophase      | "Iso"
   occulting     | "Oc"
+  quick         | "Q"
+  very_quick    | "VQ"
 }
+
+pub fn Kind.is_quick(self) -> Bool { self is :quick | :very_quick }
+
+// How fast a quick light flashes, in milliseconds. A beat is a flash and the gap after it.
+pub data Pace { shortest_beat: Millis, longest_beat: Millis }
+
+pub const beat_limits = "over 0.75 s and up to 1.2 s for Q, or over 0.375 s and up to 0.75 s for VQ"
+
+pub fn Kind.pace(self) -> Pace {
+  require @is_quick()
+
+  if self is :quick {
+    Pace { shortest_beat: 751, longest_beat: 1200 }
+  } else {
+    Pace { shortest_beat: 376, longest_beat: 750 }
+  }
+}
+
+pub fn Pace.has_beat(self, length: Int) -> Bool { @shortest_beat <= length <= @longest_beat }
 
 pub table Color | code: Str {
   white         | "W"
@@ -44,6 +65,7 @@ pub type Range = single(Distance) | pair(Distance, Distance) | span(Distance, Di
 pub data Label {
   kind: Kind,
   groups: Groups = [1],
+  ends_long: Bool = false,   // Whether "+LFl" follows a group of quick flashes.
   colors: List<Color> = [],  // As written, so a white light usually has none.
   period: Millis? = none,
   height: Height? = none,
@@ -64,6 +86,8 @@ pub fn Color.read(text: Str) -> Color {
 pub fn Label.shows(self, color: Color) -> Bool {
   if @colors.is_empty() { color is :white } else { @colors.has(color) }
 }
+
+pub fn Label.is_continuous(self) -> Bool { @kind.is_quick() and @groups == [1] }
 
 pub fn show_distance(distance: Distance) -> Text { distance.text().without_trailing_zeros() }
 
@@ -94,6 +118,7 @@ pub fn Label.code(self) -> Text {
   if @range is some(range) { numbers += range.code() }
 
   var code = rhythm_code(@kind, @groups)
+  if @ends_long { code += "+LFl" }
   for piece in [@color_code(), numbers] {
     if piece.is_empty() { continue }
     if not code.ends_with(")") { code += "." }

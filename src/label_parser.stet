@@ -19,7 +19,13 @@ pub fn parse(text: Str) -> Label {
 
 fn read_label(edit scanner: Scanner) -> Label {
   kind = read_kind(edit scanner)
-  groups: Groups = if eat(edit scanner, "(") { read_groups(edit scanner) } else { [1] }
+  has_groups = eat(edit scanner, "(")
+  groups: Groups = if has_groups { read_groups(edit scanner) } else { [1] }
+  ends_long = eat(edit scanner, "+")
+  if ends_long and not (kind.is_quick() and has_groups and eat(edit scanner, "LFl")) {
+    fail Refusal { message: "only LFl can be added, and only to a quick group, as in Q(6)+LFl" }
+  }
+
   colors = read_colors(edit scanner)
   period = eat_number(edit scanner, "s").map(number => seconds.read_length(number))
   height = read_height(edit scanner)
@@ -36,7 +42,25 @@ fn read_label(edit scanner: Scanner) -> Label {
 
   if kind is :fixed and period is not none { fail Refusal { message: "an F light has no period" } }
 
-  Label { kind, groups, colors, period, height, range }
+  light = Label { kind, groups, ends_long, colors, period, height, range }
+  if kind.is_quick() { check_quick_light(light, has_groups) }
+  light
+}
+
+fn check_quick_light(light: Label, has_groups: Bool) {
+  if has_groups and (light.groups.size > 1 or light.groups == [1]) {
+    fail Refusal {
+      message: "a {light.kind.code} light is continuous, or has one group of 2 or more",
+    }
+  }
+
+  if light.ends_long and light.groups == [max_marks] {
+    fail Refusal { message: "a period has at most {max_marks} flashes, counting the long one" }
+  }
+
+  if not has_groups and light.period is some(period) and not light.kind.pace().has_beat(period) {
+    fail Refusal { message: "a continuous light's period is its beat: {label.beat_limits}" }
+  }
 }
 
 fn eat(edit scanner: Scanner, code: Str) -> Bool {
@@ -61,7 +85,7 @@ fn read_kind(edit scanner: Scanner) -> Kind {
     if eat(edit scanner, kind.code) { return kind }
   }
 
-  fail Refusal { message: "it has to begin with F, Fl, LFl, Iso or Oc" }
+  fail Refusal { message: "it has to begin with F, Fl, LFl, Iso, Oc, Q or VQ" }
 }
 
 fn read_groups(edit scanner: Scanner) -> Groups {

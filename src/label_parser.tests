@@ -20,8 +20,19 @@ test "a label is written as a chart has it" {
     "Iso.Bu.2.5s15ft",
     "Oc(2)WRG.6s12-9M",
     "Oc.WR.4s7.5m15/10M",
+    "Q",
+    "VQ.Vi.6m",
+    each("Q.0.751s", "Q.1.2s", "VQ.0.376s", "VQ.0.75s"),
+    "VQ(100)G.90s",
+    "Q(6)+LFl.15s6m4M",
+    "VQ(99)+LFl.R",
   )
   expect parse(text).code() == text
+}
+
+test "a long flash is read however it's spaced" {
+  expect parse(each("Q(6)+LFl.15s", "Q (6) + LFl 15s", "Q(6)+LFl15s"))
+    == Label { kind: :quick, groups: [6], ends_long: true, period: 15_000 }
 }
 
 test "a dot after a letter isn't a decimal point" {
@@ -37,7 +48,7 @@ test "m is a height and M is a range" {
 test "a bad label is refused with the reason" {
   bad_groups = "groups look like (3) or (2+1), and count from 1 to 100 in all"
   (text, reason) = each(
-    (each("", "Q(3)10s", "fl.5s"), "it has to begin with F, Fl, LFl, Iso or Oc"),
+    (each("", "IQ", "UQ", "fl.5s"), "it has to begin with F, Fl, LFl, Iso, Oc, Q or VQ"),
     (each("Fl()", "Fl(0)", "Fl(2", "Fl(2+)", "Fl(100+1)", "Fl(99999999999999999999)"), bad_groups),
     ("Fl.X.5s", "\"X.5s\" doesn't fit the form Fl(2+1)R.10s12m5M"),
     ("Fl.5M10s", "\"10s\" doesn't fit the form Fl(2+1)R.10s12m5M"),
@@ -46,6 +57,16 @@ test "a bad label is refused with the reason" {
     ("Fl.5s0m", "\"0\" isn't a distance above 0, with at most 1 decimal"),
     ("Iso(2)4s", "an Iso light has no groups"),
     ("F.4s", "an F light has no period"),
+    (each("Q(2+1)", "Q(1)", "Q(1)+LFl"), "a Q light is continuous, or has one group of 2 or more"),
+    (
+      each("Q+LFl", "Fl(6)+LFl", "Q(6)+Fl", "Q(6)+"),
+      "only LFl can be added, and only to a quick group, as in Q(6)+LFl",
+    ),
+    ("Q(100)+LFl", "a period has at most 100 flashes, counting the long one"),
+    (
+      each("Q.0.75s", "Q.1.201s", "VQ.0.375s", "VQ.0.751s", "VQ.5s"),
+      "a continuous light's period is its beat: over 0.75 s and up to 1.2 s for Q, or over 0.375 s and up to 0.75 s for VQ",
+    ),
   )
   expect parse(text) fails Refusal { message: "can't read the label \"{text}\": {reason}" }
 }
@@ -56,20 +77,30 @@ test "a label that's written reads back as the same light" (
   kind: Kind,
   first: SmallGroup,
   others: List<SmallGroup>,
+  ends_long: Bool,
   colors: List<Color>,
   period: seconds.Millis?,
   height: Height?,
   range: Range?,
 ) {
   var groups: List<GroupSize> = [first]
-  for size in others.first_items(4) { groups.push(size) }
-  written = Label {
+  if not kind.is_quick() {
+    for size in others.first_items(4) { groups.push(size) }
+  }
+
+  var written = Label {
     kind,
     groups: if kind is :fixed | :isophase { [1] } else { groups },
+    ends_long: ends_long and kind.is_quick() and first > 1,
     colors: Set.of(colors).keys(),
     period: if kind is :fixed { none } else { period },
     height,
     range,
+  }
+
+  if written.is_continuous() {
+    written.period =
+      period.map(beat => beat.clamp(kind.pace().shortest_beat, kind.pace().longest_beat))
   }
 
   expect parse(written.code()) == written
@@ -87,9 +118,10 @@ test "a label at the limits reads back as the same light" {
 }
 
 test "a damaged label is refused, or else reads back" (position: u8, replacement: Char?) {
-  whole = "Fl(2+1)WR.2.5s12m9-5M"
-  at = Int(position) % whole.size
-  middle = if replacement is some(char) { "{char}" } else { "" }
-  damaged = parse("{whole[..at]}{middle}{whole[at + 1..]}") catch _ { return }
-  expect parse(damaged.code()) == damaged
+  for whole in ["Fl(2+1)WR.2.5s12m9-5M", "VQ(6)+LFl.W.10s6m4M"] {
+    at = Int(position) % whole.size
+    middle = if replacement is some(char) { "{char}" } else { "" }
+    damaged = parse("{whole[..at]}{middle}{whole[at + 1..]}") catch _ { continue }
+    expect parse(damaged.code()) == damaged
+  }
 }

@@ -38,6 +38,17 @@ test "explains the spec's label" with scenarios {
   })
 }
 
+test "explains a continuous quick light" with scenarios {
+  expected = """
+    VQ.R
+    Continuous very quick red flashes.
+
+      VQ  very quick: 80 to 159 flashes a minute
+      R   red
+    """
+  with_tool(() => { expect run_command("explain VQ.R") == printed(expected) })
+}
+
 test "draws the spec's label with supplied lengths" with scenarios {
   expected = """
     Fl(2+1)R.10s12m5M (with usual between-group gap lengths)

@@ -42,7 +42,7 @@ pub spec fn allows_phases(rhythm: Rhythm, phases: [Int]) -> Bool {
       :flashing | :occulting => 2 * mark_time(phases) < rhythm.period
       :long_flashing => 2 * mark_time(phases) < rhythm.period
         and every index, phase in phases { index % 2 == 1 or phase >= 2000 }
-      :fixed => false
+      :fixed | :quick | :very_quick => false
     }
 }
 
@@ -94,6 +94,7 @@ pub fn rhythm_of(light: Label) -> Rhythm? {
   claim if succeeds and result is some(rhythm) { is_rhythm_of(rhythm, light) }
 
   if light.kind is :fixed { return none }
+  if light.kind.is_quick() { fail Refusal { message: "a quick light can't be timed yet" } }
   period = light.period
     else fail Refusal { message: "{light.code()} has no period, so it can't be timed" }
   Rhythm { kind: light.kind, groups: light.groups, period }

@@ -186,6 +186,7 @@ fn usual_mark(rhythm: Rhythm, gaps: [Millis]) -> Millis {
     :long_flashing => shortest_long_flash
     :isophase => rhythm.period / 2
     :fixed => panic("a fixed light has no rhythm")
+    :quick | :very_quick => panic("a quick light has its own usual lengths")
   }
 
   Millis.of(length) else fail no_room(rhythm)
