@@ -1,5 +1,6 @@
 // Puts a label into plain words.
 import unicode
+import ./cardinal
 import ./label { Groups, Height, Kind, Label, Range, rhythm_code, show_distance }
 import ./seconds
 
@@ -29,7 +30,8 @@ pub fn explain(light: Label) -> Text {
   }
 
   parts = unicode.format_table(rows.map(row => ["  {row[0]}", row[1]]), [])
-  "{light.code()}\n{sentence(light)}\n\n{parts}"
+  advice = if cardinal.side_of(light) is some(side) { "{side.sentence()}\n" } else { "" }
+  "{light.code()}\n{sentence(light)}\n{advice}\n{parts}"
 }
 
 pub fn sentence(light: Label) -> Text {

@@ -49,6 +49,25 @@ test "explains a continuous quick light" with scenarios {
   with_tool(() => { expect run_command("explain VQ.R") == printed(expected) })
 }
 
+test "explains a cardinal mark" with scenarios {
+  expected = """
+    Q(6)+LFl.15s6m4M
+    Quick white flashes in groups of 6 and then one long flash every 15 seconds, from 6 meters up, with a range of 4 nautical miles.
+    This is the light of a south cardinal mark: pass south of it.
+
+      Q     quick: 50 to 79 flashes a minute
+      (6)   in groups of 6
+      +LFl  then one long flash, of 2 seconds or more
+            white, since no color is given
+      15s   period: the whole pattern repeats every 15 seconds
+      6m    height: 6 meters above the sea
+      4M    range: seen from 4 nautical miles in clear weather
+    """
+  with_tool(() => {
+    expect run_command("explain 'Q(6)+LFl.15s6m4M'") == printed(expected)
+  })
+}
+
 test "draws the spec's label with supplied lengths" with scenarios {
   expected = """
     Fl(2+1)R.10s12m5M (with usual between-group gap lengths)

@@ -1,0 +1,43 @@
+// Cardinal marks, whose lights show which side of a danger is safe.
+import ./label { GroupSize, Kind, Label }
+import ./seconds { Millis }
+
+pub table Side | quick_flashes: GroupSize | quick_period: Millis? | very_quick_period: Millis? {
+  north        | 1                        | none                  | none
+  east         | 3                        | 10_000                | 5000
+  south        | 6                        | 15_000                | 10_000
+  west         | 9                        | 15_000                | 10_000
+}
+
+// Each side has a quick label and a very quick one.
+pub fn Side.label(self, kind: Kind) -> Label {
+  require kind.is_quick()
+
+  Label {
+    kind,
+    groups: [@quick_flashes],
+    ends_long: self is :south,
+    period: if kind is :quick { @quick_period } else { @very_quick_period },
+  }
+}
+
+// A cardinal mark's light is only white. Its label may leave the period out, and north's may state
+// its beat.
+pub fn side_of(light: Label) -> Side? {
+  if not light.kind.is_quick() or light.colors.any(color => color is not :white) { return none }
+
+  for side in Side.all {
+    usual = side.label(light.kind)
+    has_period = light.period is none or side is :north or light.period == usual.period
+    if light.groups == usual.groups and light.ends_long == usual.ends_long and has_period {
+      return side
+    }
+  }
+
+  none
+}
+
+pub fn Side.sentence(self) -> Text {
+  article = if self is :east { "an" } else { "a" }
+  "This is the light of {article} {@name} cardinal mark: pass {@name} of it."
+}
