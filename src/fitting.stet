@@ -281,24 +281,25 @@ fn solve(rhythm: Rhythm, roles: [Role], windows: [Window]) -> List<Int>? {
     every cycle: Cycle { not is_solution(rhythm, windows, cycle.phases) }
   }
 
+  period = rhythm.stated_period()
   if rhythm.kind is :isophase {
-    halves = List.filled(2, rhythm.period / 2)
-    return if rhythm.period % 2 == 0 and are_inside(halves, windows) { halves } else { none }
+    halves = List.filled(2, period / 2)
+    return if period % 2 == 0 and are_inside(halves, windows) { halves } else { none }
   }
 
   // Marks have to take under half of the period, so every other phase is stretched before them.
-  var phases = try with_longest_spaces(roles, windows, rhythm.period)
+  var phases = try with_longest_spaces(roles, windows, period)
   spec spaced = phases
-  stretch(edit phases, roles, windows, :mark, rhythm.period)
+  stretch(edit phases, roles, windows, :mark, period)
   prove every cycle: Cycle {
     if is_solution(rhythm, windows, cycle.phases) {
-      phases.sum() == rhythm.period and 2 * mark_time(phases) < rhythm.period
+      phases.sum() == period and 2 * mark_time(phases) < period
     }
   } by {
-    marks_fill_period(roles, windows, rhythm.period, spaced, phases, cycle.phases)
+    marks_fill_period(roles, windows, period, spaced, phases, cycle.phases)
   }
 
-  if phases.sum() == rhythm.period and is_mostly_spaces(phases, roles) { phases } else { none }
+  if phases.sum() == period and is_mostly_spaces(phases, roles) { phases } else { none }
 }
 
 fn is_mostly_spaces(phases: [Int], roles: [Role]) -> Bool {

@@ -206,7 +206,7 @@ fn likely_rhythms(seen: Observation, tolerance: Tolerance) -> List<Rhythm> {
 // The least is the likeliest.
 fn Guess.rank(self, seen: Observation) -> (Bool, Bool, Bool, Int) {
   is_whole_cycles = seen.readings.size % @phases.size == 0
-  drift = (@rhythm.period - @phases.sum()).abs()
+  drift = (@rhythm.stated_period() - @phases.sum()).abs()
   is_unmeasured = seen.ends_overlap_in(@phases[0], @phases.size)
   (is_unmeasured, not is_customary(@rhythm), not is_whole_cycles, drift)
 }
@@ -328,7 +328,7 @@ fn with_other_candidate(guesses: [Guess], seen: Observation, tolerance: Toleranc
   shape = Shape { kind: lone.rhythm.kind, groups: lone.rhythm.groups }
   proposed =
     proposal.for_other_candidate(shape, lone.phases, seen.starts_lit, tolerance) else return [lone]
-  periods = likely_periods(lone.phases.sum()) + [lone.rhythm.period]
+  periods = likely_periods(lone.phases.sum()) + [lone.rhythm.stated_period()]
   rhythm = any_fit(proposed.rival, periods, seen, tolerance) else return [lone]
   other = Guess { ..lone, rhythm }
   if without_repeats(other, seen, tolerance) is not none { return [lone] }
@@ -350,7 +350,10 @@ fn first_fit(
   claim if result is none {
     every shape in shapes {
       every other: Rhythm {
-        if other.kind == shape.kind and other.groups == shape.groups and periods.has(other.period) {
+        if other.kind == shape.kind
+            and other.groups == shape.groups
+            and other.period is some(period)
+            and periods.has(period) {
           not could_make(other, seen, tolerance)
         }
       }
@@ -510,7 +513,7 @@ fn likely_periods(measured: Int) -> List<Millis> {
 fn nearest(millis: Int, step: Int) -> Int { (millis + step / 2) / step * step }
 
 fn is_customary(rhythm: Rhythm) -> Bool {
-  customary_periods.has(rhythm.period) and rhythm.groups is [_] | [_, 1]
+  customary_periods.has(rhythm.stated_period()) and rhythm.groups is [_] | [_, 1]
 }
 
 pub fn report(likeliest: Label, others: [Label]) -> Text {

@@ -266,7 +266,7 @@ fn composite(is_occulting: Bool, groups: Groups, gap: Millis, pause: Millis) -> 
     :pause | :rest => pause
   })
 
-  light = Cycle.close(beat.starts_lit(), phases[..phases.size - 1], beat.period)
+  light = Cycle.close(beat.starts_lit(), phases[..phases.size - 1], beat.stated_period())
   (beat, light else panic("it has room"))
 }
 

@@ -2,15 +2,24 @@
 part proofs/rhythm
 
 import ./cycle { Cycle }
-import ./label { Groups, Kind, Label }
+import ./label { Groups, Kind, Label, beat_limits }
 import ./refusal { Refusal }
 import ./seconds { Millis }
 
 pub const shortest_long_flash = 2000
 
 // The parts of a label that say how a light blinks. A fixed light has none.
-pub data Rhythm { kind: Kind, groups: Groups, period: Millis }
-  where kind is not :fixed and (kind is not :isophase or groups == [1])
+pub data Rhythm {
+  kind: Kind,
+  groups: Groups,
+  ends_long: Bool = false,  // The long flash counts in its group, so Q(6)+LFl has a group of 7.
+  period: Millis?,          // Only a continuous quick light may leave it open.
+}
+  where kind is not :fixed
+    and (kind is not :isophase or groups == [1])
+    and (not kind.is_quick() or groups.size == 1)
+    and (not ends_long or (kind.is_quick() and groups[0] >= 3))
+    and (period is not none or (kind.is_quick() and groups == [1]))
 
 pub type Role =
   | mark   // a flash, or the eclipse of an occulting light
@@ -27,6 +36,10 @@ pub table Fault  | message: Str {
   uneven_gaps    | "the gaps inside groups have to be equal"
   blurred_groups | "the gap after a group has to be at least 1.5 times a gap inside one"
   short_rest     | "the gap that ends the period has to be the longest"
+  uneven_flashes | "the quick flashes have to be equal"
+  off_beat       | "a flash and a gap have to make a beat: {beat_limits}"
+  slow_flash     | "a quick flash can't be longer than a gap"
+  short_darkness | "the darkness after the long flash has to be longer than that flash"
 }
 
 // The claims' definition of a timing that a label allows. It shares no code with `fault`.
@@ -35,14 +48,29 @@ pub spec fn allows(rhythm: Rhythm, cycle: Cycle) -> Bool {
 }
 
 pub spec fn allows_phases(rhythm: Rhythm, phases: [Int]) -> Bool {
-  phases.sum() == rhythm.period
+  (rhythm.period is none or phases.sum() == rhythm.period)
     and keeps_groups_apart(roles_of(rhythm.groups), phases)
     and match rhythm.kind {
-      :isophase => 2 * mark_time(phases) == rhythm.period
-      :flashing | :occulting => 2 * mark_time(phases) < rhythm.period
-      :long_flashing => 2 * mark_time(phases) < rhythm.period
+      :isophase => 2 * mark_time(phases) == phases.sum()
+      :flashing | :occulting => 2 * mark_time(phases) < phases.sum()
+      :long_flashing => 2 * mark_time(phases) < phases.sum()
         and every index, phase in phases { index % 2 == 1 or phase >= 2000 }
-      :fixed | :quick | :very_quick => false
+      :quick => has_quick_flashes(phases, rhythm.ends_long) and 750 < phases[0] + phases[1] <= 1200
+      :very_quick =>
+        has_quick_flashes(phases, rhythm.ends_long) and 375 < phases[0] + phases[1] <= 750
+      :fixed => false
+    }
+}
+
+// Quick flashes are equal, and no longer than a gap. A long one is shorter than the darkness after
+// it.
+pub spec fn has_quick_flashes(phases: [Int], ends_long: Bool) -> Bool {
+  last_flash = phases.size - 2
+  last_flash >= 0
+    and phases[0] <= phases[1]
+    and (not ends_long or 2000 <= phases[last_flash] < phases[last_flash + 1])
+    and every index, phase in phases {
+      index % 2 == 1 or (ends_long and index == last_flash) or phase == phases[0]
     }
 }
 
@@ -86,7 +114,10 @@ pub spec fn is_role_pattern(roles: [Role]) -> Bool {
 }
 
 pub spec fn is_rhythm_of(rhythm: Rhythm, light: Label) -> Bool {
-  light.kind == rhythm.kind and light.groups == rhythm.groups and light.period == rhythm.period
+  light.kind == rhythm.kind
+    and light.period == rhythm.period
+    and light.ends_long == rhythm.ends_long
+    and light.groups == if rhythm.ends_long { [rhythm.groups[0] - 1] } else { rhythm.groups }
 }
 
 // Returns none for a fixed light.
@@ -95,12 +126,24 @@ pub fn rhythm_of(light: Label) -> Rhythm? {
 
   if light.kind is :fixed { return none }
   if light.kind.is_quick() { fail Refusal { message: "a quick light can't be timed yet" } }
-  period = light.period
-    else fail Refusal { message: "{light.code()} has no period, so it can't be timed" }
-  Rhythm { kind: light.kind, groups: light.groups, period }
+  if light.period is none and not light.is_continuous() {
+    fail Refusal { message: "{light.code()} has no period, so it can't be timed" }
+  }
+
+  groups: Groups = if light.ends_long { [light.groups[0] + 1] } else { light.groups }
+  Rhythm { kind: light.kind, groups, ends_long: light.ends_long, period: light.period }
 }
 
-pub fn Rhythm.label(self) -> Label { Label { kind: @kind, groups: @groups, period: @period } }
+pub fn Rhythm.label(self) -> Label {
+  claim is_rhythm_of(self, result) and result.colors.is_empty()
+
+  groups: Groups = if @ends_long { [@groups[0] - 1] } else { @groups }
+  Label { kind: @kind, groups, ends_long: @ends_long, period: @period }
+}
+
+pub fn Rhythm.stated_period(self) -> Millis {
+  @period else panic("only a continuous quick light may have no period")
+}
 
 // A cycle begins with its first mark.
 pub fn Rhythm.starts_lit(self) -> Bool { @kind is not :occulting }
@@ -134,7 +177,9 @@ pub fn shortest_pause(gap: Int) -> Int { (3 * gap).ceil_div(2) }
 
 // Says why these phases, which fill one period, aren't a light of this rhythm.
 pub fn Rhythm.fault(self, phases: [Millis]) -> Fault? {
-  claim if phases.sum() == @period { (result is none) == allows_phases(self, phases) }
+  claim if @period is none or phases.sum() == @period {
+    (result is none) == allows_phases(self, phases)
+  }
 
   roles = @roles()
   marks = with_role(phases, roles, :mark)
@@ -149,7 +194,9 @@ pub fn Rhythm.fault(self, phases: [Millis]) -> Fault? {
     return if marks.sum() == rest { none } else { :unequal_halves }
   }
 
-  if 2 * marks.sum() >= @period {
+  if @kind.is_quick() {
+    if @quick_fault(phases) is some(fault) { return fault }
+  } else if 2 * marks.sum() >= @stated_period() {
     return if @starts_lit() { :too_much_light } else { :too_much_dark }
   }
 
@@ -165,6 +212,24 @@ pub fn Rhythm.fault(self, phases: [Millis]) -> Fault? {
   }
 
   if pauses.any(pause => pause > rest) { return :short_rest }
+
+  none
+}
+
+// The rules that only a quick light has.
+fn Rhythm.quick_fault(self, phases: [Millis]) -> Fault? {
+  [flash, gap, ..] = phases else panic("a cycle has two phases or more")
+  quick_count = if @ends_long { phases.size - 2 } else { phases.size }
+  if any index in 0..quick_count { index % 2 == 0 and phases[index] != flash } {
+    return :uneven_flashes
+  }
+
+  if not @kind.pace().has_beat(flash + gap) { return :off_beat }
+  if flash > gap { return :slow_flash }
+  if phases[quick_count..] is [long, rest] {
+    if long < shortest_long_flash { return :short_flash }
+    if rest <= long { return :short_darkness }
+  }
 
   none
 }

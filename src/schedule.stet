@@ -142,7 +142,8 @@ pub fn lay_out(rhythm: Rhythm, lengths: Lengths) -> Cycle {
     fail refuse(rhythm, "its phases add up to {seconds.show(total)} s")
   }
 
-  cycle = Cycle.close(rhythm.starts_lit(), leading, rhythm.period) else fail no_room(rhythm)
+  cycle =
+    Cycle.close(rhythm.starts_lit(), leading, rhythm.stated_period()) else fail no_room(rhythm)
   if rhythm.fault(cycle.phases) is some(fault) { fail refuse(rhythm, fault.message) }
   cycle
 }
@@ -159,7 +160,8 @@ fn choose_marks(rhythm: Rhythm, lengths: Lengths) -> List<Millis> {
   count = rhythm.groups.sum()
   supplied = if rhythm.starts_lit() { lengths.flashes } else { lengths.eclipses }
   match supplied {
-    [] if lengths.gaps.size == count => share_out(rhythm.period - lengths.gaps.sum(), rhythm)
+    [] if lengths.gaps.size == count =>
+      share_out(rhythm.stated_period() - lengths.gaps.sum(), rhythm)
     [] => List.filled(count, usual_mark(rhythm, lengths.gaps))
     [length] => List.filled(count, length)
     _ if supplied.size == count => supplied
@@ -178,13 +180,13 @@ fn share_out(time: Int, rhythm: Rhythm) -> List<Millis> {
 // that were supplied.
 fn usual_mark(rhythm: Rhythm, gaps: [Millis]) -> Millis {
   count = rhythm.groups.sum()
-  room = rhythm.period - least_time_between_marks(rhythm, gaps)
-  share = tidy(min(rhythm.period / (count + gap_shares(rhythm)), room / count))
+  room = rhythm.stated_period() - least_time_between_marks(rhythm, gaps)
+  share = tidy(min(rhythm.stated_period() / (count + gap_shares(rhythm)), room / count))
   length = match rhythm.kind {
     :flashing => min(usual_flash, share)
     :occulting => min(usual_eclipse, share)
     :long_flashing => shortest_long_flash
-    :isophase => rhythm.period / 2
+    :isophase => rhythm.stated_period() / 2
     :fixed => panic("a fixed light has no rhythm")
     :quick | :very_quick => panic("a quick light has its own usual lengths")
   }
@@ -228,7 +230,7 @@ fn choose_gaps(rhythm: Rhythm, marks: [Millis], supplied: [Millis]) -> List<Mill
   if supplied.size == roles.size or supplied.size == marks.size { return copy supplied }
 
   inner_count = roles.count(role => role is :gap)
-  room = rhythm.period - marks.sum()
+  room = rhythm.stated_period() - marks.sum()
   gap: Int = match supplied {
     [] => min(max(usual_gap, marks[0]), tidy(room / gap_shares(rhythm)))
     [length] if inner_count > 0 => length

@@ -104,7 +104,7 @@ fn timing_with(kind: Kind, groups: Groups, mark: Int, gap: Int, extra: Int) -> (
   excess = phases.chunks(2).list().sum(pair => pair[0] - pair[1])
   phases[phases.size - 1] += max(0, excess + 1)
   beat = Rhythm { kind, groups, period: phases.sum() }
-  light = Cycle.close(beat.starts_lit(), phases[..phases.size - 1], beat.period)
+  light = Cycle.close(beat.starts_lit(), phases[..phases.size - 1], beat.stated_period())
   (beat, light else panic("it has room"))
 }
 
