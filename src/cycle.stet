@@ -25,6 +25,16 @@ pub fn Cycle.close(starts_lit: Bool, leading: [Millis], period: Millis) -> Cycle
   Cycle { starts_lit, phases, period }
 }
 
+pub fn cycle_of(starts_lit: Bool, phases: [Int]) -> Cycle {
+  proved require phases.size >= 2, phases.size % 2 == 0, phases.sum() <= seconds.max_millis
+  proved require every phase in phases { phase >= 1 }
+  claim result.starts_lit == starts_lit and result.phases == phases
+
+  leading =
+    phases[..phases.size - 1].map(phase => Millis.of(phase) else panic("it's part of a period"))
+  Cycle.close(starts_lit, leading, phases.sum()) else panic("the last phase takes time")
+}
+
 // For a proof that has to show a cycle.
 pub spec fn cycle_of_two(starts_lit: Bool, first: Millis, second: Millis) -> Cycle {
   require first + second <= seconds.max_millis

@@ -1,9 +1,12 @@
 // A label gives no flash lengths. This finds the ones that best explain an observation.
 part proofs/fitting, proofs/solve
 
-import ./cycle { Cycle, cycle_of_two }
+import ./cycle { Cycle, cycle_of, cycle_of_two }
 import ./label { Groups, Kind }
-import ./observation { Observation, Window, are_windows, fits, fits_windows, windows_decide_fit }
+import ./observation {
+  Observation, Window, are_windows, fits, fits_windows, lie_within, windows_decide_fit,
+}
+import ./quick_timing
 import ./rhythm {
   Rhythm, Role, allows, allows_phases, is_role_pattern, keeps_groups_apart, mark_time, picked_marks,
   roles_of, shortest_long_flash, shortest_pause, with_role,
@@ -74,7 +77,7 @@ pub fn with_any_period(
   seen: Observation,
   tolerance: Tolerance,
 ) -> Rhythm? {
-  require kind is not :fixed, kind is not :isophase or groups == [1]
+  require kind is not :fixed, not kind.is_quick(), kind is not :isophase or groups == [1]
   claim if result is some(found) { could_make(found, seen, tolerance) }
   claim if result is some(found) { found.kind == kind and found.groups == groups }
   claim if result is none { fits_no_period(kind, groups, seen, tolerance) }
@@ -244,21 +247,6 @@ fn propose(rhythm: Rhythm, starts_lit: Bool, windows: [Window], slack: Int) -> C
   none
 }
 
-fn cycle_of(starts_lit: Bool, phases: [Int]) -> Cycle {
-  proved require phases.size >= 2, phases.size % 2 == 0, phases.sum() <= max_millis
-  proved require every phase in phases { phase >= 1 }
-  claim result.starts_lit == starts_lit and result.phases == phases
-
-  leading =
-    phases[..phases.size - 1].map(phase => Millis.of(phase) else panic("it's part of a period"))
-  Cycle.close(starts_lit, leading, phases.sum()) else panic("the last phase takes time")
-}
-
-spec fn lie_within(phases: [Int], windows: [Window]) -> Bool {
-  phases.size == windows.size
-    and every index, phase in phases { windows[index].shortest <= phase <= windows[index].longest }
-}
-
 spec fn is_solution(rhythm: Rhythm, windows: [Window], phases: [Int]) -> Bool {
   allows_phases(rhythm, phases) and lie_within(phases, windows)
 }
@@ -280,6 +268,8 @@ fn solve(rhythm: Rhythm, roles: [Role], windows: [Window]) -> List<Int>? {
   claim if result is none {
     every cycle: Cycle { not is_solution(rhythm, windows, cycle.phases) }
   }
+
+  if rhythm.kind.is_quick() { return quick_timing.solve(rhythm, windows) }
 
   period = rhythm.stated_period()
   if rhythm.kind is :isophase {

@@ -132,3 +132,14 @@ test "finds a period just under a day, when a whole day doesn't fit" {
   seen = Observation.parse("{long} {short} on 1")
   expect with_any_period(:flashing, [3], seen, 1)?.period == 86_399_999
 }
+
+test "a continuous light without a period fits any beat that its kind allows" {
+  quick = Rhythm { kind: :quick, groups: [1], period: none }
+  (text, misfit) = each(
+    (each("on 0.3 off 0.451", "off 0.6 on 0.6", "off 0.2 on 0.3 off 0.4"), 0),
+    ("on 0.3 off 0.45", 1),
+    ("on 0.6 off 0.4", 100),
+    ("on 0.5 off 1 on 0.5 off 1", 150),
+  )
+  expect best_fit(quick, Observation.parse(text), 250)?.misfit == misfit
+}

@@ -15,7 +15,12 @@ pub table Kind  | code: Str {
 pub fn Kind.is_quick(self) -> Bool { self is :quick | :very_quick }
 
 // How fast a quick light flashes, in milliseconds. A beat is a flash and the gap after it.
-pub data Pace { shortest_beat: Millis, longest_beat: Millis }
+pub data Pace {
+  shortest_beat: Millis,
+  longest_beat: Millis,
+  usual_flash: Millis,
+  usual_gap: Millis,
+}
 
 pub const beat_limits = "over 0.75 s and up to 1.2 s for Q, or over 0.375 s and up to 0.75 s for VQ"
 
@@ -23,9 +28,9 @@ pub fn Kind.pace(self) -> Pace {
   require @is_quick()
 
   if self is :quick {
-    Pace { shortest_beat: 751, longest_beat: 1200 }
+    Pace { shortest_beat: 751, longest_beat: 1200, usual_flash: 300, usual_gap: 700 }
   } else {
-    Pace { shortest_beat: 376, longest_beat: 750 }
+    Pace { shortest_beat: 376, longest_beat: 750, usual_flash: 200, usual_gap: 300 }
   }
 }
 

@@ -63,6 +63,17 @@ pub fn Observation.ends_overlap_in(self, length: Int, phase_count: Size) -> Bool
 // How long a phase can be. Readings that disagree make `shortest` the greater.
 pub data Window { shortest: Int, longest: Int }
 
+pub fn Window.is_empty(self) -> Bool { @shortest > @longest }
+
+pub fn Window.within(self, shortest: Int, longest: Int) -> Window {
+  Window { shortest: max(@shortest, shortest), longest: min(@longest, longest) }
+}
+
+pub spec fn lie_within(phases: [Int], windows: [Window]) -> Bool {
+  phases.size == windows.size
+    and every index, phase in phases { windows[index].shortest <= phase <= windows[index].longest }
+}
+
 // Whether each window is the tightest that the readings of its phase give.
 pub spec fn are_windows(seen: Observation, windows: [Window]) -> Bool {
   1 <= windows.size <= seen.readings.size and are_tightest(seen, windows, seen.readings.size)
