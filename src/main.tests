@@ -93,6 +93,40 @@ test "draws the spec's label with supplied lengths" with scenarios {
   })
 }
 
+test "draws a south cardinal mark" with scenarios {
+  expected = """
+    Q(6)+LFl.15s
+
+    █···█···█···█···█···█···████████····························
+    0   1   2   3   4   5   6       8                           15 s
+
+    phase  from   to  length
+    light     0  0.3     0.3
+    dark    0.3    1     0.7
+    light     1  1.3     0.3
+    dark    1.3    2     0.7
+    light     2  2.3     0.3
+    dark    2.3    3     0.7
+    light     3  3.3     0.3
+    dark    3.3    4     0.7
+    light     4  4.3     0.3
+    dark    4.3    5     0.7
+    light     5  5.3     0.3
+    dark    5.3    6     0.7
+    light     6    8       2
+    dark      8   15       7
+
+    3.8 s light + 11.2 s dark = 15 s
+    """
+  with_tool(() => {
+    expect run_command("timeline 'Q(6)+LFl.15s' --flash 0.3,2 --gap 0.7") == printed(expected)
+    expect run_command("timeline 'Q(3)10s' --flash 0.3 --gap 0.45") == stopped(
+      2,
+      "can't time Q(3)10s: a flash and a gap have to make a beat: over 0.75 s and up to 1.2 s for Q, or over 0.375 s and up to 0.75 s for VQ",
+    )
+  })
+}
+
 test "lists a chart" with scenarios {
   expected = """
     light  label    one period

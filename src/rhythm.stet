@@ -125,7 +125,6 @@ pub fn rhythm_of(light: Label) -> Rhythm? {
   claim if succeeds and result is some(rhythm) { is_rhythm_of(rhythm, light) }
 
   if light.kind is :fixed { return none }
-  if light.kind.is_quick() { fail Refusal { message: "a quick light can't be timed yet" } }
   if light.period is none and not light.is_continuous() {
     fail Refusal { message: "{light.code()} has no period, so it can't be timed" }
   }

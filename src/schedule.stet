@@ -1,12 +1,15 @@
 // Lays out a rhythm's phases, from the lengths that were supplied and usual ones for the others.
-part proofs/schedule
+part quick_schedule, proofs/schedule
 
-import ./cycle { Cycle }
+import ./cycle { Cycle, cycle_of }
+import ./observation { Window, lie_within }
+import ./quick_timing
 import ./refusal { Refusal }
-import ./rhythm { Rhythm, Role, allows, roles_of, shortest_long_flash, shortest_pause }
-import ./seconds { Millis }
+import ./rhythm { Fault, Rhythm, Role, allows, roles_of, shortest_long_flash, shortest_pause }
+import ./seconds { Millis, max_millis }
 
-// Each list is empty if nothing was supplied, and one length stands for them all.
+// Each list is empty if nothing was supplied, and one length stands for them all. With +LFl, one
+// flash stands for the quick ones, and a second for the long one.
 pub data Lengths {
   flashes: List<Millis> = [],
   eclipses: List<Millis> = [],
@@ -42,9 +45,10 @@ pub fn Lengths.missing(self, rhythm: Rhythm) -> List<Text> {
   }
 
   var names = List<Text>()
-  if rhythm.kind is :flashing | :long_flashing and @flashes.is_empty() { names.push("flash") }
+  if rhythm.kind is not :isophase | :occulting and @flashes.is_empty() { names.push("flash") }
+  if rhythm.ends_long and @flashes.size == 1 { names.push("long flash") }
   if rhythm.kind is :occulting and @eclipses.is_empty() { names.push("eclipse") }
-  if rhythm.groups != [1] and @gaps.is_empty() {
+  if (rhythm.groups != [1] or rhythm.period is none) and @gaps.is_empty() {
     names.push("gap")
   } else if rhythm.roles().has(:pause) and @gaps.size < rhythm.groups.sum() - 1 {
     names.push("between-group gap")
@@ -64,6 +68,14 @@ spec fn is_used(supplied: [Millis], phases: [Millis]) -> Bool {
   }
 }
 
+spec fn are_flashes_used(supplied: [Millis], ends_long: Bool, phases: [Millis]) -> Bool {
+  if not ends_long or supplied.size > 2 { return is_used(supplied, phases) }
+
+  long = phases.size / 2 - 1
+  (supplied.size == 0 or every index in 0..long { phases[2 * index] == supplied[0] })
+    and (supplied.size < 2 or phases.get(2 * long) == supplied[1])
+}
+
 // A single length is for every gap inside a group, if there are any. Otherwise each is for what
 // follows the next mark.
 spec fn are_gaps_used(supplied: [Millis], roles: [Role], phases: [Millis]) -> Bool {
@@ -77,7 +89,7 @@ spec fn are_gaps_used(supplied: [Millis], roles: [Role], phases: [Millis]) -> Bo
 // Whether this is a timing of the rhythm that has every length that was supplied.
 pub spec fn has_lengths(cycle: Cycle, rhythm: Rhythm, lengths: Lengths) -> Bool {
   allows(rhythm, cycle)
-    and is_used(lengths.flashes, cycle.phases)
+    and are_flashes_used(lengths.flashes, rhythm.ends_long, cycle.phases)
     and is_used(lengths.eclipses, cycle.phases)
     and are_gaps_used(lengths.gaps, roles_of(rhythm.groups), cycle.phases)
 }
@@ -94,13 +106,23 @@ spec fn spells_out(lengths: Lengths, cycle: Cycle) -> Bool {
     and every index, gap in lengths.gaps { cycle.phases[2 * index + 1] == gap }
 }
 
+// Whether a quick light takes as many lengths as these.
+spec fn has_quick_counts(lengths: Lengths, rhythm: Rhythm) -> Bool {
+  count = rhythm.groups.sum()
+  flashes = lengths.flashes.size
+  lengths.eclipses.size == 0
+    and (flashes <= 1 or flashes == count or (flashes == 2 and rhythm.ends_long))
+    and (lengths.gaps.size <= 1 or count - 1 <= lengths.gaps.size <= count)
+}
+
 pub fn lay_out(rhythm: Rhythm, lengths: Lengths) -> Cycle {
   claim if succeeds { result.phases.sum() == rhythm.period }
   claim if succeeds { allows(rhythm, result) }
 
   // Every flash or eclipse has the length that was supplied for it.
   claim if succeeds {
-    is_used(lengths.flashes, result.phases) and is_used(lengths.eclipses, result.phases)
+    are_flashes_used(lengths.flashes, rhythm.ends_long, result.phases)
+      and is_used(lengths.eclipses, result.phases)
   }
 
   claim if succeeds and not lengths.flashes.is_empty() { result.starts_lit }
@@ -112,8 +134,23 @@ pub fn lay_out(rhythm: Rhythm, lengths: Lengths) -> Cycle {
 
   // Lengths that the label allows aren't refused.
   claim every wanted: Cycle {
-    if allows(rhythm, wanted) and spells_out(lengths, wanted) { succeeds and result == wanted }
+    if allows(rhythm, wanted) and spells_out(lengths, wanted) {
+      // With no period and no gap, a continuous light's beat is left open.
+      succeeds and (result == wanted or (rhythm.period is none and lengths.gaps.size == 0))
+    }
   }
+
+  // A quick light is only refused if no timing is possible, whichever lengths are left out.
+  claim every wanted: Cycle {
+    if rhythm.kind.is_quick()
+        and has_quick_counts(lengths, rhythm)
+        and has_lengths(wanted, rhythm, lengths) {
+      succeeds
+    }
+  }
+
+  check_marks(rhythm, lengths)
+  if rhythm.kind.is_quick() { return lay_out_quick(rhythm, lengths) }
 
   marks = choose_marks(rhythm, lengths)
   gaps = choose_gaps(rhythm, marks, lengths.gaps)
@@ -138,9 +175,7 @@ pub fn lay_out(rhythm: Rhythm, lengths: Lengths) -> Cycle {
   }
 
   total = marks.sum() + gaps.sum()
-  if gaps.size == marks.size and total != rhythm.period {
-    fail refuse(rhythm, "its phases add up to {seconds.show(total)} s")
-  }
+  if gaps.size == marks.size and total != rhythm.period { fail wrong_total(rhythm, total) }
 
   cycle =
     Cycle.close(rhythm.starts_lit(), leading, rhythm.stated_period()) else fail no_room(rhythm)
@@ -148,7 +183,8 @@ pub fn lay_out(rhythm: Rhythm, lengths: Lengths) -> Cycle {
   cycle
 }
 
-fn choose_marks(rhythm: Rhythm, lengths: Lengths) -> List<Millis> {
+// Refuses the wrong kind of mark, or the wrong number of them.
+fn check_marks(rhythm: Rhythm, lengths: Lengths) {
   if rhythm.starts_lit() and not lengths.eclipses.is_empty() {
     fail refuse(rhythm, "it takes the lengths of flashes and gaps, and not of eclipses")
   }
@@ -158,15 +194,21 @@ fn choose_marks(rhythm: Rhythm, lengths: Lengths) -> List<Millis> {
   }
 
   count = rhythm.groups.sum()
+  given = lengths.flashes.size + lengths.eclipses.size
+  if given > 1 and given != count and not (given == 2 and rhythm.ends_long) {
+    fail refuse(rhythm, "it blinks {count.with_noun("time")}, but has {given} lengths")
+  }
+}
+
+fn choose_marks(rhythm: Rhythm, lengths: Lengths) -> List<Millis> {
+  count = rhythm.groups.sum()
   supplied = if rhythm.starts_lit() { lengths.flashes } else { lengths.eclipses }
   match supplied {
     [] if lengths.gaps.size == count =>
       share_out(rhythm.stated_period() - lengths.gaps.sum(), rhythm)
     [] => List.filled(count, usual_mark(rhythm, lengths.gaps))
     [length] => List.filled(count, length)
-    _ if supplied.size == count => supplied
-    else =>
-      fail refuse(rhythm, "it blinks {count.with_noun("time")}, but has {supplied.size} lengths")
+    else => supplied
   }
 }
 
@@ -234,7 +276,7 @@ fn choose_gaps(rhythm: Rhythm, marks: [Millis], supplied: [Millis]) -> List<Mill
   gap: Int = match supplied {
     [] => min(max(usual_gap, marks[0]), tidy(room / gap_shares(rhythm)))
     [length] if inner_count > 0 => length
-    else => fail refuse(rhythm, "it has {marks.size.with_noun("gap")}, and not {supplied.size}")
+    else => fail wrong_gap_count(rhythm, supplied.size)
   }
 
   pause = min(gaps_per_pause * gap, (room - inner_count * gap) / rhythm.groups.size)
@@ -250,6 +292,14 @@ fn tidy(millis: Int) -> Int {
 }
 
 fn no_room(rhythm: Rhythm) -> Refusal { refuse(rhythm, "its phases don't fit in the period") }
+
+fn wrong_total(rhythm: Rhythm, total: Int) -> Refusal {
+  refuse(rhythm, "its phases add up to {seconds.show(total)} s")
+}
+
+fn wrong_gap_count(rhythm: Rhythm, given: Int) -> Refusal {
+  refuse(rhythm, "it has {rhythm.groups.sum().with_noun("gap")}, and not {given}")
+}
 
 fn refuse(rhythm: Rhythm, reason: Str) -> Refusal {
   Refusal { message: "can't time {rhythm.label().code()}: {reason}" }

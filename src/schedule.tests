@@ -1,6 +1,8 @@
+import random
 import ./label { Groups, GroupSize, Kind }
 import ./label_parser { parse }
 import ./rhythm { rhythm_of }
+import ./stopwatch { any_quick_timing }
 
 fn phases_of(
   code: Str,
@@ -134,6 +136,77 @@ test "a light's true lengths aren't refused, whichever of them are left out" (
 
           expect lay_out(beat, lengths).period == beat.period
         }
+      }
+    }
+  }
+}
+
+test "a quick light has usual lengths of its own" {
+  expect phases_of("Q") == [300, 700]
+  expect phases_of("VQ") == [200, 300]
+  expect phases_of("VQ(3)5s") == [200, 300, 200, 300, 200, 3800]
+  expect phases_of("Q(2)+LFl.10s") == [300, 700, 300, 700, 2000, 6000]
+}
+
+test "one length is for the quick flashes, and a second for the long one" {
+  expect phases_of("Q(2)+LFl.10s", flash: "0.4") == [400, 700, 400, 700, 2000, 5800]
+  expect phases_of(
+    "Q(2)+LFl.10s",
+    flash: each("0.4,3", "0.4,0.4,3"),
+    gap: each("0.6", "0.6,0.6", "0.6,0.6,5"),
+  ) == [400, 600, 400, 600, 3000, 5000]
+}
+
+test "a quick light's usual lengths give way as little as they can" {
+  expect phases_of("Q.1.2s") == [300, 900]
+  expect phases_of("VQ.0.377s") == [188, 189]
+  expect phases_of("Q", flash: "0.6") == [600, 600]
+  expect phases_of("Q", flash: "0.01") == [10, 741]
+  expect phases_of("Q", gap: "0.4") == [351, 400]
+  expect phases_of("Q", gap: "1.199") == [1, 1199]
+  expect phases_of("Q(2)2s") == [300, 560, 300, 840]
+  expect phases_of("Q(2)+LFl.6s") == [300, 699, 300, 699, 2000, 2002]
+  expect phases_of("Q(2)+LFl.10s", gap: "0.7,0.7,5") == [300, 700, 300, 700, 3000, 5000]
+}
+
+test "a quick light that has no timing is refused with the reason" {
+  expect reason_for("Q", gap: each("0.375", "1.2", "86400")).contains("beat")
+  expect reason_for("VQ(3)5s", flash: "0.5", gap: "0.5").contains("beat")
+  expect reason_for("Q", flash: "0.6", gap: "0.4") == "a quick flash can't be longer than a gap"
+  expect reason_for("Q.1s", flash: "0.6") == "a quick flash can't be longer than a gap"
+  expect reason_for("Q.1s", flash: "0.3", gap: "0.6") == "its phases add up to 0.9 s"
+  expect reason_for("Q(3)10s", gap: "0.7,0.7,7").starts_with("no flashes that it allows")
+  expect reason_for("Q(9)5s") == "its phases don't fit in the period"
+  expect reason_for("Q(3)3.8s", flash: "0.6").starts_with("the gap after a group")
+  expect reason_for("Q(2)5s", flash: "0.3,0.4") == "the quick flashes have to be equal"
+  expect reason_for("Q(3)10s", gap: "0.7,0.8") == "the gaps inside groups have to be equal"
+  expect reason_for("Q(6)+LFl.15s", flash: "0.3,1.999") == "a long flash lasts at least 2 s"
+  expect reason_for("Q(6)+LFl.15s", flash: "0.3,6").starts_with("the darkness after the long")
+  expect reason_for("Q(3)10s", flash: "0.3,2") == "it blinks 3 times, but has 2 lengths"
+  expect reason_for("Q(6)+LFl.15s", gap: "0.7,7") == "it has 7 gaps, and not 2"
+  expect reason_for("Q", eclipse: "0.7").ends_with("and not of eclipses")
+}
+
+test "a quick light's true lengths are used, whichever of them are left out" (seed: u32) {
+  var rng = random.new(seed)
+  for code in [
+    "Q", "VQ", "Q.0.751s", "VQ.0.7s", "Q(2)2s", "VQ(9)4s", "Q(2)+LFl.6s", "VQ(6)+LFl.10s",
+  ] {
+    beat = rhythm_of(parse(code)) else panic("{code} isn't a fixed light")
+    light = any_quick_timing(beat, edit rng)
+    marks: List<Millis> = light.phases.chunks(2).map(pair => pair[0])
+    spaces: List<Millis> = light.phases.chunks(2).map(pair => pair[1])
+    var flash_choices: List<List<Millis>> = [[], [marks[0]], marks]
+    if beat.ends_long { flash_choices.push([marks[0], marks[marks.size - 1]]) }
+    gap_choices: List<List<Millis>> = [[], [spaces[0]], copy spaces[..spaces.size - 1], spaces]
+    for flashes in flash_choices {
+      for gaps in gap_choices {
+        lengths = Lengths { flashes, gaps }
+        phases = lay_out(beat, lengths).phases
+        expect beat.fault(phases) is none
+        expect flashes.is_empty() or phases[0] == marks[0]
+        expect gaps.is_empty() or phases[1] == spaces[0]
+        if lengths.missing(beat).is_empty() { expect phases == light.phases }
       }
     }
   }

@@ -14,14 +14,25 @@ test "a timeline says when it assumed the gap between groups" {
   expect draw(parse("Fl(2+1)10s"), Lengths.read("0.5", none, gaps)).lines()[0] == heading
 }
 
+test "a quick light's timeline says which lengths it assumed" {
+  (code, lengths, caveat) = each(
+    ("Q", Lengths {}, " (with usual flash and gap lengths)"),
+    ("Q", Lengths { flashes: [400] }, " (with usual gap lengths)"),
+    ("Q.1s", Lengths { flashes: [400] }, ""),
+    ("Q(6)+LFl.15s", Lengths { flashes: [400], gaps: [600] }, " (with usual long flash lengths)"),
+  )
+  expect draw(parse(code), lengths).lines()[0] == "{code}{caveat}"
+}
+
 test "a fixed light is always lit" {
   expect draw(parse("F.R"), Lengths {}) == "F.R\n\n{"█".repeat(60)}\nalways lit\n"
   expect draw(parse("F.R"), Lengths { flashes: [500] }) fails Refusal { .. }
 }
 
 test "a label without a period can't be drawn" {
-  expect draw(parse("Fl.G"), Lengths {}) fails Refusal {
-    message: "Fl.G has no period, so it can't be timed",
+  code = each("Fl.G", "Q(3)", "VQ(6)+LFl")
+  expect draw(parse(code), Lengths {}) fails Refusal {
+    message: "{code} has no period, so it can't be timed",
   }
 }
 
