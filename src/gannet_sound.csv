@@ -14,3 +14,7 @@ Lantern Point,Oc(2)WRG.12s17m12-9M,,1,2
 Ferry Ramp,Iso.2s6m3M,,,
 North Pier,F.R.7m4M,,,
 South Pier,F.G.7m4M,,,
+North Shoal,Q,,,
+East Shoal,Q(3)10s,,,
+South Shoal,Q(6)+LFl.15s,,,
+West Shoal,VQ(9)10s,,,

@@ -162,6 +162,17 @@ test "reports both lights that fit, wherever the watch began" with scenarios {
   })
 }
 
+test "matches a south cardinal mark from partway through its long flash" with scenarios {
+  readings = "on 1 off 7 on 0.5 off 0.5 on 0.6 off 0.4 {"on 0.5 off 0.5 ".repeat(4)}on 1"
+  expected = """
+    1 light fits within 0.25 s.
+
+    light        label         off by
+    South Shoal  Q(6)+LFl.15s  0.1 s
+    """
+  with_tool(() => { expect run_command("match {readings}") == printed(expected) })
+}
+
 test "matches a supplied chart" with scenarios {
   with_tool(() => {
     expect run_command("match on 1 off 4 --chart bay.csv --color G --tolerance 0")

@@ -1,5 +1,6 @@
+import random
 import ./rhythm
-import ./stopwatch { watch }
+import ./stopwatch { any_quick_timing, watch }
 
 fn names_for(text: Str, tolerance: Tolerance = 250, color: Color? = none) -> List<Text> {
   lights = chart.parse(chart.made_up)
@@ -36,5 +37,20 @@ test "each light is a perfect match wherever the watch starts and stops" (start:
     seen = watch(known, start, known.period + extra)
     expect find([light, bare], Sighting { seen, color: none, tolerance: 0 })
       == [Match { index: 0, misfit: 0 }, Match { index: 1, misfit: 0 }]
+  }
+}
+
+test "each shoal is a perfect match for any timing of its label" (
+  seed: u32,
+  start: u16,
+  extra: u16,
+) {
+  var rng = random.new(seed)
+  for light in chart.parse(chart.made_up) {
+    :label_only(beat) = light.timing else continue
+    timing = any_quick_timing(beat, edit rng)
+    seen = watch(timing, start, timing.period + extra)
+    expect find([light], Sighting { seen, color: none, tolerance: 0 })
+      == [Match { index: 0, misfit: 0 }]
   }
 }
