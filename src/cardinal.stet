@@ -1,5 +1,6 @@
 // Cardinal marks, whose lights show which side of a danger is safe.
 import ./label { GroupSize, Kind, Label }
+import ./rhythm { Rhythm }
 import ./seconds { Millis }
 
 pub table Side | quick_flashes: GroupSize | quick_period: Millis? | very_quick_period: Millis? {
@@ -10,15 +11,21 @@ pub table Side | quick_flashes: GroupSize | quick_period: Millis? | very_quick_p
 }
 
 // Each side has a quick label and a very quick one.
-pub fn Side.label(self, kind: Kind) -> Label {
+fn Side.rhythm(self, kind: Kind) -> Rhythm {
   require kind.is_quick()
 
-  Label {
+  ends_long = self is :south
+  Rhythm {
     kind,
-    groups: [@quick_flashes],
-    ends_long: self is :south,
+    groups: [if ends_long { @quick_flashes + 1 } else { @quick_flashes }],
+    ends_long,
     period: if kind is :quick { @quick_period } else { @very_quick_period },
   }
+}
+
+// All eight, with Q before VQ, and then the fewest flashes first.
+pub fn rhythms() -> List<Rhythm> {
+  Side.all.map(side => side.rhythm(:quick)) + Side.all.map(side => side.rhythm(:very_quick))
 }
 
 // A cardinal mark's light is only white. Its label may leave the period out, and north's may state
@@ -27,7 +34,7 @@ pub fn side_of(light: Label) -> Side? {
   if not light.kind.is_quick() or light.colors.any(color => color is not :white) { return none }
 
   for side in Side.all {
-    usual = side.label(light.kind)
+    usual = side.rhythm(light.kind).label()
     has_period = light.period is none or side is :north or light.period == usual.period
     if light.groups == usual.groups and light.ends_long == usual.ends_long and has_period {
       return side

@@ -9,6 +9,7 @@ import ./label { Groups, Label, max_marks }
 import ./matching { Sighting, has_color }
 import ./observation { Observation, Window, are_windows, fits }
 import ./proposal { Shape, has_no_iso, kind_of }
+import ./quick_guess
 import ./rhythm { Rhythm, allows, is_rhythm_of }
 import ./seconds { Millis, Tolerance, max_millis }
 
@@ -110,13 +111,15 @@ pub fn likely_labels(sighting: Sighting) -> List<Label> {
   labels: List<Label> = if sighting.seen.is_steady() {
     [Label { kind: :fixed }]
   } else {
-    likely_rhythms(sighting.seen, sighting.tolerance).map(rhythm => rhythm.label())
+    others = likely_rhythms(sighting.seen, sighting.tolerance)
+    quick_guess.add_to(others, sighting.seen, sighting.tolerance).map(rhythm => rhythm.label())
   }
 
   color = sighting.color else return labels
   if color is :white { labels } else { labels.map(plain => Label { ..plain, colors: [color] }) }
 }
 
+// Every kind but the quick ones.
 fn likely_rhythms(seen: Observation, tolerance: Tolerance) -> List<Rhythm> {
   claim every rhythm in result { may_offer(rhythm, seen, tolerance) }
   spec is_single = has_short_readings(seen) and could_be_single(seen, tolerance)
@@ -520,7 +523,8 @@ pub fn report(likeliest: Label, others: [Label]) -> Text {
   var text = "{likeliest.code()}\n{explanation.sentence(likeliest)}\n"
   if not others.is_empty() {
     text += "\nIt could also be {others.map(other => other.code()).join(" or ")}."
-    if others.any(other => other.period != likeliest.period) {
+    periods = ([likeliest] + others).filter_map(written => written.period)
+    if periods.any(period => period != periods[0]) {
       text += " Time more than two whole periods to be sure."
     }
 

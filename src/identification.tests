@@ -29,7 +29,7 @@ test "names each kind of light from rough readings" {
 }
 
 test "halves that differ by more than the tolerance get each label that fits" {
-  expect codes_for("on 0.3 off 0.7") == ["Fl.1s", "Iso.1s"]
+  expect codes_for("on 0.3 off 0.7") == ["Q", "VQ", "Fl.1s", "Iso.1s"]
   expect codes_for("on 2.25 off 2.75") == ["Iso.5s", "LFl.5s"]
   expect codes_for("on 1.874 off 2.125") == ["Iso.4s", "Fl.4s"]
 }
@@ -571,4 +571,36 @@ test "a longer watch is advised only if the periods differ" {
   expect report(flashing, [even]).ends_with("\nIt could also be Iso.2.5s.\n")
   expect report(flashing, [even, slower])
     .ends_with("Iso.2.5s or Iso.3.5s. Time more than two whole periods to be sure.\n")
+}
+
+test "a label without a period doesn't count toward that advice" {
+  [quick, even, slower] =
+    ["Q", "Iso.1s", "Fl.1.5s"].map(code => label_parser.parse(code)) else panic("there are three")
+  expect report(quick, [even]).ends_with("be Iso.1s.\n")
+  expect report(slower, [quick]).ends_with("be Q.\n")
+  expect report(quick, [even, slower]).ends_with("whole periods to be sure.\n")
+}
+
+test "quick labels that fit come first, the closest first" {
+  expect codes_for("on 0.2 off 0.3") == ["VQ", "Q", "Iso.0.5s"]
+  expect codes_for("{"on 0.3 off 0.7 ".repeat(6)} on 2 off 7") == ["Q(6)+LFl.15s", "Fl(7)15s"]
+}
+
+test "quick labels come last after a single blink that's slower than any beat" {
+  expect codes_for("on 0.3 off 0.9", 10) == ["Q", "Fl.1.2s"]
+  expect codes_for("on 0.3 off 1", 50) == ["Fl.1.3s", "Q"]
+}
+
+test "a group of three flashes or more is tried as a quick one too" {
+  expect codes_for("{"on 0.2 off 0.3 ".repeat(3)} on 0.2 off 4.3") == ["VQ(4)6s", "Fl(4)6s"]
+  expect codes_for("{"on 0.3 off 0.5 ".repeat(3)} on 0.3 off 3.3")
+    == ["Q(4)6s", "VQ(4)6s", "Fl(4)6s"]
+  expect codes_for("on 0.3 off 0.7 on 0.3 off 4.7") == ["Fl(2)6s"]
+}
+
+test "ties go to cardinal labels, then Q, then fewer flashes" {
+  // Each of these fits both kinds just as well, because of one uneven length.
+  expect codes_for("on 0.2 off 0.45 on 0.4 off 0.45 on 0.3 off 3.2")
+    == ["VQ(3)5s", "Q(3)5s", "Fl(3)5s"]
+  expect codes_for("off 0.45 on 0.2 off 0.45 on 0.4 off 0.45")[..2] == ["Q", "VQ"]
 }

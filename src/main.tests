@@ -204,6 +204,13 @@ test "writes the likely label" with scenarios {
   })
 }
 
+test "writes a quick label after a slower single flash" with scenarios {
+  with_tool(() => {
+    expect run_command("identify on 0.5 off 1 on 0.5 off 1")
+      == printed("Fl.1.5s\nOne white flash every 1.5 seconds.\n\nIt could also be Iso.1.5s or Q.")
+  })
+}
+
 test "reads readings that were saved with a byte-order mark" with scenarios {
   with_tool(() => {
     expect run_command("identify", input: "\u{FEFF}on 0.5\r\noff 9.5\r\n")

@@ -1,0 +1,51 @@
+// The quick labels that `identify` adds to the others.
+import ./cardinal { Side }
+import ./fitting
+import ./label { Kind }
+import ./observation { Observation }
+import ./rhythm { Rhythm }
+import ./seconds { Tolerance }
+
+data Candidate { rhythm: Rhythm, misfit: Size }
+
+// `others` has the likeliest first, and keeps its order.
+pub fn add_to(others: [Rhythm], seen: Observation, tolerance: Tolerance) -> List<Rhythm> {
+  quick = closest_first(worth_trying(others), seen, tolerance)
+  if others is [likeliest, ..] and blinks_slowly(likeliest) {
+    others + quick
+  } else {
+    quick + others
+  }
+}
+
+// Whether it blinks once, in a period that's too long to be a beat.
+fn blinks_slowly(rhythm: Rhythm) -> Bool {
+  rhythm.groups == [1] and rhythm.stated_period() > Kind.quick.pace().longest_beat
+}
+
+// They're in the order that settles ties.
+fn worth_trying(others: [Rhythm]) -> List<Rhythm> {
+  var rhythms = cardinal.rhythms()
+  if others is [likeliest, ..]
+      and likeliest.kind is :flashing
+      and likeliest.groups is [count]
+      and count >= 3 {
+    rhythms.push_unique(Rhythm { ..likeliest, kind: :quick })
+    rhythms.push_unique(Rhythm { ..likeliest, kind: :very_quick })
+  }
+
+  rhythms
+}
+
+// Leaves out those that don't fit.
+fn closest_first(rhythms: [Rhythm], seen: Observation, tolerance: Tolerance) -> List<Rhythm> {
+  var candidates = List<Candidate>()
+  for rhythm in rhythms {
+    if fitting.best_fit(rhythm, seen, tolerance) is some(fit) {
+      candidates.push(Candidate { rhythm, misfit: fit.misfit })
+    }
+  }
+
+  candidates.sort_by_int(candidate => candidate.misfit)
+  candidates.map(candidate => candidate.rhythm)
+}
