@@ -10,6 +10,10 @@ pub table Side | quick_flashes: GroupSize | quick_period: Millis? | very_quick_p
   west         | 9                        | 15_000                | 10_000
 }
 
+// Part of a south light can look like an east or a north one, so a watch has to be this long to
+// show a side.
+pub const longest_period = 15_000
+
 // Each side has a quick label and a very quick one.
 fn Side.rhythm(self, kind: Kind) -> Rhythm {
   require kind.is_quick()

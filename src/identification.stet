@@ -2,6 +2,7 @@
 // could have made the readings are kept and ranked.
 part proofs/identification
 
+import ./cardinal { Side }
 import ./cycle { Cycle, cycle_of_two }
 import ./explanation
 import ./fitting { could_make, fits_no_period }
@@ -519,8 +520,24 @@ fn is_customary(rhythm: Rhythm) -> Bool {
   customary_periods.has(rhythm.stated_period()) and rhythm.groups is [_] | [_, 1]
 }
 
-pub fn report(likeliest: Label, others: [Label]) -> Text {
+type Advice = pass(Side) | watch_longer
+
+// Returns none unless the label is a cardinal mark's.
+fn cardinal_advice(likeliest: Label, seen: Observation) -> Advice? {
+  side = try cardinal.side_of(likeliest)
+  if seen.readings.sum() >= cardinal.longest_period { :pass(side) } else { :watch_longer }
+}
+
+fn Advice.sentence(self) -> Text {
+  match self {
+    :pass(side) => side.sentence()
+    :watch_longer => "Time at least 15 seconds to tell which cardinal mark this may be."
+  }
+}
+
+pub fn report(likeliest: Label, others: [Label], seen: Observation) -> Text {
   var text = "{likeliest.code()}\n{explanation.sentence(likeliest)}\n"
+  if cardinal_advice(likeliest, seen) is some(advice) { text += "{advice.sentence()}\n" }
   if not others.is_empty() {
     text += "\nIt could also be {others.map(other => other.code()).join(" or ")}."
     periods = ([likeliest] + others).filter_map(written => written.period)

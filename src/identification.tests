@@ -3,7 +3,7 @@ import ./chart
 import ./cycle { Cycle }
 import ./label { Groups, GroupSize, Kind }
 import ./label_parser
-import ./stopwatch { rough_watch, watch }
+import ./stopwatch { any_quick_timing, rough_watch, watch }
 
 fn codes_for(text: Str, tolerance: Tolerance = 250) -> List<Text> {
   likely_labels(Sighting { seen: Observation.parse(text), color: none, tolerance })
@@ -568,17 +568,19 @@ test "a longer watch is advised only if the periods differ" {
   [flashing, even, slower] = ["Fl.2.5s", "Iso.2.5s", "Iso.3.5s"].map(
     code => label_parser.parse(code)
   ) else panic("there are three")
-  expect report(flashing, [even]).ends_with("\nIt could also be Iso.2.5s.\n")
-  expect report(flashing, [even, slower])
+  seen = Observation.parse("on 0.5 off 1")
+  expect report(flashing, [even], seen).ends_with("\nIt could also be Iso.2.5s.\n")
+  expect report(flashing, [even, slower], seen)
     .ends_with("Iso.2.5s or Iso.3.5s. Time more than two whole periods to be sure.\n")
 }
 
 test "a label without a period doesn't count toward that advice" {
   [quick, even, slower] =
     ["Q", "Iso.1s", "Fl.1.5s"].map(code => label_parser.parse(code)) else panic("there are three")
-  expect report(quick, [even]).ends_with("be Iso.1s.\n")
-  expect report(slower, [quick]).ends_with("be Q.\n")
-  expect report(quick, [even, slower]).ends_with("whole periods to be sure.\n")
+  seen = Observation.parse("on 0.5 off 1")
+  expect report(quick, [even], seen).ends_with("be Iso.1s.\n")
+  expect report(slower, [quick], seen).ends_with("be Q.\n")
+  expect report(quick, [even, slower], seen).ends_with("whole periods to be sure.\n")
 }
 
 test "quick labels that fit come first, the closest first" {
@@ -603,4 +605,34 @@ test "ties go to cardinal labels, then Q, then fewer flashes" {
   expect codes_for("on 0.2 off 0.45 on 0.4 off 0.45 on 0.3 off 3.2")
     == ["VQ(3)5s", "Q(3)5s", "Fl(3)5s"]
   expect codes_for("off 0.45 on 0.2 off 0.45 on 0.4 off 0.45")[..2] == ["Q", "VQ"]
+}
+
+const cardinal_marks: List<(Text, Side)> = [
+  ("Q", :north),
+  ("VQ", :north),
+  ("Q(3)10s", :east),
+  ("VQ(3)5s", :east),
+  ("Q(6)+LFl.15s", :south),
+  ("VQ(6)+LFl.10s", :south),
+  ("Q(9)15s", :west),
+  ("VQ(9)10s", :west),
+]
+
+test "a faultless watch of a cardinal mark gets its label, and no other mark's side" (seed: u32) {
+  var rng = random.new(seed)
+  for (code, side) in cardinal_marks {
+    mark = label_parser.parse(code)
+    light = any_quick_timing(rhythm.rhythm_of(mark) else panic("it blinks"), edit rng)
+    for duration in [1 + rng.below(15_000), light.period, 15_000, 15_000 + rng.below(30_000)] {
+      seen = watch(light, rng.below(light.period), duration)
+      for tolerance in [0, 250, rng.below(10_000)] {
+        labels = likely_labels(Sighting { seen, color: none, tolerance })
+        if duration >= light.period { expect labels.has(mark) }
+
+        advice = cardinal_advice(labels.first() else continue, seen)
+        if advice is some(:pass(named)) { expect named == side }
+        if duration >= 15_000 and tolerance <= 250 { expect advice == :pass(side) }
+      }
+    }
+  }
 }

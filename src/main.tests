@@ -204,6 +204,44 @@ test "writes the likely label" with scenarios {
   })
 }
 
+test "names a white cardinal mark's side" with scenarios {
+  readings =
+    "on 0.3 off 0.7 on 0.4 off 0.6 on 0.3 off 7.7 on 0.3 off 0.7 on 0.3 off 0.8 on 0.3 off 7.6"
+  expected = """
+    Q(3)10s
+    Quick white flashes in groups of 3 every 10 seconds.
+    This is the light of an east cardinal mark: pass east of it.
+
+    It could also be Fl(3)10s.
+    """
+  red = """
+    Q(3)R.10s
+    Quick red flashes in groups of 3 every 10 seconds.
+
+    It could also be Fl(3)R.10s.
+    """
+  with_tool(() => {
+    expect run_command("identify {readings}") == printed(expected)
+    expect run_command("identify {readings} --color red") == printed(red)
+  })
+}
+
+test "names no side for a watch of under 15 seconds" with scenarios {
+  beat = "on 0.3 off 0.7 "
+  expected = """
+    Q
+    Continuous quick white flashes.
+    Time at least 15 seconds to tell which cardinal mark this may be.
+
+    It could also be VQ or Fl.1s or Iso.1s.
+    """
+  with_tool(() => {
+    expect run_command("identify {beat.repeat(3)}") == printed(expected)
+    expect run_command("identify {beat.repeat(14)} on 0.3 off 0.699").stdout.contains("at least 15")
+    expect run_command("identify {beat.repeat(15)}").stdout.contains("pass north of it")
+  })
+}
+
 test "writes a quick label after a slower single flash" with scenarios {
   with_tool(() => {
     expect run_command("identify on 0.5 off 1 on 0.5 off 1")
