@@ -10,6 +10,24 @@ pub table Side | quick_flashes: GroupSize | quick_period: Millis? | very_quick_p
   west         | 9                        | 15_000                | 10_000
 }
 
+// The claims' own list of the cardinal lights. South's group counts its long flash.
+pub spec fn is_cardinal(rhythm: Rhythm, side: Side) -> Bool {
+  is_q = rhythm.kind is :quick
+  (is_q or rhythm.kind is :very_quick) and rhythm.ends_long == (side is :south) and match side {
+    :north => rhythm.groups == [1]
+    :east => rhythm.groups == [3] and rhythm.period == if is_q { 10_000 } else { 5000 }
+    :south => rhythm.groups == [7] and rhythm.period == if is_q { 15_000 } else { 10_000 }
+    :west => rhythm.groups == [9] and rhythm.period == if is_q { 15_000 } else { 10_000 }
+  }
+}
+
+// Those, leaving out a north light that states its beat.
+pub spec fn is_one_of_eight(rhythm: Rhythm) -> Bool {
+  any side: Side {
+    is_cardinal(rhythm, side) and (side is not :north or rhythm.period is none)
+  }
+}
+
 // Part of a south light can look like an east or a north one, so a watch has to be this long to
 // show a side.
 pub const longest_period = 15_000
@@ -29,6 +47,10 @@ fn Side.rhythm(self, kind: Kind) -> Rhythm {
 
 // All eight, with Q before VQ, and then the fewest flashes first.
 pub fn rhythms() -> List<Rhythm> {
+  claim every rhythm: Rhythm {
+    if is_one_of_eight(rhythm) { result.has(rhythm) }
+  }
+
   Side.all.map(side => side.rhythm(:quick)) + Side.all.map(side => side.rhythm(:very_quick))
 }
 

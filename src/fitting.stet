@@ -151,7 +151,8 @@ fn with_equal_halves(seen: Observation, tolerance: Tolerance) -> Rhythm? {
 // Marks have to take under half of the period. So if any timing fits, the one with the shortest
 // marks and the longest spaces does.
 fn roomiest_cycle(longest: Rhythm, roles: [Role], windows: [Window]) -> Cycle? {
-  proved require is_posed(longest, roles, windows), longest.kind is not :isophase
+  proved require is_posed(longest, roles, windows),
+    longest.kind is :flashing | :long_flashing | :occulting
   claim if result is some(found) {
     allows(Rhythm { ..longest, period: found.period }, found) and lie_within(found.phases, windows)
   }

@@ -2,7 +2,7 @@
 // could have made the readings are kept and ranked.
 part proofs/identification
 
-import ./cardinal { Side }
+import ./cardinal { Side, is_one_of_eight }
 import ./cycle { Cycle, cycle_of_two }
 import ./explanation
 import ./fitting { could_make, fits_no_period }
@@ -23,18 +23,22 @@ const customary_periods = [
 const whole_second_reach = 350
 
 // A rhythm, and the measured cycle that it was named from.
-data Guess { rhythm: Rhythm, phases: List<Int> }
+data Guess { rhythm: Rhythm, phases: List<Int> } where not rhythm.kind.is_quick()
 
 // One way to split the watch into cycles. It has one or two guesses, the likelier first. It's
 // ranked by the usual one, so that offering a rival doesn't make a split more or less likely.
 data Split { guesses: List<Guess>, ranked_by: Guess }
 
-// Whether a light with these groups fits, whatever its kind and period. An Iso light has no groups.
+// Whether a light with these groups fits, whatever its kind and period. An Iso light has no groups,
+// and nor has a continuous quick one.
 spec fn can_group(groups: Groups, seen: Observation, tolerance: Int) -> Bool {
   opaque
 
   any rhythm: Rhythm {
-    rhythm.groups == groups and rhythm.kind is not :isophase and could_make(rhythm, seen, tolerance)
+    rhythm.groups == groups
+      and rhythm.kind is not :isophase
+      and not (rhythm.kind.is_quick() and groups == [1])
+      and could_make(rhythm, seen, tolerance)
   }
 }
 
@@ -45,7 +49,9 @@ spec fn is_needless_repeat(groups: Groups, seen: Observation, tolerance: Int) ->
 }
 
 spec fn may_offer(rhythm: Rhythm, seen: Observation, tolerance: Int) -> Bool {
-  could_make(rhythm, seen, tolerance) and not is_needless_repeat(rhythm.groups, seen, tolerance)
+  not rhythm.kind.is_quick()
+    and could_make(rhythm, seen, tolerance)
+    and not is_needless_repeat(rhythm.groups, seen, tolerance)
 }
 
 spec fn may_offer_all(guesses: [Guess], seen: Observation, tolerance: Tolerance) -> Bool {
@@ -107,6 +113,13 @@ pub fn likely_labels(sighting: Sighting) -> List<Label> {
     result.any(
       written => written.kind is :flashing | :long_flashing | :occulting and written.groups == [1]
     )
+  }
+
+  // Every cardinal label that fits is written.
+  claim every mark: Rhythm {
+    if is_one_of_eight(mark) and could_make(mark, seen, tolerance) {
+      any written in result { is_rhythm_of(mark, written) }
+    }
   }
 
   labels: List<Label> = if sighting.seen.is_steady() {

@@ -75,7 +75,7 @@ pub data Label {
   period: Millis? = none,
   height: Height? = none,
   range: Range? = none,
-}
+} where not ends_long or (kind.is_quick() and groups.size == 1)
 
 // Reads a color's name or its code.
 pub fn Color.read(text: Str) -> Color {

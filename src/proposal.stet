@@ -6,7 +6,7 @@ import ./seconds { Tolerance }
 const likely_long_flash = 1850
 
 // A rhythm whose period is still to be chosen.
-pub data Shape { kind: Kind, groups: Groups }
+pub data Shape { kind: Kind, groups: Groups } where not kind.is_quick()
 
 // The shapes to try in turn. If two of the cycle's lengths may or may not be equal, `usual` takes
 // them one way and `rival` the other.

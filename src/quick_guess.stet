@@ -1,6 +1,6 @@
 // The quick labels that `identify` adds to the others.
-import ./cardinal { Side }
-import ./fitting
+import ./cardinal { is_one_of_eight }
+import ./fitting { could_make }
 import ./label { Kind }
 import ./observation { Observation }
 import ./rhythm { Rhythm }
@@ -10,6 +10,16 @@ data Candidate { rhythm: Rhythm, misfit: Size }
 
 // `others` has the likeliest first, and keeps its order.
 pub fn add_to(others: [Rhythm], seen: Observation, tolerance: Tolerance) -> List<Rhythm> {
+  claim every rhythm in result {
+    others.has(rhythm) or (rhythm.kind.is_quick() and could_make(rhythm, seen, tolerance))
+  }
+
+  claim every rhythm in others { result.has(rhythm) }
+  claim if result is [first, ..] { first.kind.is_quick() or others.first() == first }
+  claim every mark: Rhythm {
+    if is_one_of_eight(mark) and could_make(mark, seen, tolerance) { result.has(mark) }
+  }
+
   quick = closest_first(worth_trying(others), seen, tolerance)
   if others is [likeliest, ..] and blinks_slowly(likeliest) {
     others + quick
@@ -25,6 +35,11 @@ fn blinks_slowly(rhythm: Rhythm) -> Bool {
 
 // They're in the order that settles ties.
 fn worth_trying(others: [Rhythm]) -> List<Rhythm> {
+  claim every rhythm in result { rhythm.kind.is_quick() }
+  claim every mark: Rhythm {
+    if is_one_of_eight(mark) { result.has(mark) }
+  }
+
   var rhythms = cardinal.rhythms()
   if others is [likeliest, ..]
       and likeliest.kind is :flashing
@@ -39,8 +54,19 @@ fn worth_trying(others: [Rhythm]) -> List<Rhythm> {
 
 // Leaves out those that don't fit.
 fn closest_first(rhythms: [Rhythm], seen: Observation, tolerance: Tolerance) -> List<Rhythm> {
+  claim every rhythm in result { rhythms.has(rhythm) and could_make(rhythm, seen, tolerance) }
+  claim every rhythm in rhythms {
+    if could_make(rhythm, seen, tolerance) { result.has(rhythm) }
+  }
+
   var candidates = List<Candidate>()
-  for rhythm in rhythms {
+  for index, rhythm in rhythms {
+    invariant every tried in rhythms[..index] {
+      if could_make(tried, seen, tolerance) {
+        any candidate in candidates { candidate.rhythm == tried }
+      }
+    }
+
     if fitting.best_fit(rhythm, seen, tolerance) is some(fit) {
       candidates.push(Candidate { rhythm, misfit: fit.misfit })
     }

@@ -2,17 +2,33 @@
 part of schedule
 
 fn lay_out_quick(rhythm: Rhythm, lengths: Lengths) -> Cycle {
+  proved require rhythm.kind.is_quick(), has_quick_counts(Lengths { ..lengths, gaps: [] }, rhythm)
+  claim if succeeds { has_lengths(result, rhythm, lengths) }
+  claim every wanted: Cycle {
+    if has_quick_counts(lengths, rhythm) and has_lengths(wanted, rhythm, lengths) { succeeds }
+  }
+
   count = rhythm.groups[0]
   if lengths.gaps.size > 1 and not (count - 1 <= lengths.gaps.size <= count) {
     fail wrong_gap_count(rhythm, lengths.gaps.size)
   }
 
   windows = supplied_windows(rhythm, lengths)
+  prove every cycle: Cycle {
+    if allows(rhythm, cycle) {
+      has_lengths(cycle, rhythm, lengths) == lie_within(cycle.phases, windows)
+    }
+  } by {
+    windows_hold_lengths(rhythm, lengths, windows, cycle)
+  }
+
   phases = quick_timing.solve(rhythm, windows) else fail why_impossible(rhythm, lengths, windows)
   cycle_of(true, phases)
 }
 
 fn supplied_windows(rhythm: Rhythm, lengths: Lengths) -> List<Window> {
+  claim pin_down(result, rhythm, lengths)
+
   List.filled_by(2 * rhythm.groups[0], phase => {
     length = supplied_length(rhythm, lengths, phase)
     Window { shortest: length else 1, longest: length else max_millis }

@@ -1,11 +1,19 @@
 // Finds a timing for a quick light, given how long each of its phases may be.
+part proofs/quick_timing
+
 import ./cycle { Cycle }
 import ./observation { Window, lie_within }
-import ./rhythm { Rhythm, allows_phases, shortest_long_flash }
+import ./rhythm { Rhythm, allows_phases, mark_time, roles_of_one_group, shortest_long_flash }
+import ./seconds
 
 // A cycle is some whole beats, and then its last flash and the rest. A continuous light's cycle is
 // just those two, so its rest is its gap.
 data Limits { flash: Window, gap: Window, last_flash: Window, rest: Window }
+
+// Whether they leave each phase some length.
+fn Limits.are_open(self) -> Bool {
+  not (@flash.is_empty() or @gap.is_empty() or @last_flash.is_empty() or @rest.is_empty())
+}
 
 // Of the timings inside the windows, this takes the one whose flash is nearest the usual one, then
 // whose gap is, and then whose long flash is.
@@ -14,6 +22,7 @@ pub fn solve(rhythm: Rhythm, windows: [Window]) -> List<Int>? {
   claim if result is some(found) {
     allows_phases(rhythm, found)
       and lie_within(found, windows)
+      and found.sum() <= seconds.max_millis
       and every phase in found { phase >= 1 }
   }
 
@@ -23,17 +32,35 @@ pub fn solve(rhythm: Rhythm, windows: [Window]) -> List<Int>? {
     }
   }
 
-  limits = try limits_of(rhythm, windows)
+  limits = limits_of(rhythm, windows)
+  prove every cycle: Cycle {
+    if allows_phases(rhythm, cycle.phases) and lie_within(cycle.phases, windows) {
+      limits.are_open()
+        and holds(limits.flash, cycle.phases[0])
+        and can_end(rhythm, limits, cycle.phases[0], cycle.phases[1])
+    }
+  } by {
+    timing_is_within_limits(rhythm, windows, limits, cycle.phases)
+  }
+
+  if not limits.are_open() { return none }
+
   flash = try choose_flash(rhythm, limits)
   gaps = possible_gaps(rhythm, limits, flash)
   gap = rhythm.kind.pace().usual_gap.clamp(gaps.shortest, gaps.longest)
   (last_flash, rest) = choose_ending(rhythm, limits, flash, gap)
-  List.filled_by(windows.size - 2, index => if index % 2 == 0 { flash } else { gap })
+  prove can_end(rhythm, limits, flash, gap)
+  phases = List.filled_by(windows.size - 2, index => if index % 2 == 0 { flash } else { gap })
     + [last_flash, rest]
+  prove phases[0] == flash and phases[1] == gap
+  proof four_lengths_decide(rhythm, phases)
+  prove allows_phases(rhythm, phases)
+  phases
 }
 
-// Returns none if the windows leave some phase no length.
-fn limits_of(rhythm: Rhythm, windows: [Window]) -> Limits? {
+fn limits_of(rhythm: Rhythm, windows: [Window]) -> Limits {
+  claim are_limits(rhythm, windows, result)
+
   last = windows.size - 2
   flash = shared_window(windows, 0, if rhythm.ends_long { last } else { windows.size })
   gap = shared_window(windows, 1, last)
@@ -44,14 +71,17 @@ fn limits_of(rhythm: Rhythm, windows: [Window]) -> Limits? {
     flash
   }
 
-  if flash.is_empty() or gap.is_empty() or last_flash.is_empty() or rest.is_empty() { return none }
   Limits { flash, gap, last_flash, rest }
 }
 
 // The lengths that suit `windows[first]`, and every second window after it that's before `end`.
 fn shared_window(windows: [Window], first: Size, end: Size) -> Window {
+  claim is_shared(result, windows, first, end)
+
   var common = windows[first]
   for index, window in windows[..end] {
+    invariant is_shared(common, windows, first, index)
+
     if index % 2 == first { common = common.within(window.shortest, window.longest) }
   }
 
@@ -59,10 +89,33 @@ fn shared_window(windows: [Window], first: Size, end: Size) -> Window {
 }
 
 fn choose_flash(rhythm: Rhythm, limits: Limits) -> Int? {
+  proved require are_usable(rhythm, limits)
+  claim if result is some(found) {
+    found >= 1
+      and holds(limits.flash, found)
+      and not possible_gaps(rhythm, limits, found).is_empty()
+  }
+
+  claim if result is none {
+    every flash: Int {
+      every gap: Int {
+        not (holds(limits.flash, flash) and can_end(rhythm, limits, flash, gap))
+      }
+    }
+  }
+
   pace = rhythm.kind.pace()
   flashes = limits.flash.within(1, pace.longest_beat / 2)
   var chosen: Int? = none
   for flash in flashes.shortest..flashes.longest + 1 {
+    invariant if chosen is some(found) {
+      holds(flashes, found) and not possible_gaps(rhythm, limits, found).is_empty()
+    } else {
+      every tried in flashes.shortest..flash {
+        every gap: Int { not can_end(rhythm, limits, tried, gap) }
+      }
+    }
+
     if possible_gaps(rhythm, limits, flash).is_empty() { continue }
     if flash >= pace.usual_flash { return flash }
     chosen = flash
@@ -73,6 +126,9 @@ fn choose_flash(rhythm: Rhythm, limits: Limits) -> Int? {
 
 // The gaps that make a beat with this flash, and leave the right time for the cycle's ending.
 fn possible_gaps(rhythm: Rhythm, limits: Limits, flash: Int) -> Window {
+  proved require are_usable(rhythm, limits), flash >= 1
+  claim every gap: Int { holds(result, gap) == can_end(rhythm, limits, flash, gap) }
+
   pace = rhythm.kind.pace()
   on_beat = limits.gap.within(max(flash, pace.shortest_beat - flash), pace.longest_beat - flash)
   period = rhythm.period else return on_beat

@@ -5,7 +5,9 @@ import ./cycle { Cycle, cycle_of }
 import ./observation { Window, lie_within }
 import ./quick_timing
 import ./refusal { Refusal }
-import ./rhythm { Fault, Rhythm, Role, allows, roles_of, shortest_long_flash, shortest_pause }
+import ./rhythm {
+  Fault, Rhythm, Role, allows, roles_of, roles_of_one_group, shortest_long_flash, shortest_pause,
+}
 import ./seconds { Millis, max_millis }
 
 // Each list is empty if nothing was supplied, and one length stands for them all. With +LFl, one
@@ -116,7 +118,7 @@ spec fn has_quick_counts(lengths: Lengths, rhythm: Rhythm) -> Bool {
 }
 
 pub fn lay_out(rhythm: Rhythm, lengths: Lengths) -> Cycle {
-  claim if succeeds { result.phases.sum() == rhythm.period }
+  claim if succeeds and rhythm.period is some(period) { result.phases.sum() == period }
   claim if succeeds { allows(rhythm, result) }
 
   // Every flash or eclipse has the length that was supplied for it.
@@ -150,7 +152,21 @@ pub fn lay_out(rhythm: Rhythm, lengths: Lengths) -> Cycle {
   }
 
   check_marks(rhythm, lengths)
-  if rhythm.kind.is_quick() { return lay_out_quick(rhythm, lengths) }
+  if rhythm.kind.is_quick() {
+    proof spelled_out_lengths_are_had(rhythm, lengths)
+    quick = lay_out_quick(rhythm, lengths)
+    prove every wanted: Cycle {
+      if allows(rhythm, wanted)
+          and spells_out(lengths, wanted)
+          and (rhythm.period is not none or lengths.gaps.size > 0) {
+        quick == wanted
+      }
+    } by {
+      lengths_settle_timing(rhythm, lengths, quick, wanted)
+    }
+
+    return quick
+  }
 
   marks = choose_marks(rhythm, lengths)
   gaps = choose_gaps(rhythm, marks, lengths.gaps)

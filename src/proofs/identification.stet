@@ -1,20 +1,25 @@
 part of identification
 
-// A long flash is a flash too.
+import ../quick_timing
+
+// A long flash is a flash too, and so is a quick one.
 proof fn two_kinds_are_enough(groups: Groups, seen: Observation, tolerance: Int) {
   require fits_no_period(:flashing, groups, seen, tolerance),
     fits_no_period(:occulting, groups, seen, tolerance)
   claim not can_group(groups, seen, tolerance)
 
-  prove every long: Rhythm {
-    if long.kind is :long_flashing and long.groups == groups {
-      not could_make(long, seen, tolerance)
+  prove every other: Rhythm {
+    if (other.kind is :long_flashing or (other.kind.is_quick() and groups != [1]))
+        and other.groups == groups {
+      not could_make(other, seen, tolerance)
     }
   } by {
-    plain = Rhythm { ..long, kind: :flashing }
+    plain = Rhythm { ..other, kind: :flashing, ends_long: false }
     prove not could_make(plain, seen, tolerance)
     prove every cycle: Cycle {
-      if allows(long, cycle) { allows(plain, cycle) }
+      if allows(other, cycle) { allows(plain, cycle) }
+    } by {
+      if other.kind.is_quick() { quick_timing.group_is_mostly_dark(other, cycle.phases) }
     }
   }
 }

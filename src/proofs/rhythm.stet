@@ -19,3 +19,12 @@ pub proof fn picked_marks(phases: [Int], roles: [Role], count: Int) {
 
   if count > 0 { picked_marks(phases, roles, count - 1) }
 }
+
+pub proof fn roles_of_one_group(groups: Groups) {
+  require groups.size == 1
+
+  spec roles = roles_of(groups)
+  claim roles.size == 2 * groups[0] and every index, role in roles {
+    role == if index % 2 == 0 { Role.mark } else if index == roles.size - 1 { :rest } else { :gap }
+  }
+}

@@ -25,6 +25,8 @@ proof fn spaces_in_turn(roles: [Role], count: Int) {
 proof fn lengths_settle_timing(rhythm: Rhythm, lengths: Lengths, one: Cycle, other: Cycle) {
   require has_lengths(one, rhythm, lengths), has_lengths(other, rhythm, lengths)
   require rhythm.kind is :isophase or lengths.flashes.size > 0 or lengths.eclipses.size > 0
+  require not rhythm.ends_long or lengths.flashes.size > 1
+  require rhythm.period is not none or lengths.gaps.size > 0
 
   spec roles = roles_of(rhythm.groups)
 
@@ -49,4 +51,51 @@ proof fn lengths_settle_timing(rhythm: Rhythm, lengths: Lengths, one: Cycle, oth
 
   // The last phase takes the rest of the period.
   prove one.phases[last] == other.phases[last]
+}
+
+proof fn spelled_out_lengths_are_had(rhythm: Rhythm, lengths: Lengths) {
+  require rhythm.kind.is_quick()
+  claim every cycle: Cycle {
+    if allows(rhythm, cycle) and spells_out(lengths, cycle) {
+      has_quick_counts(lengths, rhythm)
+        and has_lengths(cycle, rhythm, lengths)
+        and (not rhythm.ends_long or lengths.flashes.size > 1)
+    }
+  }
+
+  roles_of_one_group(rhythm.groups)
+}
+
+spec fn pin_down(windows: [Window], rhythm: Rhythm, lengths: Lengths) -> Bool {
+  windows.size == 2 * rhythm.groups[0] and every phase, window in windows {
+    window.shortest == (supplied_length(rhythm, lengths, phase) else 1)
+      and window.longest == (supplied_length(rhythm, lengths, phase) else max_millis)
+  }
+}
+
+proof fn windows_hold_lengths(rhythm: Rhythm, lengths: Lengths, windows: [Window], cycle: Cycle) {
+  require rhythm.kind.is_quick(), has_quick_counts(lengths, rhythm)
+  require pin_down(windows, rhythm, lengths), allows(rhythm, cycle)
+  claim has_lengths(cycle, rhythm, lengths) == lie_within(cycle.phases, windows)
+
+  roles_of_one_group(rhythm.groups)
+  count = rhythm.groups[0]
+  prove roles_of(rhythm.groups)[1] == if count > 1 { Role.gap } else { :rest }
+  prove roles_of(rhythm.groups).has(:gap) == (count > 1)
+  if has_lengths(cycle, rhythm, lengths) {
+    prove every phase, length in cycle.phases {
+      (supplied_length(rhythm, lengths, phase) else length) == length
+    } by {
+      prove length == cycle.phases[2 * (phase / 2) + phase % 2]
+    }
+  }
+
+  if lie_within(cycle.phases, windows) {
+    prove every phase, length in cycle.phases {
+      (supplied_length(rhythm, lengths, phase) else length) == length
+    }
+
+    prove are_flashes_used(lengths.flashes, rhythm.ends_long, cycle.phases)
+    prove are_gaps_used(lengths.gaps, roles_of(rhythm.groups), cycle.phases)
+  }
 }
