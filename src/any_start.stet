@@ -9,15 +9,19 @@ spec fn phase_at(cycle: Cycle, index: Int) -> Int {
   cycle.phases[index.floor_mod(cycle.phases.size)]
 }
 
-// A watch of a period or more that began in phase `start`, in which only the ends are cut short.
-spec fn is_true_watch(seen: Observation, cycle: Cycle, start: Size) -> Bool {
+// A watch that began in phase `start`, in which only the ends are cut short.
+pub spec fn is_faultless(seen: Observation, cycle: Cycle, start: Size) -> Bool {
   start < cycle.phases.size
     and seen.starts_lit == cycle.is_lit(start)
-    and seen.readings.sum() >= cycle.period
     and (every index, reading in seen.readings { reading <= phase_at(cycle, start + index) })
     and every index in 1..seen.readings.size - 1 {
       seen.readings[index] == phase_at(cycle, start + index)
     }
+}
+
+// Such a watch, of a period or more.
+spec fn is_true_watch(seen: Observation, cycle: Cycle, start: Size) -> Bool {
+  is_faultless(seen, cycle, start) and seen.readings.sum() >= cycle.period
 }
 
 // The same readings, begun `shift` phases later.

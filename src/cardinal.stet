@@ -1,6 +1,12 @@
 // Cardinal marks, whose lights show which side of a danger is safe.
+part proofs/cardinal
+
+import ./cycle { Cycle }
+import ./fitting { could_make }
 import ./label { GroupSize, Kind, Label }
-import ./rhythm { Rhythm }
+import ./observation { Observation, fits, fits_from }
+import ./quick_timing
+import ./rhythm { Rhythm, allows, is_rhythm_of }
 import ./seconds { Millis }
 
 pub table Side | quick_flashes: GroupSize | quick_period: Millis? | very_quick_period: Millis? {
@@ -57,6 +63,15 @@ pub fn rhythms() -> List<Rhythm> {
 // A cardinal mark's light is only white. Its label may leave the period out, and north's may state
 // its beat.
 pub fn side_of(light: Label) -> Side? {
+  claim every rhythm: Rhythm {
+    every side: Side {
+      if is_rhythm_of(rhythm, light) {
+        (result == side)
+          == (is_cardinal(rhythm, side) and every color in light.colors { color is :white })
+      }
+    }
+  }
+
   if not light.kind.is_quick() or light.colors.any(color => color is not :white) { return none }
 
   for side in Side.all {

@@ -10,7 +10,8 @@ import ./label { Groups, Label, max_marks }
 import ./matching { Sighting, has_color }
 import ./observation { Observation, Window, are_windows, fits }
 import ./proposal { Shape, has_no_iso, kind_of }
-import ./quick_guess
+import ./quick_guess { has_perfect_mark }
+import ./quick_timing
 import ./rhythm { Rhythm, allows, is_rhythm_of }
 import ./seconds { Millis, Tolerance, max_millis }
 
@@ -120,6 +121,11 @@ pub fn likely_labels(sighting: Sighting) -> List<Label> {
     if is_one_of_eight(mark) and could_make(mark, seen, tolerance) {
       any written in result { is_rhythm_of(mark, written) }
     }
+  }
+
+  // If one fits perfectly, no quick label that's further off comes first.
+  claim if has_perfect_mark(seen) and result is [first, ..] and first.kind.is_quick() {
+    label_could_make(first, seen, 0)
   }
 
   labels: List<Label> = if sighting.seen.is_steady() {
@@ -533,10 +539,10 @@ fn is_customary(rhythm: Rhythm) -> Bool {
   customary_periods.has(rhythm.stated_period()) and rhythm.groups is [_] | [_, 1]
 }
 
-type Advice = pass(Side) | watch_longer
+pub type Advice = pass(Side) | watch_longer
 
 // Returns none unless the label is a cardinal mark's.
-fn cardinal_advice(likeliest: Label, seen: Observation) -> Advice? {
+pub fn cardinal_advice(likeliest: Label, seen: Observation) -> Advice? {
   side = try cardinal.side_of(likeliest)
   if seen.readings.sum() >= cardinal.longest_period { :pass(side) } else { :watch_longer }
 }

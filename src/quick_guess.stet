@@ -8,6 +8,10 @@ import ./seconds { Tolerance }
 
 data Candidate { rhythm: Rhythm, misfit: Size }
 
+pub spec fn has_perfect_mark(seen: Observation) -> Bool {
+  any mark: Rhythm { is_one_of_eight(mark) and could_make(mark, seen, 0) }
+}
+
 // `others` has the likeliest first, and keeps its order.
 pub fn add_to(others: [Rhythm], seen: Observation, tolerance: Tolerance) -> List<Rhythm> {
   claim every rhythm in result {
@@ -18,6 +22,10 @@ pub fn add_to(others: [Rhythm], seen: Observation, tolerance: Tolerance) -> List
   claim if result is [first, ..] { first.kind.is_quick() or others.first() == first }
   claim every mark: Rhythm {
     if is_one_of_eight(mark) and could_make(mark, seen, tolerance) { result.has(mark) }
+  }
+
+  claim if has_perfect_mark(seen) and result is [first, ..] {
+    others.has(first) or could_make(first, seen, 0)
   }
 
   quick = closest_first(worth_trying(others), seen, tolerance)
@@ -59,6 +67,10 @@ fn closest_first(rhythms: [Rhythm], seen: Observation, tolerance: Tolerance) -> 
     if could_make(rhythm, seen, tolerance) { result.has(rhythm) }
   }
 
+  claim every rhythm in rhythms {
+    if could_make(rhythm, seen, 0) { result is [first, ..] and could_make(first, seen, 0) }
+  }
+
   var candidates = List<Candidate>()
   for index, rhythm in rhythms {
     invariant every tried in rhythms[..index] {
@@ -67,9 +79,19 @@ fn closest_first(rhythms: [Rhythm], seen: Observation, tolerance: Tolerance) -> 
       }
     }
 
+    invariant every candidate in candidates {
+      could_make(candidate.rhythm, seen, 0) == (candidate.misfit == 0)
+    }
+
     if fitting.best_fit(rhythm, seen, tolerance) is some(fit) {
       candidates.push(Candidate { rhythm, misfit: fit.misfit })
     }
+  }
+
+  prove every rhythm in rhythms {
+    if could_make(rhythm, seen, 0) { could_make(rhythm, seen, tolerance) }
+  } by {
+    fitting.more_slack_fits(rhythm, seen, 0, tolerance)
   }
 
   candidates.sort_by_int(candidate => candidate.misfit)

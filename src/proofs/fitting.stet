@@ -1,6 +1,6 @@
 part of fitting
 
-proof fn more_slack_fits(rhythm: Rhythm, seen: Observation, less: Int, more: Int) {
+pub proof fn more_slack_fits(rhythm: Rhythm, seen: Observation, less: Int, more: Int) {
   require less <= more
   claim if could_make(rhythm, seen, less) { could_make(rhythm, seen, more) }
 }

@@ -98,7 +98,7 @@ proof fn beats_add_up(phases: [Int], beats: Int, flash: Int, gap: Int) {
   if beats > 0 { beats_add_up(phases, beats - 1, flash, gap) }
 }
 
-proof fn four_lengths_decide(rhythm: Rhythm, phases: [Int]) {
+pub proof fn four_lengths_decide(rhythm: Rhythm, phases: [Int]) {
   require rhythm.kind.is_quick(), phases.size == 2 * rhythm.groups[0], phases[0] >= 1
 
   spec last = phases.size - 2
