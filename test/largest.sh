@@ -32,3 +32,15 @@ awk 'BEGIN {
 "$PROGRAM" match --chart world.csv on 0.5 off 1 on 0.5 off 8 > out
 grep -qxF '2,000 lights fit within 0.25 s.' out
 test "$(grep -cF 'Fl(2)10s' out)" = 2000
+
+"$PROGRAM" timeline 'VQ(99)+LFl.86400s' > out
+grep -qxF '21.8 s light + 86378.2 s dark = 86400 s' out
+
+awk 'BEGIN { for (i = 1; i <= 100000; i++) print "on 0.3 off", (i % 9 ? 0.7 : 6.7) }' > west
+"$PROGRAM" identify < west > out
+grep -qF 'pass west of it' out
+
+# One light in 60 is Q(2)10s.
+sed 's/,Fl(1).*/,Q/; s/,Fl/,Q/' world.csv > quick.csv
+"$PROGRAM" match --chart quick.csv on 0.3 off 0.7 on 0.3 off 8.7 --tolerance 0.2 > out
+grep -qxF '2,000 lights fit within 0.2 s.' out
