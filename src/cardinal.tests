@@ -19,3 +19,8 @@ test "another color, period, count or kind has no side" {
   )
   expect side_of(parse(code)) is none
 }
+
+test "the eight are listed in the order that settles ties" {
+  expect rhythms().map(mark => mark.label().code()).join(" ")
+    == "Q Q(3)10s Q(6)+LFl.15s Q(9)15s VQ VQ(3)5s VQ(6)+LFl.10s VQ(9)10s"
+}

@@ -103,14 +103,18 @@ pub fn likely_labels(sighting: Sighting) -> List<Label> {
   }
 
   claim if has_short_readings(seen) and could_be_single(seen, tolerance) {
-    result.any(written => written.kind is not :fixed and written.groups == [1])
+    result.any(
+      written => written.kind is not :fixed
+        and not written.kind.is_quick()
+        and written.groups == [1]
+    )
   }
 
   // Halves that differ are never only called equal.
   claim if has_short_readings(seen)
       and halves_differ(seen, tolerance)
-      and result.size > 0
-      and result[0].kind is :isophase {
+      and result.find_where(written => not written.kind.is_quick()) is some(first)
+      and result[first].kind is :isophase {
     result.any(
       written => written.kind is :flashing | :long_flashing | :occulting and written.groups == [1]
     )

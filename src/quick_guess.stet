@@ -14,12 +14,16 @@ pub spec fn has_perfect_mark(seen: Observation) -> Bool {
 
 // `others` has the likeliest first, and keeps its order.
 pub fn add_to(others: [Rhythm], seen: Observation, tolerance: Tolerance) -> List<Rhythm> {
+  proved require every rhythm in others { not rhythm.kind.is_quick() }
   claim every rhythm in result {
     others.has(rhythm) or (rhythm.kind.is_quick() and could_make(rhythm, seen, tolerance))
   }
 
   claim every rhythm in others { result.has(rhythm) }
-  claim if result is [first, ..] { first.kind.is_quick() or others.first() == first }
+  claim if result.find_where(rhythm => not rhythm.kind.is_quick()) is some(first) {
+    others.first() == result[first]
+  }
+
   claim every mark: Rhythm {
     if is_one_of_eight(mark) and could_make(mark, seen, tolerance) { result.has(mark) }
   }
