@@ -1,5 +1,12 @@
 # Notes
 
+## Open questions
+- Should a side be named when an `Fl` label fits better? A faultless Fl(3)10s with 0.5 s flashes and
+  0.8 s gaps is within the tolerance of Q(3)10s, so by the ticket's order it gets "pass east of it".
+- Should a quick label's gaps be compared for rule 7, when the likeliest other label has fewer
+  flashes? They aren't, since the ticket keeps the other labels as they were. So
+  `on 0.1 off 0.7 on 0.1 off 8.45 on 0.35 off 1` gets Q(3)10s, Fl(2)10s and Fl(3)11s, and no Fl(1+2).
+
 ## Rules that must always hold
 Each holds for quick lights as it does for the others.
 1. The light and dark phases add up exactly to the stated period.
