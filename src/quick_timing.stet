@@ -80,8 +80,6 @@ fn shared_window(windows: [Window], first: Size, end: Size) -> Window {
 
   var common = windows[first]
   for index, window in windows[..end] {
-    invariant is_shared(common, windows, first, index)
-
     if index % 2 == first { common = common.within(window.shortest, window.longest) }
   }
 
@@ -108,14 +106,6 @@ fn choose_flash(rhythm: Rhythm, limits: Limits) -> Int? {
   flashes = limits.flash.within(1, pace.longest_beat / 2)
   var chosen: Int? = none
   for flash in flashes.shortest..flashes.longest + 1 {
-    invariant if chosen is some(found) {
-      holds(flashes, found) and not possible_gaps(rhythm, limits, found).is_empty()
-    } else {
-      every tried in flashes.shortest..flash {
-        every gap: Int { not can_end(rhythm, limits, tried, gap) }
-      }
-    }
-
     if possible_gaps(rhythm, limits, flash).is_empty() { continue }
     if flash >= pace.usual_flash { return flash }
     chosen = flash

@@ -26,7 +26,6 @@ pub proof fn faultless_watch_gets_no_other_side(
     prove cycle.period <= 15_000
     true_watch_matches(sighting.seen, cycle, start)
     listed = Rhythm { ..mark, period: if side is :north { none } else { mark.period } }
-    prove allows(listed, cycle) and is_cardinal(listed, side)
     prove cardinal.is_one_of_eight(listed) and could_make(listed, sighting.seen, 0)
     prove every other: Rhythm {
       every named: Side {

@@ -124,17 +124,14 @@ proof fn long_phases_differ(
       }
 
       prove is_long(more, other_start + index)
-      prove seen.readings[index] < 1200 and seen.longest(index, phase_count(more)) >= 2400
     } else if fewer is :east {
       // East's darkness comes round too soon.
       index = 6 - (start + 1) % 6
       prove seen.readings[index] >= 2400 and seen.readings[index + 6] >= 2400
-      prove is_long(more, other_start + index) and is_long(more, other_start + index + 6)
     } else {
       // West has no long flash.
       index = 14 - (start + 2) % 14
       prove seen.readings[index] >= 2000
-      prove is_long(more, other_start + index)
     }
   }
 }

@@ -108,7 +108,6 @@ pub proof fn four_lengths_decide(rhythm: Rhythm, phases: [Int]) {
       and is_ending(rhythm, phases[0], phases[1], phases[last], phases[last + 1]))
 
   roles_of_one_group(rhythm.groups)
-  prove if allows_phases(rhythm, phases) { alternates(phases, last, phases[0], phases[1]) }
   if alternates(phases, last, phases[0], phases[1]) {
     beats_add_up(phases, rhythm.groups[0] - 1, phases[0], phases[1])
     prove phases.sum() == phases[..last].sum() + phases[last] + phases[last + 1]
@@ -125,10 +124,6 @@ proof fn timing_is_within_limits(rhythm: Rhythm, windows: [Window], limits: Limi
     and holds(limits.rest, phases[phases.size - 1])
 
   four_lengths_decide(rhythm, phases)
-  prove holds(limits.flash, phases[0])
-  prove holds(limits.gap, phases[1])
-  prove holds(limits.rest, phases[phases.size - 1])
-  prove holds(limits.last_flash, phases[phases.size - 2])
 }
 
 pub proof fn group_is_mostly_dark(rhythm: Rhythm, phases: [Int]) {

@@ -47,7 +47,6 @@ proof fn lengths_settle_timing(rhythm: Rhythm, lengths: Lengths, one: Cycle, oth
   }
 
   prove every index in 0..last { one.phases[index] == other.phases[index] }
-  prove one.phases[..last] == other.phases[..last]
 
   // The last phase takes the rest of the period.
   prove one.phases[last] == other.phases[last]
@@ -62,8 +61,6 @@ proof fn spelled_out_lengths_are_had(rhythm: Rhythm, lengths: Lengths) {
         and (not rhythm.ends_long or lengths.flashes.size > 1)
     }
   }
-
-  roles_of_one_group(rhythm.groups)
 }
 
 spec fn pin_down(windows: [Window], rhythm: Rhythm, lengths: Lengths) -> Bool {
@@ -80,22 +77,5 @@ proof fn windows_hold_lengths(rhythm: Rhythm, lengths: Lengths, windows: [Window
 
   roles_of_one_group(rhythm.groups)
   count = rhythm.groups[0]
-  prove roles_of(rhythm.groups)[1] == if count > 1 { Role.gap } else { :rest }
   prove roles_of(rhythm.groups).has(:gap) == (count > 1)
-  if has_lengths(cycle, rhythm, lengths) {
-    prove every phase, length in cycle.phases {
-      (supplied_length(rhythm, lengths, phase) else length) == length
-    } by {
-      prove length == cycle.phases[2 * (phase / 2) + phase % 2]
-    }
-  }
-
-  if lie_within(cycle.phases, windows) {
-    prove every phase, length in cycle.phases {
-      (supplied_length(rhythm, lengths, phase) else length) == length
-    }
-
-    prove are_flashes_used(lengths.flashes, rhythm.ends_long, cycle.phases)
-    prove are_gaps_used(lengths.gaps, roles_of(rhythm.groups), cycle.phases)
-  }
 }
