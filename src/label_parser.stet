@@ -42,24 +42,24 @@ fn read_label(edit scanner: Scanner) -> Label {
 
   if kind is :fixed and period is not none { fail Refusal { message: "an F light has no period" } }
 
-  light = Label { kind, groups, ends_long, colors, period, height, range }
-  if kind.is_quick() { check_quick_light(light, has_groups) }
-  light
+  if kind.is_quick() and has_groups { check_quick_group(kind, groups, ends_long) }
+  if kind.is_quick()
+      and not has_groups
+      and period is some(beat)
+      and not kind.pace().has_beat(beat) {
+    fail Refusal { message: "a continuous light's period is its beat: {label.beat_limits}" }
+  }
+
+  Label { kind, groups, ends_long, colors, period, height, range }
 }
 
-fn check_quick_light(light: Label, has_groups: Bool) {
-  if has_groups and (light.groups.size > 1 or light.groups == [1]) {
-    fail Refusal {
-      message: "a {light.kind.code} light is continuous, or has one group of 2 or more",
-    }
+fn check_quick_group(kind: Kind, groups: Groups, ends_long: Bool) {
+  if groups.size > 1 or groups == [1] {
+    fail Refusal { message: "a {kind.code} light is continuous, or has one group of 2 or more" }
   }
 
-  if light.ends_long and light.groups == [max_marks] {
+  if ends_long and groups == [max_marks] {
     fail Refusal { message: "a period has at most {max_marks} flashes, counting the long one" }
-  }
-
-  if not has_groups and light.period is some(period) and not light.kind.pace().has_beat(period) {
-    fail Refusal { message: "a continuous light's period is its beat: {label.beat_limits}" }
   }
 }
 

@@ -57,7 +57,10 @@ test "a bad label is refused with the reason" {
     ("Fl.5s0m", "\"0\" isn't a distance above 0, with at most 1 decimal"),
     ("Iso(2)4s", "an Iso light has no groups"),
     ("F.4s", "an F light has no period"),
-    (each("Q(2+1)", "Q(1)", "Q(1)+LFl"), "a Q light is continuous, or has one group of 2 or more"),
+    (
+      each("Q(2+1)", "Q(2+1)+LFl", "Q(1)", "Q(1)+LFl"),
+      "a Q light is continuous, or has one group of 2 or more",
+    ),
     (
       each("Q+LFl", "Fl(6)+LFl", "Q(6)+Fl", "Q(6)+"),
       "only LFl can be added, and only to a quick group, as in Q(6)+LFl",
