@@ -1,11 +1,9 @@
 # Notes
 
 ## Open questions
-- Should a side be named when an `Fl` label fits better? A faultless Fl(3)10s with 0.5 s flashes and
-  0.8 s gaps is within the tolerance of Q(3)10s, so by the ticket's order it gets "pass east of it".
-- Should a quick label's gaps be compared for rule 7, when the likeliest other label has fewer
-  flashes? They aren't, since the ticket keeps the other labels as they were. So
-  `on 0.1 off 0.7 on 0.1 off 8.45 on 0.35 off 1` gets Q(3)10s, Fl(2)10s and Fl(3)11s, and no Fl(1+2).
+- Is this what you want when `--width` is too narrow for the ticket's rounding? It can leave a phase
+  with no cell, which rule 2 forbids. So each phase keeps a cell, as README.md describes, and a light
+  with more phases than cells is refused: `VQ(9)10s` needs a width of 18.
 
 ## Rules that must always hold
 Each holds for quick lights as it does for the others.
@@ -21,6 +19,8 @@ Each holds for quick lights as it does for the others.
 9. A faultless watch of a cardinal mark, wherever it starts and however short, never gets another
    mark's side.
 10. Every cardinal label that fits my readings is written.
+11. A bar that's drawn with `--width` has exactly that many cells.
+12. Two timelines that differ only in their width list the same phases and totals.
 
 ## Other rules
 - A watch lasts at least one whole period. Its first and last readings may be cut short, and
@@ -53,6 +53,8 @@ Each holds for quick lights as it does for the others.
 - A quick light's timeline assumes 0.3 s on and 0.7 off for Q, 0.2 and 0.3 for VQ, and 2 s for a
   long flash. Each moves as little as the period and the supplied lengths allow: the quick flash is
   settled first, then the gap, then the long flash. It's refused only if no timing is possible.
+- If `--width` leaves no cell for the last phase, cells are taken back one at a time until it has
+  one. Each comes from the run of two or more that's furthest over its share, the latest if they tie.
 - A chart's row gives all the lengths that its light needs, or none. One bad row refuses the chart.
   With +LFl it needs the long flash's, and a continuous light without a period needs its gap.
 - A single `on` reading, however short, is a fixed light. Lights that fit equally keep chart order.
@@ -75,3 +77,6 @@ Each holds for quick lights as it does for the others.
 - Rule 8 holds whatever the shorter label's kind and period are, and outranks a second candidate.
   So `on 0.5 off 1 on 0.5 off 8 on 0.5 off 1 on 0.5 off 4` is Fl(2)10s cut short, and never
   Fl(2+2)16s. If no round period fits the shorter label, it gets one that does.
+- A side is named by the first label, even if an `Fl` label fits better.
+- A quick label's gaps get no comparison of their own for rule 7. So
+  `on 0.1 off 0.7 on 0.1 off 8.45 on 0.35 off 1` gets Q(3)10s, Fl(2)10s and Fl(3)11s, and no Fl(1+2).
