@@ -1,5 +1,6 @@
 import ./label_parser { parse }
 import ./refusal { Refusal }
+import ./seconds { Millis }
 
 test "an occulting light begins with its eclipse, and says that its length was assumed" {
   lines = draw(parse("Oc.6s"), Lengths {}).lines().map(line => "{line}")
@@ -44,7 +45,7 @@ test "the bar shows every phase, however short" (
   var leading: List<Millis> = [first]
   for (gap, mark) in pairs { leading.extend([Int(gap) + 1, Int(mark) + 1]) }
   drawn = Cycle.close(true, leading, period) else return
-  var runs = bar(drawn).char_list()
+  var runs = bar(drawn, run_sizes(drawn)).char_list()
   runs.dedup()
   expect runs.size == drawn.phases.size
 }
