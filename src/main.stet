@@ -2,6 +2,7 @@
 import cli
 import io
 import system
+import ./cells
 import ./chart { Light }
 import ./explanation
 import ./identification
@@ -31,6 +32,7 @@ data TimelineOptions {
   flash: Text?,    // the length of every flash, or of each in turn, as in 0.5,0.5,1
   eclipse: Text?,  // the same, for the dark spells of an Oc light
   gap: Text?,      // the time between the flashes or eclipses of a group, or after each in turn
+  width: Text?,    // how many cells the bar has, from 10 to 200, with at least one for each phase
 }
 
 data IdentifyOptions {
@@ -53,7 +55,10 @@ MatchOptions is cli.Cli {
 }
 
 TimelineOptions is cli.Cli {
-  flash as "--flash SECONDS", eclipse as "--eclipse SECONDS", gap as "--gap SECONDS"
+  flash as "--flash SECONDS",
+  eclipse as "--eclipse SECONDS",
+  gap as "--gap SECONDS",
+  width as "--width CELLS"
 }
 
 const usual_tolerance = "0.25"
@@ -118,7 +123,8 @@ fn run(command: Command) -> Text {
     :explain(code) => explanation.explain(label_parser.parse(code))
     :timeline(code, options) => {
       lengths = Lengths.read(options.flash, options.eclipse, options.gap)
-      timeline.draw(label_parser.parse(code), lengths)
+      width = options.width.map(text => cells.read_width(text))
+      timeline.draw(label_parser.parse(code), lengths, width)
     }
     :identify(readings, options) => identify(readings, options)
     :match_lights(readings, options) => match_lights(readings, options)

@@ -127,6 +127,161 @@ test "draws a south cardinal mark" with scenarios {
   })
 }
 
+test "draws a narrow timeline, with the times that have room" with scenarios {
+  expected = """
+    Fl(2+1)R.10s12m5M
+
+    █··█······█·········
+    0  1.5    5         10 s
+
+    phase  from   to  length
+    light     0  0.5     0.5
+    dark    0.5  1.5       1
+    light   1.5    2     0.5
+    dark      2    5       3
+    light     5  5.5     0.5
+    dark    5.5   10     4.5
+
+    1.5 s light + 8.5 s dark = 10 s
+    """
+  with_tool(() => {
+    expect run_command("timeline 'Fl(2+1)R.10s12m5M' --flash 0.5 --gap 1,3 --width 20")
+      == printed(expected)
+  })
+}
+
+test "rounds half a cell up, and leaves the rest to the last phase" with scenarios {
+  expected = """
+    Oc(2)12s
+
+    ···█████···███████████████████
+    0  1    3  4                  12 s
+
+    phase  from  to  length
+    dark      0   1       1
+    light     1   3       2
+    dark      3   4       1
+    light     4  12       8
+
+    10 s light + 2 s dark = 12 s
+    """
+  with_tool(() => {
+    expect run_command("timeline 'Oc(2)12s' --eclipse 1 --gap 2 --width 30") == printed(expected)
+  })
+}
+
+test "draws the widest timeline" with scenarios {
+  expected = """
+    VQ(3)5s (with usual flash and gap lengths)
+
+    ████████············████████············████████{"·".repeat(152)}
+    0       0.2         0.5     0.7         1       1.2{" ".repeat(149)}5 s
+
+    phase  from   to  length
+    light     0  0.2     0.2
+    dark    0.2  0.5     0.3
+    light   0.5  0.7     0.2
+    dark    0.7    1     0.3
+    light     1  1.2     0.2
+    dark    1.2    5     3.8
+
+    0.6 s light + 4.4 s dark = 5 s
+    """
+  with_tool(() => {
+    expect run_command("timeline 'VQ(3)5s' --width 200") == printed(expected)
+  })
+}
+
+test "draws a south cardinal mark at a chosen width" with scenarios {
+  expected = """
+    Q(6)+LFl.15s
+
+    █···█···█···█···█···█···██████████······································
+    0   1   2   3   4   5   6         8                                     15 s
+
+    phase  from   to  length
+    light     0  0.3     0.3
+    dark    0.3    1     0.7
+    light     1  1.3     0.3
+    dark    1.3    2     0.7
+    light     2  2.3     0.3
+    dark    2.3    3     0.7
+    light     3  3.3     0.3
+    dark    3.3    4     0.7
+    light     4  4.3     0.3
+    dark    4.3    5     0.7
+    light     5  5.3     0.3
+    dark    5.3    6     0.7
+    light     6    8       2
+    dark      8   15       7
+
+    3.8 s light + 11.2 s dark = 15 s
+    """
+  with_tool(() => {
+    expect run_command("timeline 'Q(6)+LFl.15s' --flash 0.3,2 --gap 0.7 --width 72")
+      == printed(expected)
+  })
+}
+
+test "draws a fixed light at the least width" with scenarios {
+  expected = """
+    F.R
+
+    ██████████
+    always lit
+    """
+  with_tool(() => {
+    expect run_command("timeline F.R --width 10") == printed(expected)
+  })
+}
+
+test "rounds the last phase too if no width is given" with scenarios {
+  expected = """
+    Oc(2)8s (with usual eclipse and gap lengths)
+
+    ········████████········██████████████████████████████████████
+    0       1       2       3                                     8 s
+
+    phase  from  to  length
+    dark      0   1       1
+    light     1   2       1
+    dark      2   3       1
+    light     3   8       5
+
+    6 s light + 2 s dark = 8 s
+    """
+  with_tool(() => {
+    expect run_command("timeline 'Oc(2)8s'") == printed(expected)
+  })
+}
+
+test "refuses any other width, and gives the range" with scenarios {
+  width = each("9", "201", "40.5", "0", "-20", "wide", "''", "99999999999999999999")
+  with_tool(() => {
+    expect run_command("timeline Iso.4s --width {width}")
+      == stopped(2, "a width is a whole number from 10 to 200")
+  })
+}
+
+test "says what width a light needs if a phase would be hidden" with scenarios {
+  with_tool(() => {
+    expect run_command("timeline 'VQ(9)10s' --width 17") == stopped(
+      2,
+      "this light has 18 phases, and each needs a cell, so --width has to be at least 18",
+    )
+    expect run_command("timeline 'VQ(9)10s' --width 18").stdout.contains("\n{"█·".repeat(9)}\n")
+  })
+}
+
+test "only timeline takes a width" with scenarios {
+  command = each("explain F", "identify on 1", "match on 1", "chart")
+  with_tool(() => {
+    expect run_command("timeline --help").stdout.contains("--width CELLS")
+    refused = run_command("{command} --width 20")
+    expect refused.exit_code == 2 and refused.stderr.contains("unknown option --width")
+  })
+}
+
 test "lists a chart" with scenarios {
   expected = """
     light  label    one period

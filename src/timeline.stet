@@ -1,6 +1,6 @@
 // Draws one period of a light as a bar, and lists its phases.
 import unicode
-import ./cells { run_sizes, usual_width }
+import ./cells { Width, run_sizes, usual_width }
 import ./cycle { Cycle }
 import ./label { Label }
 import ./rhythm { rhythm_of }
@@ -10,21 +10,23 @@ import ./seconds
 const lit_cell = "█"
 const dark_cell = "·"
 
-pub fn draw(light: Label, lengths: Lengths) -> Text {
+pub fn draw(light: Label, lengths: Lengths, width: Width? = none) -> Text {
   // What's drawn has every phase of the cycle that the supplied lengths make.
   claim if rhythm_of(light) returns some(beat) {
     if schedule.lay_out(beat, lengths) returns laid_out {
-      succeeds and result.bytes.contains(runs(laid_out.starts_lit, run_sizes(laid_out)))
+      if run_sizes(laid_out, width) returns counts {
+        succeeds and result.bytes.contains(runs(laid_out.starts_lit, counts))
+      }
     }
   }
 
   rhythm = rhythm_of(light) else {
     lengths.check_for_fixed_light()
-    return "{light.code()}\n\n{lit_cell.repeat(usual_width)}\nalways lit\n"
+    return "{light.code()}\n\n{lit_cell.repeat(width else usual_width)}\nalways lit\n"
   }
 
   cycle = schedule.lay_out(rhythm, lengths)
-  sizes = run_sizes(cycle)
+  sizes = run_sizes(cycle, width)
   missing = lengths.missing(rhythm)
   caveat = if missing.is_empty() { "" } else { " (with usual {missing.join(" and ")} lengths)" }
   "{light.code()}{caveat}\n\n{bar(cycle, sizes)}\n{axis(cycle, sizes)}\n\n{phase_table(cycle)}\n{totals(cycle)}\n"

@@ -45,7 +45,7 @@ test "the bar shows every phase, however short" (
   var leading: List<Millis> = [first]
   for (gap, mark) in pairs { leading.extend([Int(gap) + 1, Int(mark) + 1]) }
   drawn = Cycle.close(true, leading, period) else return
-  var runs = bar(drawn, run_sizes(drawn)).char_list()
+  var runs = bar(drawn, run_sizes(drawn, none)).char_list()
   runs.dedup()
   expect runs.size == drawn.phases.size
 }
@@ -84,4 +84,42 @@ test "a timeline lists and draws the lengths that were supplied" (
 
   expect lines[13]
     == "{seconds.show(lit)} s light + {seconds.show(phases.sum() - lit)} s dark = {period} s"
+}
+
+test "a width sets the bar's length, hides no phase, and changes nothing that's listed" {
+  (code, phase_count) = each(
+    ("F.R", 1),
+    ("Iso.4s", 2),
+    ("LFl.10s", 2),
+    ("Q", 2),
+    ("Oc(2)8s", 4),
+    ("Fl(2+1)30s", 6),
+    ("Q(6)+LFl.15s", 14),
+    ("VQ(9)10s", 18),
+    ("Fl(20)32s", 40),
+    ("Fl(100)86400s", 200),
+  )
+  usual = draw(parse(code), Lengths {})
+  for width in 10..=200 {
+    if width < phase_count {
+      expect draw(parse(code), Lengths {}, width) fails Refusal { .. }
+      continue
+    }
+
+    text = draw(parse(code), Lengths {}, width)
+    lines = text.lines()
+    expect lines[..2] == usual.lines()[..2] and lines[4..] == usual.lines()[4..]
+
+    var drawn = lines[2].char_list()
+    expect drawn.size == width
+    drawn.dedup()
+    expect drawn.size == phase_count
+  }
+}
+
+test "the period comes just past the end of a bar of any width" {
+  width = each(10..=200)
+  text = draw(parse("Fl(3+2)12.5s"), Lengths {}, width)
+  times = text.lines()[3]
+  expect times.starts_with("0 ") and times[width - 1..] == " 12.5 s"
 }
