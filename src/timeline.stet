@@ -15,8 +15,20 @@ pub fn draw(light: Label, lengths: Lengths, width: Width? = none) -> Text {
   claim if rhythm_of(light) returns some(beat) {
     if schedule.lay_out(beat, lengths) returns laid_out {
       if run_sizes(laid_out, width) returns counts {
-        succeeds and result.bytes.contains(runs(laid_out.starts_lit, counts))
+        succeeds and result.bytes.contains(['\n'] + runs(laid_out.starts_lit, counts) + ['\n'])
       }
+    }
+  }
+
+  // Nothing is drawn at a width that would hide a phase.
+  claim if succeeds and width is some(exact) and rhythm_of(light) returns some(beat) {
+    if schedule.lay_out(beat, lengths) returns laid_out { laid_out.phases.size <= exact }
+  }
+
+  // The phases and totals that are listed don't depend on the width.
+  claim if succeeds and rhythm_of(light) returns some(beat) {
+    if schedule.lay_out(beat, lengths) returns laid_out {
+      result.bytes.ends_with(listing(laid_out))
     }
   }
 
@@ -29,7 +41,7 @@ pub fn draw(light: Label, lengths: Lengths, width: Width? = none) -> Text {
   sizes = run_sizes(cycle, width)
   missing = lengths.missing(rhythm)
   caveat = if missing.is_empty() { "" } else { " (with usual {missing.join(" and ")} lengths)" }
-  "{light.code()}{caveat}\n\n{bar(cycle, sizes)}\n{axis(cycle, sizes)}\n\n{phase_table(cycle)}\n{totals(cycle)}\n"
+  "{light.code()}{caveat}\n\n{bar(cycle, sizes)}\n{axis(cycle, sizes)}\n\n{listing(cycle)}"
 }
 
 // Runs of these sizes, which are lit and dark by turns.
@@ -41,6 +53,7 @@ spec fn runs(starts_lit: Bool, sizes: [Int]) -> [u8] {
 
 fn bar(cycle: Cycle, sizes: [Int]) -> Text {
   claim result.bytes == runs(cycle.starts_lit, sizes)
+  claim if every size in sizes { size >= 0 } { result.char_count() == sizes.sum() }
 
   var line = ""
   for index, size in sizes {
@@ -67,6 +80,8 @@ fn axis(cycle: Cycle, sizes: [Int]) -> Text {
 
   "{line.pad_end(end_column)}{seconds.show(cycle.period)} s"
 }
+
+fn listing(cycle: Cycle) -> Text { "{phase_table(cycle)}\n{totals(cycle)}\n" }
 
 fn phase_table(cycle: Cycle) -> Text {
   var rows: List<List<Text>> = [["phase", "from", "to", "length"]], elapsed = 0
