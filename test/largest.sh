@@ -8,6 +8,10 @@ grep -qF 'White flashes in groups of 100 every 86400 seconds.' out
 "$PROGRAM" timeline 'Fl(100)86400s' --flash 0.001 > out
 grep -qxF '0.1 s light + 86399.9 s dark = 86400 s' out
 
+# The widest bar has just one cell for each of 200 phases, though every gap's share is two.
+"$PROGRAM" timeline 'Fl(100)86400s' --flash 0.001 --gap 850 --width 200 > out
+grep -qxF "$(awk 'BEGIN { for (i = 0; i < 100; i++) printf "█·" }')" out
+
 awk 'BEGIN { for (i = 1; i <= 100000; i++) print "on 0.5 off", (i % 100 ? 1 : 86251) }' > watch
 "$PROGRAM" identify < watch > out
 grep -qxF 'Fl(100)86400s' out
