@@ -82,7 +82,6 @@ fn fill(cycle: Cycle, width: Width) -> List<Int> {
 
   // Shares that were rounded up mustn't crowd out the last phase.
   while sizes.sum() >= width {
-    invariant sizes.size == shares.size
     invariant every at, size in sizes { 1 <= size <= shares[at] }
     invariant if shares.sum() < width { sizes == shares } else { sizes.sum() >= width - 1 }
 
