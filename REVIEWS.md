@@ -60,3 +60,59 @@ Each of these follows a written rule or limit, but could mislead a student.
 - **A phase timed in two parts has one tolerance.** `off 3.8 on 0.5 off 5.3` misses Gannet Head,
   though each end may be only 0.2 s short. You've settled this, and the message does suggest a wider
   tolerance.
+
+## 2027-01-08, at becd8e0
+
+I looked where the review above didn't, with over 130,000 drawn inputs: watches of up to ten periods,
+`Oc`, `LFl` and composite lights, tolerances from 0.1 s to a day, readings with no rhythm, and rule 7
+for gaps, with `match` as the judge of what fits. I also fed the lengths that `timeline` assumes to
+`identify` from each phase. By hand I tried one bad reading among good ones, charts as spreadsheets
+save them, repeated options, and more odd labels. Nothing panicked or was slow, and I found no bug in
+`explain`, `match` or `chart`.
+
+### Bugs
+
+Both bugs above are still there. The first has more cases, such as these faultless periods of the
+lengths that `timeline` lists. Each gets one wrong label, and no advice to time more:
+
+    identify off 1 on 0.5 off 3 on 0.5 off 3.5 on 0.5    # Fl(2+1)9s, but gets only Fl.4s
+    identify on 1 off 1 on 3 off 1 on 3 off 1            # Oc(2+1)10s, but gets only Oc.4s
+
+**3. A timeline assumes longer gaps than NOTES.md says.** This is small, and it may be the note
+that's wrong.
+
+    timeline 'Oc(2)20s' --eclipse 3
+
+- Right: phases of 3, 1, 3 and 13 s. NOTES.md says that a gap is assumed to be 1 s, or 2 s after a
+  long flash, and only that these shrink. There's room for it: `--gap 1` is accepted.
+- Got: 3, 3, 3 and 11 s, "with usual gap lengths". Likewise `'Fl(2+1)20s' --flash 1.5` gets 1.5 s and
+  4.5 s for 1 s and 3 s, and `'LFl(2)30s' --flash 3` gets 3 s for 2 s.
+
+### For the owner to decide
+
+None of these breaks a written rule, but each could mislead a student. The first is the likeliest.
+
+- **One slip can turn an ordinary light into one that no chart has.** Two periods of `Fl(2)10s` with
+  each long darkness 0.3 s off, `on 0.5 off 1 on 0.5 off 7.7 on 0.5 off 1 on 0.5 off 8.3`, get only
+  `Fl(2+2)20s`, with no doubt shown. With `--tolerance 0.3` they get `Fl(2)10s`. Three periods with
+  one reading 0.6 s off get `Fl(2+2+2)30.5s`, and an east cardinal mark gets `Fl(3+3+3)30.5s`. Those
+  are told to time more periods, but ten with that one slip get ten groups. Rule 8 allows it, since
+  the shorter label doesn't quite fit. A single flash with such a slip is told to raise
+  `--tolerance`. Should these be too?
+- **Readings that are all within the tolerance can miss the true label.** Lantern Point, `Oc(2)12s`,
+  with each reading 0.1 s long, `on 8.1 off 1.1 on 2.1 off 1.1`, gets only `Oc(2)12.5s`. Fairway Buoy,
+  `LFl.10s`, as `off 8 on 1.8`, gets only `Fl.10s`. `match` finds both. And `Fl(4)10s`, within 0.2 s,
+  `on 0.6 off 5.2 on 0.7 off 0.8 on 0.6 off 1.2 on 0.4 off 1.2 on 0.5 off 4.8 on 0.6 off 0.8 on 0.7`,
+  gets `Fl(2+1+1+2)17.5s` and three more, none of them `Fl(4)`.
+- **A period is never checked over a long watch,** since only each phase has a tolerance. Twenty
+  faultless periods of 9 s, `on 0.3 off 0.5 on 0.3 off 0.5 on 0.3 off 7.1`, match East Shoal,
+  `Q(3)10s`, "off by 0.167 s", though it would have taken 200 s and not 180. `identify` offers that
+  label too, and so still says "Time more than two whole periods to be sure".
+- **A chart's lengths are dropped without a word if their columns have other names.** Under the
+  header `name,label,flash (s),gap (s)`, the row `A,Fl(2)10s,0.5,1` matches
+  `on 1.5 off 2 on 1.5 off 5`, off by 0 s. Only `chart` shows that its timing is "not given".
+- **An option that's given twice loses its first value.**
+  `timeline 'Fl(2)10s' --flash 0.5 --flash 1 --gap 1` draws two flashes of 1 s. That's common in
+  commands, but rule 2 says that supplied lengths are used or refused.
+- **"Usual" lengths may be far from usual.** `timeline Fl.10s --gap 7` draws a 3 s flash, which is
+  the only one possible, but is headed "with usual flash lengths".
