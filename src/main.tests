@@ -443,6 +443,26 @@ test "a group with uneven gaps gets each label that fits" with scenarios {
   })
 }
 
+test "says that a reading may have slipped if the first label's groups are rare" with scenarios {
+  group = "on 0.5 off 1 on 0.5"
+  twice = """
+    Fl(2+2)20s
+    White flashes in groups of 2 and 2 every 20 seconds.
+    Such groups are rare, so a reading may have slipped. Time it again, or raise --tolerance.
+    """
+  thrice = """
+    Fl(2+2+2)30.5s
+    White flashes in groups of 2, 2 and 2 every 30.5 seconds.
+    Such groups are rare, so a reading may have slipped. Time it again, or raise --tolerance.
+
+    It could also be Fl(2+2)20.5s. Time more than two whole periods to be sure.
+    """
+  with_tool(() => {
+    expect run_command("identify {group} off 7.7 {group} off 8.3") == printed(twice)
+    expect run_command("identify {group} off 8 {group} off 8.6 {group} off 8") == printed(thrice)
+  })
+}
+
 test "a reader that goes away ends the tool with 141" with scenarios {
   with_tool(() => {
     process = start_command("explain F")
