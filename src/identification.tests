@@ -583,6 +583,37 @@ test "a label without a period doesn't count toward that advice" {
   expect report(quick, [even, slower], seen).ends_with("whole periods to be sure.\n")
 }
 
+fn doubts_readings(labels: [Label], seen: Observation) -> Bool {
+  report(labels[0], labels[1..], seen).contains("a reading may have slipped")
+}
+
+type Blinks = Int where 2 <= it <= 5
+type Blunder = Int where -9 <= it <= 9
+
+test "slips that run a light's periods together never get a sure answer" (
+  blinks: Blinks,
+  periods: PeriodCount,
+  blunders: [Blunder; 4],
+  starts_lit: Bool,
+) {
+  var readings = List<Millis>()
+  for blunder in blunders[..periods] {
+    for _ in 1..blinks { readings.extend([500, 1000]) }
+    readings.extend([500, 8000 + 100 * blunder])
+  }
+
+  seen = Observation { starts_lit, readings }
+  labels = likely_labels(Sighting { seen, color: none, tolerance: 250 })
+  expect doubts_readings(labels, seen) == (labels[0].groups != [blinks])
+}
+
+test "only the first label is doubted, and only for three groups or two equal ones" {
+  seen = Observation.parse("on 0.5 off 1")
+  rare = label_parser.parse(each("Fl(2+2)20s", "Oc(3+3)20s", "LFl(3+2+1)30s", "Fl(2+1+1+1+1)20s"))
+  usual = label_parser.parse(each("F", "Fl(4)9s", "Fl(2+1)9s", "Oc(1+3)9s", "Q(6)+LFl.15s"))
+  expect doubts_readings([rare, usual], seen) and not doubts_readings([usual, rare], seen)
+}
+
 test "quick labels that fit come first, the closest first" {
   expect codes_for("on 0.2 off 0.3") == ["VQ", "Q", "Iso.0.5s"]
   expect codes_for("{"on 0.3 off 0.7 ".repeat(6)} on 2 off 7") == ["Q(6)+LFl.15s", "Fl(7)15s"]
