@@ -558,8 +558,17 @@ fn Advice.sentence(self) -> Text {
   }
 }
 
+// Few lights have such groups, but a reading that slips can make several periods look like one.
+fn are_rare(groups: Groups) -> Bool {
+  groups.size >= 3 or (groups is [first, second] and first == second)
+}
+
+const slip_warning =
+  "Such groups are rare, so a reading may have slipped. Time it again, or raise --tolerance."
+
 pub fn report(likeliest: Label, others: [Label], seen: Observation) -> Text {
   var text = "{likeliest.code()}\n{explanation.sentence(likeliest)}\n"
+  if are_rare(likeliest.groups) { text += "{slip_warning}\n" }
   if cardinal_advice(likeliest, seen) is some(advice) { text += "{advice.sentence()}\n" }
   if not others.is_empty() {
     text += "\nIt could also be {others.map(other => other.code()).join(" or ")}."
