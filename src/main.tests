@@ -463,6 +463,25 @@ test "says that a reading may have slipped if the first label's groups are rare"
   })
 }
 
+test "one short period keeps its (2+1) label, though it began at an awkward phase" with scenarios {
+  advice = "Time more than two whole periods to be sure."
+  flashing = "Fl.2.5s\nOne white flash every 2.5 seconds."
+  occulting = "Oc.4s\nWhite light, briefly darkened once every 4 seconds."
+  with_tool(() => {
+    expect run_command("identify on 0.5 off 1.8 on 0.5 off 2.1 on 0.5 off 0.6")
+      == printed("{flashing}\n\nIt could also be Fl(2+1)6s. {advice}")
+    expect run_command("identify on 1 off 1 on 3 off 1 on 3 off 1")
+      == printed("{occulting}\n\nIt could also be Oc(2+1)10s. {advice}")
+  })
+}
+
+test "six readings of over 15 seconds are only taken in the order given" with scenarios {
+  with_tool(() => {
+    expect run_command("identify off 4 on 0.5 off 9.5 on 0.5 off 9.5 on 0.5")
+      == printed("Fl.10s\nOne white flash every 10 seconds.")
+  })
+}
+
 test "a reader that goes away ends the tool with 141" with scenarios {
   with_tool(() => {
     process = start_command("explain F")
