@@ -25,7 +25,7 @@ spec fn is_true_watch(seen: Observation, cycle: Cycle, start: Size) -> Bool {
 }
 
 // The same readings, begun `shift` phases later.
-spec fn is_shifted(seen: Observation, shifted: Observation, shift: Size) -> Bool {
+pub spec fn is_shifted(seen: Observation, shifted: Observation, shift: Size) -> Bool {
   shift < seen.readings.size
     and shifted.readings == seen.readings[shift..] + seen.readings[..shift]
     and shifted.starts_lit == (seen.starts_lit == (shift % 2 == 0))

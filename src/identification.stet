@@ -2,6 +2,7 @@
 // could have made the readings are kept and ranked.
 part proofs/identification
 
+import ./any_start { is_shifted }
 import ./cardinal { Side, is_one_of_eight }
 import ./cycle { Cycle, cycle_of_two }
 import ./explanation
@@ -141,6 +142,17 @@ pub fn likely_labels(sighting: Sighting) -> List<Label> {
 
   color = sighting.color else return labels
   if color is :white { labels } else { labels.map(plain => Label { ..plain, colors: [color] }) }
+}
+
+// Six readings of 15 s or less get the same (2+1) label, or none, whichever phase comes first.
+pub proof fn any_start_keeps_two_and_one(sighting: Sighting, shifted: Observation, shift: Size) {
+  require sighting.seen.readings.size == 6, sighting.seen.readings.sum() <= 15_000
+  require is_shifted(sighting.seen, shifted, shift)
+  claim every written in likely_labels(sighting) {
+    if written.groups == [2, 1] {
+      likely_labels(Sighting { ..sighting, seen: shifted }).has(written)
+    }
+  }
 }
 
 // Every kind but the quick ones.

@@ -171,6 +171,39 @@ fn plain_lights(period: Millis) -> List<(Rhythm, Cycle)> {
   })
 }
 
+// Six readings, in tenths of a second. Two of the spaces are often alike, as a single light's are.
+fn six_readings(edit rng: random.Rng) -> List<Millis> {
+  (mark, space) = (2 + rng.below(20), 4 + rng.below(30))
+  spaces = [1 + rng.below(space), space, space + rng.below(if rng.below(2) == 0 { 5 } else { 40 })]
+  List.filled_by(6, index => {
+    100 * if index % 2 == 0 { mark + rng.below(2) } else { spaces[index / 2] }
+  })
+}
+
+test "six short readings get the same (2+1) label, or none, whichever comes first" (
+  seed: u32,
+  leeway: Leeway,
+  starts_lit: Bool,
+) {
+  var rng = random.new(seed)
+  for _ in 0..10 {
+    readings = six_readings(edit rng)
+    if readings.sum() > 15_000 { continue }
+
+    by_start = List.filled_by(6, first => {
+      seen = Observation {
+        starts_lit: starts_lit == (first % 2 == 0),
+        readings: readings[first..] + readings[..first],
+      }
+
+      likely_labels(Sighting { seen, color: none, tolerance: 10 * leeway })
+        .filter(found => found.groups == [2, 1])
+    })
+
+    expect by_start[0].size <= 1 and by_start.all(labels => labels == by_start[0])
+  }
+}
+
 type Share = Int where 0 <= it <= 1000
 
 test "a light with a customary period is offered, wherever a watch of it starts and stops" (
