@@ -21,6 +21,8 @@ Each holds for quick lights as it does for the others.
 10. Every cardinal label that fits my readings is written.
 11. A bar that's drawn with `--width` has exactly that many cells.
 12. Two timelines that differ only in their width list the same phases and totals.
+13. Six readings that total 15 s or less get the same `(2+1)` label, or none, whichever phase comes
+    first.
 
 ## Other rules
 - A watch lasts at least one whole period. Its first and last readings may be cut short, and

@@ -24,6 +24,9 @@ const customary_periods = [
 // How far a measured period may be from a whole second, and still be taken for it.
 const whole_second_reach = 350
 
+// Six readings that take longer than this are only tried in the order that they were given.
+const longest_shifted_watch = 15_000
+
 // A rhythm, and the measured cycle that it was named from.
 data Guess { rhythm: Rhythm, phases: List<Int> } where not rhythm.kind.is_quick()
 
@@ -157,6 +160,26 @@ pub proof fn any_start_keeps_two_and_one(sighting: Sighting, shifted: Observatio
 
 // Every kind but the quick ones.
 fn likely_rhythms(seen: Observation, tolerance: Tolerance) -> List<Rhythm> {
+  var rhythms = name_splits(seen, tolerance)
+  for rhythm in two_and_one_from_any_start(seen, tolerance) { rhythms.push_unique(rhythm) }
+  rhythms
+}
+
+// One period of a (2+1) light can pass for a single light, if its short gap comes at an end of the
+// watch and so seems cut short. That's why six short readings are tried from each phase.
+fn two_and_one_from_any_start(seen: Observation, tolerance: Tolerance) -> List<Rhythm> {
+  if seen.readings.size != 6 or seen.readings.sum() > longest_shifted_watch { return [] }
+
+  var rhythms = List<Rhythm>()
+  for shift in 0..6 {
+    rhythms += name_splits(seen.shifted(shift), tolerance).filter(rhythm => rhythm.groups == [2, 1])
+  }
+
+  rhythms
+}
+
+// The rhythms for each way to split the watch into cycles, the likeliest first.
+fn name_splits(seen: Observation, tolerance: Tolerance) -> List<Rhythm> {
   claim every rhythm in result { may_offer(rhythm, seen, tolerance) }
   spec is_single = has_short_readings(seen) and could_be_single(seen, tolerance)
   claim if is_single { result.any(rhythm => rhythm.groups == [1]) }

@@ -204,6 +204,22 @@ test "six short readings get the same (2+1) label, or none, whichever comes firs
   }
 }
 
+test "a (2+1) label from another start comes after the other labels that aren't quick" {
+  expect codes_for("on 0.3 off 0.9 on 0.3 off 1.1 on 0.3 off 0.3") == ["Fl.1.5s", "Fl(2+1)3s", "Q"]
+  expect codes_for("on 0.2 off 0.7 on 0.2 off 1.2 on 0.2 off 0.2") == ["Q", "Fl.1s", "Fl(2+1)2.5s"]
+}
+
+test "six readings are tried from each phase up to 15 seconds, and no further" {
+  expect codes_for("on 1 off 5.5 on 1 off 5.5 on 1 off 1") == ["Fl.6.5s", "Fl(2+1)15s"]
+  expect codes_for("on 1 off 5.5 on 1 off 5.5 on 1 off 1.001") == ["Fl.6.5s"]
+}
+
+test "a (2+1) label that's only a second candidate is kept from any start too" {
+  expect codes_for("on 0.8 off 0.9 on 0.8 off 1.3 on 0.8 off 1.9") == ["Fl(3)6.5s", "Fl(2+1)6.5s"]
+  expect codes_for("on 0.8 off 1.3 on 0.8 off 1.9 on 0.8 off 0.9")
+    == ["Fl(2)5s", "Fl(3)6.5s", "Fl(2+1)6.5s"]
+}
+
 type Share = Int where 0 <= it <= 1000
 
 test "a light with a customary period is offered, wherever a watch of it starts and stops" (

@@ -44,6 +44,16 @@ pub fn Observation.parse(text: Str) -> Observation {
 // Whether the light never went out.
 pub fn Observation.is_steady(self) -> Bool { @starts_lit and @readings.size == 1 }
 
+// The same readings, with the first `shift` of them moved to the end.
+pub fn Observation.shifted(self, shift: Size) -> Observation {
+  require shift < @readings.size
+
+  Observation {
+    starts_lit: @starts_lit == (shift % 2 == 0),
+    readings: @readings[shift..] + @readings[..shift],
+  }
+}
+
 // The longest that the phase behind a reading can be, if a cycle has `phase_count` phases. The
 // first and last readings may be cut short, but only so far that the watch still covers a cycle.
 pub fn Observation.longest(self, index: Size, phase_count: Size) -> Int {
