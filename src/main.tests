@@ -2,12 +2,13 @@
 import server/scenarios { CommandResult, run_command, start_command }
 
 const bay = "name,label,flash\nOuter,Fl.5s,0.5\nInner,Fl.G.5s,\nQuay,F,\n"
+const with_units = "name,label,notes,flash (s),gap (s)\nA,Fl(2)10s,by the pier,0.5,1\n"
 
 fn with_tool(scene: fn()) {
   scenarios.run(
     main,
     autostart: false,
-    files: [("bay.csv", bay), ("bad.csv", "name,label\nA,Fl\n")],
+    files: [("bay.csv", bay), ("bad.csv", "name,label\nA,Fl\n"), ("units.csv", with_units)],
     scene,
   )
 }
@@ -338,6 +339,16 @@ test "matches a supplied chart" with scenarios {
     )
     expect run_command("match on 1 --color pink")
       == stopped(2, "a color is one of: white, red, green, yellow, blue, violet, orange, amber")
+  })
+}
+
+test "refuses a chart whose lengths are under another name" with scenarios {
+  command = each("match --chart units.csv on 1.5 off 2 on 1.5 off 5", "chart units.csv")
+  with_tool(() => {
+    expect run_command(command) == stopped(
+      2,
+      "units.csv: the column \"flash (s)\" has to be named just flash, or its lengths can't be read",
+    )
   })
 }
 
