@@ -16,6 +16,28 @@ test "columns come in any order, and the lengths may be left out" {
   expect list(lights) == "light  label    one period\nSpit   Fl.R.4s  not given\n"
 }
 
+test "a column that mentions a length is read, or the chart is refused for it" (
+  before: Text,
+  after: Text,
+  capitals: [Bool; 7],
+) {
+  (word, code) = each(("flash", "Fl.5s"), ("eclipse", "Oc.5s"), ("gap", "Iso.1s"))
+  spelling = List
+    .filled_by(word.size, at => {
+      if capitals[at] { word[at..at + 1].upper_ascii() } else { word[at..at + 1] }
+    })
+    .join("")
+  column = "{before}{spelling}{after}"
+  text = "name,notes,\"{column.replace("\"", "\"\"")}\",label\nA,old,0.5,{code}\n"
+  lights = parse(text) catch e {
+    expect column.trim() != spelling
+    expect e.message.contains(column.trim()) and e.message.contains("just {word}")
+    return
+  }
+
+  expect column.trim() == spelling and list(lights).contains(" 0.5")
+}
+
 test "a bad row is refused with its line" {
   (row, reason) = each(
     ("B,F.3s,,", "can't read the label \"F.3s\": an F light has no period"),
