@@ -22,6 +22,8 @@ data Row { name: Text, label: Text, flash: Text?, eclipse: Text?, gap: Text? }
 
 Row is csv.Csv
 
+const length_columns: [Str] = ["flash", "eclipse", "gap"]
+
 // Whether the timing that a light is matched by is one of the label that it's listed with.
 spec fn agrees(light: Label, timing: Timing) -> Bool {
   match timing {
@@ -50,12 +52,15 @@ fn read_lights(text: Str) -> List<Light> {
     every light in result { agrees(light.label, light.timing) }
   }
 
-  options = csv.RecordOptions { allow_missing: ["flash", "eclipse", "gap"], trim_cells: true }
+  options = csv.RecordOptions { allow_missing: length_columns, trim_cells: true }
   var reader = csv.named_reader(text, ','), lights = List<Light>()
+  headings = copy reader.names
   reader.rename_columns(name => name.trim().lower_ascii())
   if not reader.names.has("name") or not reader.names.has("label") {
     fail Refusal { message: "the first line has to name the columns, including name and label" }
   }
+
+  for heading in headings { check_heading(heading.trim()) }
 
   while reader.next() {
     row = reader.decode<Row>(options)
@@ -64,6 +69,17 @@ fn read_lights(text: Str) -> List<Light> {
   }
 
   lights
+}
+
+// Unknown columns are ignored, so one such as "flash (s)" would lose its lengths without a word.
+fn check_heading(heading: Str) {
+  name = heading.lower_ascii()
+  meant = length_columns.filter(column => name.contains(column) and name != column)
+  if not meant.is_empty() {
+    fail Refusal {
+      message: "the column \"{heading}\" has to be named just {meant.join(" or ")}, or its lengths can't be read",
+    }
+  }
 }
 
 fn read_light(row: Row) -> Light {

@@ -31,11 +31,22 @@ test "a column that mentions a length is read, or the chart is refused for it" (
   text = "name,notes,\"{column.replace("\"", "\"\"")}\",label\nA,old,0.5,{code}\n"
   lights = parse(text) catch e {
     expect column.trim() != spelling
-    expect e.message.contains(column.trim()) and e.message.contains("just {word}")
+    expect e.message.contains(column.trim())
+    expect e.message.contains("just {word}") or e.message.contains(" or {word}")
     return
   }
 
   expect column.trim() == spelling and list(lights).contains(" 0.5")
+}
+
+test "the first misnamed column is the one that's reported, even if there are no rows" {
+  (columns, reason) = each(
+    ("Flash, GAP_S ,eclipses", "\"GAP_S\" has to be named just gap"),
+    ("gap after flash", "\"gap after flash\" has to be named just flash or gap"),
+  )
+  expect parse("name,label,{columns}\n") fails Refusal {
+    message: "the column {reason}, or its lengths can't be read",
+  }
 }
 
 test "a bad row is refused with its line" {
