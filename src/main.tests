@@ -283,6 +283,25 @@ test "only timeline takes a width" with scenarios {
   })
 }
 
+test "refuses an option that's given twice, and names it" with scenarios {
+  (command, option) = each(
+    ("timeline 'Fl(2)10s' --flash 0.5 --flash 1 --gap 1", "--flash"),
+    ("timeline 'Fl(2)10s' --gap 1 --flash 0.5 --gap=1", "--gap"),
+    ("timeline --eclipse 1 Oc.5s --eclipse 1", "--eclipse"),
+    ("timeline F --width 20 --width 30", "--width"),
+    ("identify on 1 --color red --color red", "--color"),
+    ("identify on 1 --tolerance 0.25 --tolerance 0.25", "--tolerance"),
+    ("match on 1 --chart bay.csv --chart bay.csv", "--chart"),
+    ("match --color red on 1 --color white", "--color"),
+    ("match on 1 --tolerance=1 --tolerance=2", "--tolerance"),
+  )
+  with_tool(() => {
+    refused = run_command(command)
+    expect refused.exit_code == 2 and refused.stdout == ""
+    expect refused.stderr.contains("{option} was given twice")
+  })
+}
+
 test "lists a chart" with scenarios {
   expected = """
     light  label    one period
