@@ -23,6 +23,7 @@ Each holds for quick lights as it does for the others.
 12. Two timelines that differ only in their width list the same phases and totals.
 13. Six readings that total 15 s or less get the same `(2+1)` label, or none, whichever phase comes
     first.
+14. A length that I give on the command line is used, or I'm told why not.
 
 ## Other rules
 - A watch lasts at least one whole period. Its first and last readings may be cut short, and

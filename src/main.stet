@@ -137,7 +137,7 @@ fn report(exit_code: u8, message: Str) -> u8 {
 }
 
 fn main() -> u8 {
-  command = cli.read<Command>("harbor") catch e { return cli.report(e) }
+  command = cli.read<Command>("harbor", reject_repeats: true) catch e { return cli.report(e) }
   output = run(command) catch e {
     return match e {
       NoFit(failure) => report(no_fit, failure.message)
