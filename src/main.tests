@@ -512,6 +512,13 @@ test "six readings of over 15 seconds are only taken in the order given" with sc
   })
 }
 
+test "rounds a period to the further half second if only that one fits" with scenarios {
+  with_tool(() => {
+    expect run_command("identify on 1.2 off 1.2 on 0.9 off 1.1")
+      == printed("Iso.2s\nEqual spells of white light and darkness every 2 seconds.")
+  })
+}
+
 test "a reader that goes away ends the tool with 141" with scenarios {
   with_tool(() => {
     process = start_command("explain F")
