@@ -92,6 +92,15 @@ spec fn halves_differ(seen: Observation, tolerance: Int) -> Bool {
 
 spec fn midway(window: Window) -> Int { (window.shortest + window.longest) / 2 }
 
+// Whether its period isn't a multiple of 0.5 s, though it fits with the one just below or above.
+spec fn could_be_rounder(rhythm: Rhythm, seen: Observation, tolerance: Int) -> Bool {
+  rhythm.period is some(period) and period % 500 != 0 and any round: Millis {
+    round % 500 == 0
+      and (round - period).abs() < 500
+      and could_make(Rhythm { ..rhythm, period: round }, seen, tolerance)
+  }
+}
+
 // The likeliest comes first. There can be several if the watch was too short to see a repeat, or
 // if two of its lengths may or may not be equal.
 pub fn likely_labels(sighting: Sighting) -> List<Label> {
@@ -102,6 +111,12 @@ pub fn likely_labels(sighting: Sighting) -> List<Label> {
   }
 
   claim every written in result { not is_needless_repeat(written.groups, seen, tolerance) }
+  claim every written in result {
+    every rhythm: Rhythm {
+      if is_rhythm_of(rhythm, written) { not could_be_rounder(rhythm, seen, tolerance) }
+    }
+  }
+
   claim if seen.starts_lit and seen.readings.size == 1 {
     result.size == 1 and result[0].kind is :fixed
   }

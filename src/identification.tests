@@ -83,6 +83,41 @@ test "a period is only rounded as far as the tolerance allows" {
   expect codes_for("on 0.5 off 9.623", 20) == ["Fl.10.1s"]
 }
 
+// One to three periods of a light whose marks and gaps are alike, with each reading a little off.
+fn slipping_watch(edit rng: random.Rng) -> Observation {
+  phase_count = 2 + 2 * rng.below(4)
+  mark = 300 + 50 * rng.below(20)
+  gap = mark + 50 * rng.below(8)
+  rest = if phase_count == 2 { gap } else { 3 * gap / 2 + 100 * rng.below(30) }
+  readings: List<Millis> = List.filled_by(phase_count + rng.below(2 * phase_count + 1), index => {
+    length = if index % 2 == 0 { mark } else if (index + 1) % phase_count == 0 { rest } else { gap }
+    length + 50 * (rng.below(9) - 4)
+  })
+
+  Observation { starts_lit: rng.below(3) > 0, readings }
+}
+
+test "no label is written twice, or with an odd period if a half second beside it fits" (
+  seed: u32,
+) {
+  var rng = random.new(seed)
+  for _ in 0..20 {
+    seen = slipping_watch(edit rng)
+    labels = likely_labels(Sighting { seen, color: none, tolerance: 250 })
+    for index, written in labels {
+      expect not labels[..index].has(written)
+      period = written.period else continue
+      if period % 500 == 0 { continue }
+
+      beat = rhythm.rhythm_of(written) else panic("it has a period")
+      for round in max(period - 499, 1)..period + 500 {
+        if round % 500 != 0 { continue }
+        expect fitting.best_fit(Rhythm { ..beat, period: round }, seen, 250) is none
+      }
+    }
+  }
+}
+
 test "when the pause and the rest tie, the larger group comes first" {
   expect codes_for("on 1 off 3.1 on 1 off 1 on 1 off 3.2")[0] == "Fl(2+1)10s"
 }
