@@ -4,6 +4,10 @@
 - Is this what you want when `--width` is too narrow for the ticket's rounding? It can leave a phase
   with no cell, which rule 2 forbids. So each phase keeps a cell, as README.md describes, and a light
   with more phases than cells is refused: `VQ(9)10s` needs a width of 18.
+- Should quick labels be chosen and placed by the likeliest label's period before it's rounded, or
+  after? It's before, so that rounding changes nothing but periods. `off 0.7 on 0.4 off 0.75 on 0.6`
+  gets `Iso.1s` and then `Q`, since that was `Iso.1.3s`, and `Q(4)6.8s` can come with `Fl(4)6.5s`.
+  The other way, `Q` would come first, and `Q(4)` would be lost.
 
 ## Rules that must always hold
 Each holds for quick lights as it does for the others.
@@ -61,8 +65,8 @@ Each holds for quick lights as it does for the others.
 - A chart's row gives all the lengths that its light needs, or none. One bad row refuses the chart.
   With +LFl it needs the long flash's, and a continuous light without a period needs its gap.
 - A single `on` reading, however short, is a fixed light. Lights that fit equally keep chart order.
-- `identify` rounds the period to a whole or half second if the tolerance allows. Where the watch
-  can be split into cycles in several ways, it gives a label for each, with customary periods first.
+- Where a watch can be split into cycles in several ways, `identify` gives a label for each, with
+  customary periods first. That's judged before README.md's last rounding.
 - A phase that's only timed at the two ends may be as long as the longer end, their sum, or anything
   between. Of those between, `identify` tries the lengths that make a customary period (1, 1.5, 2,
   2.5, 3, 4, 5, 6, 7.5, 8, 10, 12, 15, 20 or 30 s), and writes their labels after the others.
@@ -75,7 +79,8 @@ Each holds for quick lights as it does for the others.
   even if one group doesn't fit.
 - A midway length is rounded down to a millisecond. Each of two candidates gets the roundest period
   that fits it, from the measured one, so `on 0.2 off 0.6` is Fl.1s or Iso.0.8s. If only one fits
-  like that, the other gets the same period, or else any that fits, such as 11.233 s.
+  like that, the other gets the same period, or else any that fits, such as 11.233 s. The last
+  rounding may then move it.
 - The gaps of all of a light's groups are compared together, since its label makes them all equal.
 - Rule 8 holds whatever the shorter label's kind and period are, and outranks a second candidate.
   So `on 0.5 off 1 on 0.5 off 8 on 0.5 off 1 on 0.5 off 4` is Fl(2)10s cut short, and never

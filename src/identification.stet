@@ -14,6 +14,7 @@ import ./proposal { Shape, has_no_iso, kind_of }
 import ./quick_guess { has_perfect_mark }
 import ./quick_timing
 import ./rhythm { Rhythm, allows, is_rhythm_of }
+import ./rounding
 import ./seconds { Millis, Tolerance, max_millis }
 
 const customary_periods = [
@@ -155,7 +156,10 @@ pub fn likely_labels(sighting: Sighting) -> List<Label> {
     [Label { kind: :fixed }]
   } else {
     others = likely_rhythms(sighting.seen, sighting.tolerance)
-    quick_guess.add_to(others, sighting.seen, sighting.tolerance).map(rhythm => rhythm.label())
+    rhythms = quick_guess.add_to(others, sighting.seen, sighting.tolerance)
+
+    // Rounding comes last, so that it can't change which labels are tried, or their order.
+    rounding.round_all(rhythms, sighting.seen, sighting.tolerance).map(rhythm => rhythm.label())
   }
 
   color = sighting.color else return labels

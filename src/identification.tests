@@ -83,6 +83,22 @@ test "a period is only rounded as far as the tolerance allows" {
   expect codes_for("on 0.5 off 9.623", 20) == ["Fl.10.1s"]
 }
 
+test "each label is rounded by itself, and keeps its first place" {
+  expect codes_for("on 1.9 off 2.3") == ["Iso.4.2s", "LFl.4.5s"]
+
+  // Iso.3.2s was second, and Iso.3s third.
+  expect codes_for("on 1.7 off 1.5 on 1.7") == ["Oc.5s", "Iso.3s", "Oc.4s"]
+}
+
+test "rounding neither moves nor loses a quick label" {
+  expect codes_for("off 0.7 on 0.4 off 0.75 on 0.6") == ["Iso.1s", "Q"]
+
+  first = "on 0.25 off 0.6 on 0.35 off 0.55 on 0.25 off 0.7 on 0.4 off 3.7"
+  second = "on 0.4 off 0.7 on 0.3 off 0.65 on 0.25 off 0.55 on 0.35 off 3.6"
+  third = "on 0.25 off 0.5 on 0.35 off 0.65 on 0.35 off 0.55 on 0.25 off 3.55"
+  expect codes_for("{first} {second} {third}", 100) == ["Q(4)6.8s", "Fl(4)6.5s"]
+}
+
 // One to three periods of a light whose marks and gaps are alike, with each reading a little off.
 fn slipping_watch(edit rng: random.Rng) -> Observation {
   phase_count = 2 + 2 * rng.below(4)
@@ -468,7 +484,7 @@ test "a split group is offered even if it only fits at another period" {
 test "the equal label is offered even if it only fits at another period" {
   expect codes_for("off 1.58 on 1.1 off 1.58 on 1.5 off 1.58") == ["Iso.2.68s", "Fl.3s"]
   expect codes_for("on 1.5 off 0.6 on 1.5 off 1.1 on 1.5 off 2.2 ".repeat(3))
-    == ["Fl(2+1)8.5s", "Fl(3)7.9s"]
+    == ["Fl(2+1)8.5s", "Fl(3)8s"]
 }
 
 test "a label that stands in for repeated groups gets its split group too" {
