@@ -14,7 +14,7 @@ import ./proposal { Shape, has_no_iso, kind_of }
 import ./quick_guess { has_perfect_mark }
 import ./quick_timing
 import ./rhythm { Rhythm, allows, is_rhythm_of }
-import ./rounding
+import ./rounding { could_be_rounder, is_rounding }
 import ./seconds { Millis, Tolerance, max_millis }
 
 const customary_periods = [
@@ -93,15 +93,6 @@ spec fn halves_differ(seen: Observation, tolerance: Int) -> Bool {
 
 spec fn midway(window: Window) -> Int { (window.shortest + window.longest) / 2 }
 
-// Whether its period isn't a multiple of 0.5 s, though it fits with the one just below or above.
-spec fn could_be_rounder(rhythm: Rhythm, seen: Observation, tolerance: Int) -> Bool {
-  rhythm.period is some(period) and period % 500 != 0 and any round: Millis {
-    round % 500 == 0
-      and (round - period).abs() < 500
-      and could_make(Rhythm { ..rhythm, period: round }, seen, tolerance)
-  }
-}
-
 // The likeliest comes first. There can be several if the watch was too short to see a repeat, or
 // if two of its lengths may or may not be equal.
 pub fn likely_labels(sighting: Sighting) -> List<Label> {
@@ -112,6 +103,8 @@ pub fn likely_labels(sighting: Sighting) -> List<Label> {
   }
 
   claim every written in result { not is_needless_repeat(written.groups, seen, tolerance) }
+
+  // A period is only left odd if neither half second beside it fits.
   claim every written in result {
     every rhythm: Rhythm {
       if is_rhythm_of(rhythm, written) { not could_be_rounder(rhythm, seen, tolerance) }
@@ -152,14 +145,29 @@ pub fn likely_labels(sighting: Sighting) -> List<Label> {
     label_could_make(first, seen, 0)
   }
 
+  // These two say which (2+1) labels six short readings get, for the proof below.
+  claim if is_short_six(seen) {
+    every written in result {
+      written.groups != [2, 1] or any rhythm: Rhythm {
+        rhythm.groups == [2, 1]
+          and is_written_from_a_start(rhythm, seen, tolerance)
+          and written == in_color(rhythm, sighting.color)
+      }
+    }
+  }
+
+  claim every rhythm: Rhythm {
+    if is_short_six(seen)
+        and rhythm.groups == [2, 1]
+        and is_written_from_a_start(rhythm, seen, tolerance) {
+      result.has(in_color(rhythm, sighting.color))
+    }
+  }
+
   labels: List<Label> = if sighting.seen.is_steady() {
     [Label { kind: :fixed }]
   } else {
-    others = likely_rhythms(sighting.seen, sighting.tolerance)
-    rhythms = quick_guess.add_to(others, sighting.seen, sighting.tolerance)
-
-    // Rounding comes last, so that it can't change which labels are tried, or their order.
-    rounding.round_all(rhythms, sighting.seen, sighting.tolerance).map(rhythm => rhythm.label())
+    written_rhythms(sighting.seen, sighting.tolerance).map(rhythm => rhythm.label())
   }
 
   color = sighting.color else return labels
@@ -170,28 +178,140 @@ pub fn likely_labels(sighting: Sighting) -> List<Label> {
 pub proof fn any_start_keeps_two_and_one(sighting: Sighting, shifted: Observation, shift: Size) {
   require sighting.seen.readings.size == 6, sighting.seen.readings.sum() <= 15_000
   require is_shifted(sighting.seen, shifted, shift)
-  claim every written in likely_labels(sighting) {
-    if written.groups == [2, 1] {
-      likely_labels(Sighting { ..sighting, seen: shifted }).has(written)
+  claim if likely_labels(Sighting { ..sighting, seen: shifted }) returns labels {
+    every written in likely_labels(sighting) { written.groups != [2, 1] or labels.has(written) }
+  }
+
+  prove is_short_six(shifted)
+  prove every rhythm: Rhythm {
+    if rhythm.groups == [2, 1]
+        and is_written_from_a_start(rhythm, sighting.seen, sighting.tolerance) {
+      is_written_from_a_start(rhythm, shifted, sighting.tolerance)
+    }
+  } by {
+    written_from_any_start(rhythm, sighting.seen, shifted, shift, sighting.tolerance)
+  }
+}
+
+// Rounding comes last, so that it can't change which labels are tried, or their order.
+fn written_rhythms(seen: Observation, tolerance: Tolerance) -> List<Rhythm> {
+  claim every rhythm in result {
+    could_make(rhythm, seen, tolerance) and not could_be_rounder(rhythm, seen, tolerance)
+  }
+
+  claim every rhythm in result {
+    rhythm.kind.is_quick() or not is_needless_repeat(rhythm.groups, seen, tolerance)
+  }
+
+  claim if has_short_readings(seen) and could_be_single(seen, tolerance) {
+    result.any(rhythm => not rhythm.kind.is_quick() and rhythm.groups == [1])
+  }
+
+  claim if has_short_readings(seen)
+      and halves_differ(seen, tolerance)
+      and result.find_where(rhythm => not rhythm.kind.is_quick()) is some(first)
+      and result[first].kind is :isophase {
+    result.any(rhythm => not rhythm.kind.is_quick() and is_unequal_single(rhythm))
+  }
+
+  claim every mark: Rhythm {
+    if is_one_of_eight(mark) and could_make(mark, seen, tolerance) { result.has(mark) }
+  }
+
+  claim if has_perfect_mark(seen) and result is [first, ..] and first.kind.is_quick() {
+    could_make(first, seen, 0)
+  }
+
+  claim if is_short_six(seen) {
+    every rhythm: Rhythm {
+      if rhythm.groups == [2, 1] {
+        result.has(rhythm) == is_written_from_a_start(rhythm, seen, tolerance)
+      }
     }
   }
+
+  others = likely_rhythms(seen, tolerance)
+  rhythms = quick_guess.add_to(others, seen, tolerance)
+  prove every rhythm: Rhythm {
+    if is_short_six(seen) and rhythm.groups == [2, 1] {
+      rhythms.has(rhythm) == is_named_from_a_start(rhythm, seen, tolerance, 6)
+    }
+  }
+
+  rounding.round_all(rhythms, seen, tolerance)
 }
 
 // Every kind but the quick ones.
 fn likely_rhythms(seen: Observation, tolerance: Tolerance) -> List<Rhythm> {
+  claim every rhythm in result { may_offer(rhythm, seen, tolerance) }
+  claim if has_short_readings(seen) and could_be_single(seen, tolerance) {
+    result.any(rhythm => rhythm.groups == [1])
+  }
+
+  claim if has_short_readings(seen)
+      and halves_differ(seen, tolerance)
+      and result.size > 0
+      and result[0].kind is :isophase {
+    result.any(rhythm => is_unequal_single(rhythm))
+  }
+
+  claim if is_short_six(seen) {
+    every rhythm: Rhythm {
+      if rhythm.groups == [2, 1] {
+        result.has(rhythm) == is_named_from_a_start(rhythm, seen, tolerance, 6)
+      }
+    }
+  }
+
   var rhythms = name_splits(seen, tolerance)
-  for rhythm in two_and_one_from_any_start(seen, tolerance) { rhythms.push_unique(rhythm) }
+  spec named = rhythms
+  shifted = two_and_one_from_any_start(seen, tolerance)
+  prove is_shifted(seen, seen, 0)
+  for index, rhythm in shifted {
+    invariant every other: Rhythm {
+      rhythms.has(other) == (named.has(other) or shifted[..index].has(other))
+    }
+
+    invariant if named.size > 0 { rhythms.size > 0 and rhythms[0] == named[0] }
+
+    rhythms.push_unique(rhythm)
+  }
+
   rhythms
 }
 
 // One period of a (2+1) light can pass for a single light, if its short gap comes at an end of the
 // watch and so seems cut short. That's why six short readings are tried from each phase.
 fn two_and_one_from_any_start(seen: Observation, tolerance: Tolerance) -> List<Rhythm> {
+  claim every rhythm in result {
+    rhythm.groups == [2, 1] and may_offer(rhythm, seen, tolerance)
+  }
+
+  claim if is_short_six(seen) {
+    every rhythm: Rhythm {
+      if rhythm.groups == [2, 1] {
+        result.has(rhythm) == is_named_from_a_start(rhythm, seen, tolerance, 6)
+      }
+    }
+  }
+
   if seen.readings.size != 6 or seen.readings.sum() > longest_shifted_watch { return [] }
 
   var rhythms = List<Rhythm>()
   for shift in 0..6 {
-    rhythms += name_splits(seen.shifted(shift), tolerance).filter(rhythm => rhythm.groups == [2, 1])
+    invariant every rhythm in rhythms {
+      rhythm.groups == [2, 1] and may_offer(rhythm, seen, tolerance)
+    }
+
+    invariant every rhythm: Rhythm {
+      if rhythm.groups == [2, 1] {
+        rhythms.has(rhythm) == is_named_from_a_start(rhythm, seen, tolerance, shift)
+      }
+    }
+
+    shifted = seen.shifted(shift)
+    proof two_and_one_fits_any_start(seen, shifted, shift, tolerance)
+    rhythms += name_splits(shifted, tolerance).filter(rhythm => rhythm.groups == [2, 1])
   }
 
   rhythms

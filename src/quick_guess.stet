@@ -14,7 +14,7 @@ pub spec fn has_perfect_mark(seen: Observation) -> Bool {
 
 // `others` has the likeliest first, and keeps its order.
 pub fn add_to(others: [Rhythm], seen: Observation, tolerance: Tolerance) -> List<Rhythm> {
-  proved require every rhythm in others { not rhythm.kind.is_quick() }
+  proved require every rhythm in others { rhythm.kind is not :quick | :very_quick }
   claim every rhythm in result {
     others.has(rhythm) or (rhythm.kind.is_quick() and could_make(rhythm, seen, tolerance))
   }
@@ -29,7 +29,7 @@ pub fn add_to(others: [Rhythm], seen: Observation, tolerance: Tolerance) -> List
   }
 
   claim if has_perfect_mark(seen) and result is [first, ..] {
-    others.has(first) or could_make(first, seen, 0)
+    others.has(first) or (is_one_of_eight(first) and could_make(first, seen, 0))
   }
 
   quick = closest_first(worth_trying(others), seen, tolerance)
@@ -48,9 +48,7 @@ fn blinks_slowly(rhythm: Rhythm) -> Bool {
 // They're in the order that settles ties.
 fn worth_trying(others: [Rhythm]) -> List<Rhythm> {
   claim every rhythm in result { rhythm.kind.is_quick() }
-  claim every mark: Rhythm {
-    if is_one_of_eight(mark) { result.has(mark) }
-  }
+  claim result.size >= 8 and every mark: Rhythm { is_one_of_eight(mark) == result[..8].has(mark) }
 
   var rhythms = cardinal.rhythms()
   if others is [likeliest, ..]
@@ -71,8 +69,8 @@ fn closest_first(rhythms: [Rhythm], seen: Observation, tolerance: Tolerance) -> 
     if could_make(rhythm, seen, tolerance) { result.has(rhythm) }
   }
 
-  claim every rhythm in rhythms {
-    if could_make(rhythm, seen, 0) { result is [first, ..] and could_make(first, seen, 0) }
+  claim if rhythms.find_where(rhythm => could_make(rhythm, seen, 0)) is some(perfect) {
+    result.first() == rhythms[perfect]
   }
 
   var candidates = List<Candidate>()
@@ -87,6 +85,12 @@ fn closest_first(rhythms: [Rhythm], seen: Observation, tolerance: Tolerance) -> 
       could_make(candidate.rhythm, seen, 0) == (candidate.misfit == 0)
     }
 
+    invariant if candidates.find_where(candidate => candidate.misfit == 0) is some(place) {
+      rhythms.find_where(other => could_make(other, seen, 0)) is some(perfect)
+        and candidates[place].rhythm == rhythms[perfect]
+    }
+
+    proof fitting.more_slack_fits(rhythm, seen, 0, tolerance)
     if fitting.best_fit(rhythm, seen, tolerance) is some(fit) {
       candidates.push(Candidate { rhythm, misfit: fit.misfit })
     }

@@ -1,20 +1,117 @@
 // Charts give round periods, so `identify` moves an odd one to a half second beside it that fits.
-import ./fitting
+import ./fitting { could_make }
 import ./observation { Observation }
 import ./rhythm { Rhythm }
 import ./seconds { Millis, Tolerance }
 
 const half_second = 500
 
+spec fn has_odd_period(rhythm: Rhythm) -> Bool {
+  rhythm.period is some(period) and period % 500 != 0
+}
+
+// Whether the rhythm's period isn't a multiple of 0.5 s, and `round` is the one just below or above
+// it, and fits.
+spec fn can_round_to(round: Millis, rhythm: Rhythm, seen: Observation, tolerance: Int) -> Bool {
+  rhythm.period is some(period)
+    and period % 500 != 0
+    and round % 500 == 0
+    and (round - period).abs() < 500
+    and could_make(Rhythm { ..rhythm, period: round }, seen, tolerance)
+}
+
+pub spec fn could_be_rounder(rhythm: Rhythm, seen: Observation, tolerance: Int) -> Bool {
+  opaque
+
+  any round: Millis { can_round_to(round, rhythm, seen, tolerance) }
+}
+
+// Only the period moves, and only if it can. It goes to the nearer, or the longer in a tie.
+pub spec fn is_rounding(found: Rhythm, rhythm: Rhythm, seen: Observation, tolerance: Int) -> Bool {
+  opaque
+
+  claim if result {
+    found.kind == rhythm.kind
+      and found.groups == rhythm.groups
+      and not could_be_rounder(found, seen, tolerance)
+      and (found == rhythm or (could_make(found, seen, tolerance) and has_odd_period(rhythm)))
+  }
+
+  if not could_be_rounder(rhythm, seen, tolerance) { return found == rhythm }
+
+  rhythm.period is some(period)
+    and found.period is some(round)
+    and found == Rhythm { ..rhythm, period: round }
+    and can_round_to(round, rhythm, seen, tolerance)
+    and every other: Millis {
+      if can_round_to(other, rhythm, seen, tolerance) {
+        ((round - period).abs(), other) <= ((other - period).abs(), round)
+      }
+    }
+}
+
+proof fn rounding_is_unique(seen: Observation, tolerance: Int) {
+  claim every rhythm: Rhythm {
+    every one: Rhythm {
+      every other: Rhythm {
+        if is_rounding(one, rhythm, seen, tolerance)
+            and is_rounding(other, rhythm, seen, tolerance) {
+          one == other
+        }
+      }
+    }
+  }
+}
+
 // Keeps the order. Of two rhythms that become the same, the first stays.
 pub fn round_all(rhythms: [Rhythm], seen: Observation, tolerance: Tolerance) -> List<Rhythm> {
+  claim are_roundings(result, rhythms, seen, tolerance)
+  claim every rhythm in rhythms {
+    every found: Rhythm {
+      if is_rounding(found, rhythm, seen, tolerance) { result.has(found) }
+    }
+  } by {
+    rounding_is_unique(seen, tolerance)
+  }
+
+  claim if result.find_where(found => not found.kind.is_quick()) is some(place) {
+    rhythms.find_where(rhythm => not rhythm.kind.is_quick()) is some(first)
+      and rhythms[first].kind == result[place].kind
+  }
+
   var kept = List<Rhythm>()
-  for rhythm in rhythms { kept.push_unique(rounded(rhythm, seen, tolerance)) }
+  for index, rhythm in rhythms {
+    invariant are_roundings(kept, rhythms[..index], seen, tolerance)
+    invariant if kept.find_where(found => not found.kind.is_quick()) is some(place) {
+      rhythms.find_where(other => not other.kind.is_quick()) is some(first)
+        and rhythms[first].kind == kept[place].kind
+    }
+
+    kept.push_unique(rounded(rhythm, seen, tolerance))
+  }
+
   kept
 }
 
-// If both half seconds fit, it takes the nearer, or the longer in a tie.
+// None is made up or lost, and the first stays first.
+spec fn are_roundings(
+  kept: [Rhythm],
+  rhythms: [Rhythm],
+  seen: Observation,
+  tolerance: Int,
+) -> Bool {
+  (every found in kept {
+    any rhythm in rhythms { is_rounding(found, rhythm, seen, tolerance) }
+  })
+    and (every rhythm in rhythms {
+      any found in kept { is_rounding(found, rhythm, seen, tolerance) }
+    })
+    and (rhythms.size == 0 or (kept.size > 0 and is_rounding(kept[0], rhythms[0], seen, tolerance)))
+}
+
 fn rounded(rhythm: Rhythm, seen: Observation, tolerance: Tolerance) -> Rhythm {
+  claim is_rounding(result, rhythm, seen, tolerance)
+
   period = rhythm.period else return rhythm
   below = period - period % half_second
   if below == period { return rhythm }
