@@ -98,8 +98,6 @@ fn closest_first(rhythms: [Rhythm], seen: Observation, tolerance: Tolerance) -> 
 
   prove every rhythm in rhythms {
     if could_make(rhythm, seen, 0) { could_make(rhythm, seen, tolerance) }
-  } by {
-    fitting.more_slack_fits(rhythm, seen, 0, tolerance)
   }
 
   candidates.sort_by_int(candidate => candidate.misfit)

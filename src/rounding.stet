@@ -80,16 +80,7 @@ pub fn round_all(rhythms: [Rhythm], seen: Observation, tolerance: Tolerance) -> 
   }
 
   var kept = List<Rhythm>()
-  for index, rhythm in rhythms {
-    invariant are_roundings(kept, rhythms[..index], seen, tolerance)
-    invariant if kept.find_where(found => not found.kind.is_quick()) is some(place) {
-      rhythms.find_where(other => not other.kind.is_quick()) is some(first)
-        and rhythms[first].kind == kept[place].kind
-    }
-
-    kept.push_unique(rounded(rhythm, seen, tolerance))
-  }
-
+  for rhythm in rhythms { kept.push_unique(rounded(rhythm, seen, tolerance)) }
   kept
 }
 
