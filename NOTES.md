@@ -1,9 +1,6 @@
 # Notes
 
 ## Open questions
-- Is this what you want when `--width` is too narrow for the ticket's rounding? It can leave a phase
-  with no cell, which rule 2 forbids. So each phase keeps a cell, as README.md describes, and a light
-  with more phases than cells is refused: `VQ(9)10s` needs a width of 18.
 - Should quick labels be chosen and placed by the likeliest label's period before it's rounded, or
   after? It's before, so that rounding changes nothing but periods. `off 0.7 on 0.4 off 0.75 on 0.6`
   gets `Iso.1s` and then `Q`, since that was `Iso.1.3s`, and `Q(4)6.8s` can come with `Fl(4)6.5s`.
@@ -54,9 +51,10 @@ Each holds for quick lights as it does for the others.
   one ordinary gap, a flash of 2 s or more, and a darkness longer than that flash.
 - A timeline's last phase takes the rest of the period. If it's supplied too, it has to agree.
 - A timeline says when it assumes lengths: 0.5 s for a flash, 2 s for a long one and its gap, and
-  1 s for an eclipse or another gap. Groups are three gaps apart, unless each gap is supplied.
-  These shrink to fit a short period, or the lengths that were supplied. If every gap is supplied,
-  and the last one too, the flashes or eclipses share the time that's left.
+  1 s for an eclipse or another gap. An assumed gap is no shorter than the first flash or eclipse,
+  if there's room. Groups are three gaps apart, unless each gap is supplied. These shrink to fit a
+  short period, or the lengths that were supplied. If every gap is supplied, and the last one too,
+  the flashes or eclipses share the time that's left.
 - A quick light's timeline assumes 0.3 s on and 0.7 off for Q, 0.2 and 0.3 for VQ, and 2 s for a
   long flash. Each moves as little as the period and the supplied lengths allow: the quick flash is
   settled first, then the gap, then the long flash. It's refused only if no timing is possible.
@@ -64,6 +62,8 @@ Each holds for quick lights as it does for the others.
   one. Each comes from the run of two or more that's furthest over its share, the latest if they tie.
 - A chart's row gives all the lengths that its light needs, or none. One bad row refuses the chart.
   With +LFl it needs the long flash's, and a continuous light without a period needs its gap.
+- A column whose name has several of `flash`, `eclipse` and `gap` is told each as a possible name.
+  A header that repeats a name, or lacks `name` or `label`, is refused for that first.
 - A single `on` reading, however short, is a fixed light. Lights that fit equally keep chart order.
 - Where a watch can be split into cycles in several ways, `identify` gives a label for each, with
   customary periods first. That's judged before README.md's last rounding.

@@ -22,6 +22,11 @@ test "usual lengths stand in for those that weren't supplied" {
   expect phases_of("Fl(3)3s") == [300, 400, 300, 400, 300, 1300]
 }
 
+test "an assumed gap is no shorter than the first flash or eclipse, if there's room" {
+  expect phases_of("Oc(2)20s", eclipse: "3") == [3000, 3000, 3000, 11_000]
+  expect phases_of("Fl(2)9s", flash: "2") == [2000, 1200, 2000, 3800]
+}
+
 test "supplied lengths are used as they are" {
   expect phases_of("Fl(2+1)6s", flash: "0.3", gap: "0.4") == [300, 400, 300, 1200, 300, 3500]
   expect phases_of("Fl(2+1)10s", flash: "1", gap: "1.5") == [1000, 1500, 1000, 2750, 1000, 2750]
