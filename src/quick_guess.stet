@@ -96,10 +96,6 @@ fn closest_first(rhythms: [Rhythm], seen: Observation, tolerance: Tolerance) -> 
     }
   }
 
-  prove every rhythm in rhythms {
-    if could_make(rhythm, seen, 0) { could_make(rhythm, seen, tolerance) }
-  }
-
   candidates.sort_by_int(candidate => candidate.misfit)
   candidates.map(candidate => candidate.rhythm)
 }
