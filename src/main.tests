@@ -3,12 +3,28 @@ import server/scenarios { CommandResult, run_command, start_command }
 
 const bay = "name,label,flash\nOuter,Fl.5s,0.5\nInner,Fl.G.5s,\nQuay,F,\n"
 const with_units = "name,label,notes,flash (s),gap (s)\nA,Fl(2)10s,by the pier,0.5,1\n"
+const every_timing = """
+  name,label,flash,eclipse,gap,notes
+  Mole,Fl(2)R.6s,0.5,,1,on a post
+  Sector,Oc.WR.6s,,,,
+  Lead,Iso.4s,,,,
+  Quay,F.G,,,,
+  """
+
+const doubles =
+  "name,label,flash,gap\nTimed,Fl(2)R.6s,0.5,1\nBare,Fl(2)WR.6s,,\nGreen,Fl(2)G.6s,,\n"
 
 fn with_tool(scene: fn()) {
   scenarios.run(
     main,
     autostart: false,
-    files: [("bay.csv", bay), ("bad.csv", "name,label\nA,Fl\n"), ("units.csv", with_units)],
+    files: [
+      ("bay.csv", bay),
+      ("bad.csv", "name,label\nA,Fl\n"),
+      ("units.csv", with_units),
+      ("timings.csv", every_timing),
+      ("doubles.csv", doubles),
+    ],
     scene,
   )
 }
@@ -36,6 +52,23 @@ test "explains the spec's label" with scenarios {
     expect run_command("explain F.4s")
       == stopped(2, "can't read the label \"F.4s\": an F light has no period")
     expect run_command("--help").stdout.contains("usage")
+  })
+}
+
+test "explains a sector light with a span of ranges" with scenarios {
+  expected = """
+    Oc(2)WRG.12s17m12-9M
+    White, red or green light, briefly darkened in groups of 2 every 12 seconds, from 17 meters up, with a range of 9 to 12 nautical miles.
+
+      Oc     occulting: lit for longer than it's dark
+      (2)    in groups of 2
+      WRG    white, red or green, depending on the sector that you see it from
+      12s    period: the whole pattern repeats every 12 seconds
+      17m    height: 17 meters above the sea
+      12-9M  range: seen from 9 to 12 nautical miles in clear weather
+    """
+  with_tool(() => {
+    expect run_command("explain 'Oc(2)WRG.12s17m12-9M'") == printed(expected)
   })
 }
 
@@ -318,6 +351,17 @@ test "lists a chart" with scenarios {
   })
 }
 
+test "lists a period that the lengths or the label settle, and no other" with scenarios {
+  expected = """
+    light   label      one period
+    Mole    Fl(2)R.6s  on 0.5 off 1 on 0.5 off 4
+    Sector  Oc.WR.6s   not given
+    Lead    Iso.4s     on 2 off 2
+    Quay    F.G        always on
+    """
+  with_tool(() => { expect run_command("chart timings.csv") == printed(expected) })
+}
+
 test "reports both lights that fit, wherever the watch began" with scenarios {
   readings = each(
     "on 0.5 off 1.1 on 0.5 off 3 on 0.4 off 4.5",
@@ -334,6 +378,42 @@ test "reports both lights that fit, wherever the watch began" with scenarios {
   with_tool(() => {
     expect run_command("match {readings}") == printed(expected)
     expect run_command("match", input: readings) == printed(expected)
+  })
+}
+
+test "lights that fit equally well keep their chart order" with scenarios {
+  expected = """
+    2 lights fit within 0.25 s.
+
+    light          label        off by
+    Herring Spit   Fl.R.4s5m3M  0.05 s
+    Widow's Ledge  Fl.G.4s5m3M  0.05 s
+    """
+  with_tool(() => {
+    expect run_command("match", input: "off 3.55\non 0.45\n") == printed(expected)
+  })
+}
+
+test "a sector light without lengths can fit better than a light with them" with scenarios {
+  expected = """
+    2 lights fit within 0.25 s.
+
+    light  label       off by
+    Bare   Fl(2)WR.6s  0 s
+    Timed  Fl(2)R.6s   0.2 s
+    """
+  with_tool(() => {
+    expect run_command("match --chart doubles.csv --color red on 0.6 off 1 on 0.6 off 3.8")
+      == printed(expected)
+  })
+}
+
+test "a phase that's timed in two parts has one tolerance for both" with scenarios {
+  with_tool(() => {
+    expect run_command("match off 3.8 on 0.5 off 5.3") == stopped(
+      1,
+      "no light fits within 0.25 s. Time at least one whole period, or raise --tolerance",
+    )
   })
 }
 
@@ -381,6 +461,7 @@ test "writes the likely label" with scenarios {
   with_tool(() => {
     expect run_command("identify on 0.5 off 1.1 on 0.4 off 3 on 0.5 off 4.6 --color red")
       == printed("Fl(2+1)R.10s\nRed flashes in groups of 2 and 1 every 10 seconds.")
+    expect run_command("identify off 4 on 0.5 off 5.5") == printed(doubtful)
     expect run_command("identify off 4 on 0.5 off 5.5 --color white") == printed(doubtful)
     expect run_command("identify on 1 off 3 on 1 off 4 on 1 off 5 --tolerance 0.1") == stopped(
       1,
@@ -434,6 +515,18 @@ test "writes a quick label after a slower single flash" with scenarios {
   })
 }
 
+test "places a quick label before the last rounding" with scenarios {
+  expected = """
+    Iso.1s
+    Equal spells of white light and darkness every second.
+
+    It could also be Q.
+    """
+  with_tool(() => {
+    expect run_command("identify off 0.7 on 0.4 off 0.75 on 0.6") == printed(expected)
+  })
+}
+
 test "reads readings that were saved with a byte-order mark" with scenarios {
   with_tool(() => {
     expect run_command("identify", input: "\u{FEFF}on 0.5\r\noff 9.5\r\n")
@@ -470,6 +563,13 @@ test "a group with uneven gaps gets each label that fits" with scenarios {
       == printed("{split}\n\nIt could also be Fl(3)6s.")
     expect run_command("identify on 0.5 off 0.9 on 0.4 off 1.2 on 0.6 off 6.5")
       == printed("{whole}\n\nIt could also be Fl(2+1)10s.")
+  })
+}
+
+test "takes a watch as cut short, sooner than repeat a label's groups" with scenarios {
+  with_tool(() => {
+    expect run_command("identify on 0.5 off 1 on 0.5 off 8 on 0.5 off 1 on 0.5 off 4")
+      == printed("Fl(2)10s\nWhite flashes in groups of 2 every 10 seconds.")
   })
 }
 
