@@ -2,7 +2,7 @@
 // could have made the readings are kept and ranked.
 part proofs/identification
 
-import ./any_start { is_shifted }
+import ./proofs/any_start { is_shifted }
 import ./cardinal { Side, is_one_of_eight }
 import ./cycle { Cycle, cycle_of_two }
 import ./explanation

@@ -1,8 +1,8 @@
 // Proofs that an observation matches equally well wherever in the cycle it began.
-import ./cycle { Cycle }
-import ./fitting { could_make }
-import ./observation { Observation, fits, fits_from }
-import ./rhythm { Rhythm, allows }
+import ../cycle { Cycle }
+import ../fitting { could_make }
+import ../observation { Observation, fits, fits_from }
+import ../rhythm { Rhythm, allows }
 
 // The length of a phase, counting on through later periods.
 spec fn phase_at(cycle: Cycle, index: Int) -> Int {

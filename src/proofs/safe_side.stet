@@ -1,11 +1,11 @@
 // The proof that `identify` never sends a faultless watcher to the wrong side of a cardinal mark.
 import ./any_start { is_faultless, true_watch_matches }
-import ./cardinal { Side, is_cardinal, perfect_fits_agree }
-import ./cycle { Cycle }
-import ./fitting { could_make }
-import ./identification { cardinal_advice, likely_labels }
-import ./matching { Sighting }
-import ./rhythm { Rhythm, allows, is_rhythm_of }
+import ../cardinal { Side, is_cardinal, perfect_fits_agree }
+import ../cycle { Cycle }
+import ../fitting { could_make }
+import ../identification { cardinal_advice, likely_labels }
+import ../matching { Sighting }
+import ../rhythm { Rhythm, allows, is_rhythm_of }
 
 // This holds wherever the watch starts, however short it is, and at any tolerance.
 pub proof fn faultless_watch_gets_no_other_side(
