@@ -66,8 +66,3 @@ proof fn turns_cancel(start: Int, index: Int, phase: Int, size: Int) {
 spec fn opposite(turn: Int, size: Int) -> Int {
   if turn == 0 { 0 } else { size - turn }
 }
-
-pub proof fn windows_are_unique(seen: Observation, one: [Window], other: [Window]) {
-  require are_windows(seen, one), are_windows(seen, other), one.size == other.size
-  claim one == other
-}
