@@ -7,7 +7,8 @@ pub proof fn more_slack_fits(rhythm: Rhythm, seen: Observation, less: Int, more:
 
 proof fn windows_decide_rhythm(rhythm: Rhythm, seen: Observation, windows: [Window], slack: Int) {
   require are_windows(seen, windows), windows.size == 2 * rhythm.groups.sum(), slack >= 0
-  claim could_make(rhythm, seen, slack) == can_propose(rhythm, seen.starts_lit, windows, slack)
+  claim could_make(rhythm, seen, slack)
+    == has_fitting_cycle(rhythm, seen.starts_lit, windows, slack)
 
   prove every cycle: Cycle {
     if allows(rhythm, cycle) {
@@ -46,4 +47,10 @@ proof fn midway_halves_fit(
 
   even = cycle_of_two(true, half, half)
   prove allows(Rhythm { ..other, period: 2 * half }, even)
+}
+
+proof fn halves_are_equal(rhythm: Rhythm, phases: [Int]) {
+  require rhythm.kind is :isophase
+  claim allows_phases(rhythm, phases)
+    == (phases.size == 2 and 2 * phases[0] == rhythm.period and phases[1] == phases[0])
 }

@@ -1,6 +1,6 @@
-// Why `solve` finds a timing whenever there is one. Take any solution. The widest gap is at least
-// as long as its gaps, and stretching then leaves the marks no more time than it does.
-part of fitting
+// Why `timing` finds a solution whenever there is one. Take any solution. The widest gap is at
+// least as long as its gaps, and stretching then leaves the marks no more time than it does.
+part of solve
 
 // The least that the rest can last, given the gap and the pauses among the first `count` phases.
 spec fn least_rest(roles: [Role], windows: [Window], gap: Int, count: Int) -> Int {
@@ -106,12 +106,6 @@ spec fn is_as_roomy(phases: [Int], solution: [Int], period: Int) -> Bool {
   mark_time(phases) <= mark_time(solution)
     and (phases.sum() == period
       or phases.sum() - mark_time(phases) >= solution.sum() - mark_time(solution))
-}
-
-proof fn halves_are_equal(rhythm: Rhythm, phases: [Int]) {
-  require rhythm.kind is :isophase
-  claim allows_phases(rhythm, phases)
-    == (phases.size == 2 and 2 * phases[0] == rhythm.period and phases[1] == phases[0])
 }
 
 proof fn shorter_gap_has_room(
