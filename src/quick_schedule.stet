@@ -8,6 +8,13 @@ fn lay_out_quick(rhythm: Rhythm, lengths: Lengths) -> Cycle {
     if has_quick_counts(lengths, rhythm) and has_lengths(wanted, rhythm, lengths) { succeeds }
   }
 
+  claim every wanted: Cycle {
+    if allows(rhythm, wanted) and spells_out(lengths, wanted) {
+      succeeds and (result == wanted or (rhythm.period is none and lengths.gaps.size == 0))
+    }
+  }
+
+  proof spelled_out_lengths_are_had(rhythm, lengths)
   count = rhythm.groups[0]
   if lengths.gaps.size > 1 and not (count - 1 <= lengths.gaps.size <= count) {
     fail wrong_gap_count(rhythm, lengths.gaps.size)
@@ -23,7 +30,9 @@ fn lay_out_quick(rhythm: Rhythm, lengths: Lengths) -> Cycle {
   }
 
   phases = quick_timing.solve(rhythm, windows) else fail why_impossible(rhythm, lengths, windows)
-  cycle_of(true, phases)
+  found = cycle_of(true, phases)
+  proof spelled_out_timing_is_alone(rhythm, lengths, found)
+  found
 }
 
 fn supplied_windows(rhythm: Rhythm, lengths: Lengths) -> List<Window> {

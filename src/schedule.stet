@@ -1,5 +1,5 @@
 // Lays out a rhythm's phases, from the lengths that were supplied and usual ones for the others.
-part quick_schedule, proofs/schedule
+part ordinary_schedule, quick_schedule, proofs/schedule
 
 import ./cycle { Cycle, cycle_of }
 import ./observation { Window, lie_within }
@@ -17,11 +17,6 @@ pub data Lengths {
   eclipses: List<Millis> = [],
   gaps: List<Millis> = [],
 }
-
-const usual_flash = 500
-const usual_eclipse = 1000
-const usual_gap = 1000
-const gaps_per_pause = 3
 
 // Reads lists of seconds, such as "0.5,0.5,1".
 pub fn Lengths.read(flashes: Str?, eclipses: Str?, gaps: Str?) -> Lengths {
@@ -108,6 +103,13 @@ spec fn spells_out(lengths: Lengths, cycle: Cycle) -> Bool {
     and every index, gap in lengths.gaps { cycle.phases[2 * index + 1] == gap }
 }
 
+// Whether the marks that were supplied are of the rhythm's kind, and there's one or one for each.
+spec fn has_marks_of(lengths: Lengths, rhythm: Rhythm) -> Bool {
+  marks = if rhythm.starts_lit() { lengths.flashes } else { lengths.eclipses }
+  others = if rhythm.starts_lit() { lengths.eclipses } else { lengths.flashes }
+  others.size == 0 and (marks.size <= 1 or marks.size == rhythm.groups.sum())
+}
+
 // Whether a quick light takes as many lengths as these.
 spec fn has_quick_counts(lengths: Lengths, rhythm: Rhythm) -> Bool {
   count = rhythm.groups.sum()
@@ -153,50 +155,10 @@ pub fn lay_out(rhythm: Rhythm, lengths: Lengths) -> Cycle {
 
   check_marks(rhythm, lengths)
   if rhythm.kind.is_quick() {
-    proof spelled_out_lengths_are_had(rhythm, lengths)
-    quick = lay_out_quick(rhythm, lengths)
-    prove every wanted: Cycle {
-      if allows(rhythm, wanted)
-          and spells_out(lengths, wanted)
-          and (rhythm.period is not none or lengths.gaps.size > 0) {
-        quick == wanted
-      }
-    } by {
-      lengths_settle_timing(rhythm, lengths, quick, wanted)
-    }
-
-    return quick
+    lay_out_quick(rhythm, lengths)
+  } else {
+    lay_out_ordinary(rhythm, lengths)
   }
-
-  marks = choose_marks(rhythm, lengths)
-  gaps = choose_gaps(rhythm, marks, lengths.gaps)
-  leading =
-    List.filled_by(2 * marks.size - 1, i => if i % 2 == 0 { marks[i / 2] } else { gaps[i / 2] })
-
-  prove every wanted: Cycle {
-    if allows(rhythm, wanted) and spells_out(lengths, wanted) {
-      leading + [wanted.phases[leading.size]] == wanted.phases
-        and leading.sum() + wanted.phases[leading.size] == rhythm.period
-        and (gaps.size != marks.size or marks.sum() + gaps.sum() == rhythm.period)
-    }
-  } by {
-    prove leading == wanted.phases[..leading.size]
-    if gaps.size == marks.size { sum_by_turns(marks, gaps, wanted.phases, marks.size) }
-  }
-
-  prove if gaps.size == marks.size {
-    leading.sum() + gaps[gaps.size - 1] == marks.sum() + gaps.sum()
-  } by {
-    sum_by_turns(marks, gaps, leading, marks.size - 1)
-  }
-
-  total = marks.sum() + gaps.sum()
-  if gaps.size == marks.size and total != rhythm.period { fail wrong_total(rhythm, total) }
-
-  cycle =
-    Cycle.close(rhythm.starts_lit(), leading, rhythm.stated_period()) else fail no_room(rhythm)
-  if rhythm.fault(cycle.phases) is some(fault) { fail refuse(rhythm, fault.message) }
-  cycle
 }
 
 // Refuses the wrong kind of mark, or the wrong number of them.
@@ -214,97 +176,6 @@ fn check_marks(rhythm: Rhythm, lengths: Lengths) {
   if given > 1 and given != count and not (given == 2 and rhythm.ends_long) {
     fail refuse(rhythm, "it blinks {count.with_noun("time")}, but has {given} lengths")
   }
-}
-
-fn choose_marks(rhythm: Rhythm, lengths: Lengths) -> List<Millis> {
-  count = rhythm.groups.sum()
-  supplied = if rhythm.starts_lit() { lengths.flashes } else { lengths.eclipses }
-  match supplied {
-    [] if lengths.gaps.size == count =>
-      share_out(rhythm.stated_period() - lengths.gaps.sum(), rhythm)
-    [] => List.filled(count, usual_mark(rhythm, lengths.gaps))
-    [length] => List.filled(count, length)
-    else => supplied
-  }
-}
-
-// Marks that add up to `time`, and differ by a millisecond at most.
-fn share_out(time: Int, rhythm: Rhythm) -> List<Millis> {
-  count = rhythm.groups.sum()
-  List.filled_by(count, index => Millis.of((time + index) / count) else fail no_room(rhythm))
-}
-
-// A short period gets shorter marks, so that there's room for gaps that are as long, and for those
-// that were supplied.
-fn usual_mark(rhythm: Rhythm, gaps: [Millis]) -> Millis {
-  count = rhythm.groups.sum()
-  room = rhythm.stated_period() - least_time_between_marks(rhythm, gaps)
-  share = tidy(min(rhythm.stated_period() / (count + gap_shares(rhythm)), room / count))
-  length = match rhythm.kind {
-    :flashing => min(usual_flash, share)
-    :occulting => min(usual_eclipse, share)
-    :long_flashing => shortest_long_flash
-    :isophase => rhythm.stated_period() / 2
-    :fixed => panic("a fixed light has no rhythm")
-    :quick | :very_quick => panic("a quick light has its own usual lengths")
-  }
-
-  Millis.of(length) else fail no_room(rhythm)
-}
-
-// The supplied gaps, and the shortest pauses and rest that the label allows beside them.
-fn least_time_between_marks(rhythm: Rhythm, gaps: [Millis]) -> Int {
-  roles = rhythm.roles().filter(role => role is :gap | :pause)
-  if gaps.size != roles.size {
-    [gap] = gaps else return 0
-    return roles.count(role => role is :gap) * gap + rhythm.groups.size * shortest_pause(gap)
-  }
-
-  var rest = 0
-  for index, gap in gaps {
-    rest = max(rest, if roles[index] is :gap { shortest_pause(gap) } else { gap })
-  }
-
-  gaps.sum() + rest
-}
-
-// Returns what follows each mark. The last is left out unless it was supplied.
-fn choose_gaps(rhythm: Rhythm, marks: [Millis], supplied: [Millis]) -> List<Millis> {
-  require marks.size == rhythm.groups.sum()
-  claim if marks.size - 1 <= supplied.size <= marks.size {
-    succeeds and result == supplied
-  } else {
-    if succeeds {
-      result.size == marks.size - 1 and supplied.size <= 1 and every gap in supplied {
-        roles_of(rhythm.groups).has(:gap) and every index, length in result {
-          roles_of(rhythm.groups)[2 * index + 1] is not :gap or length == gap
-        }
-      }
-    }
-  }
-
-  roles = rhythm.roles().filter(role => role is :gap | :pause)
-  proof spaces_in_turn(roles_of(rhythm.groups), marks.size)
-  if supplied.size == roles.size or supplied.size == marks.size { return copy supplied }
-
-  inner_count = roles.count(role => role is :gap)
-  room = rhythm.stated_period() - marks.sum()
-  gap: Int = match supplied {
-    [] => min(max(usual_gap, marks[0]), tidy(room / gap_shares(rhythm)))
-    [length] if inner_count > 0 => length
-    else => fail wrong_gap_count(rhythm, supplied.size)
-  }
-
-  pause = min(gaps_per_pause * gap, (room - inner_count * gap) / rhythm.groups.size)
-  roles.map(role => Millis.of(if role is :gap { gap } else { pause }) else fail no_room(rhythm))
-}
-
-// How many usual gaps would fill the gaps, the pauses and a rest as long as a pause.
-fn gap_shares(rhythm: Rhythm) -> Int { rhythm.groups.sum(size => size - 1 + gaps_per_pause) }
-
-// Rounds down to a tenth of a second, unless that would leave nothing. No phase is under 1 ms.
-fn tidy(millis: Int) -> Int {
-  if millis < 100 { max(millis, 1) } else { millis - millis % 100 }
 }
 
 fn no_room(rhythm: Rhythm) -> Refusal { refuse(rhythm, "its phases don't fit in the period") }

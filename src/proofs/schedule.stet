@@ -1,5 +1,19 @@
 part of schedule
 
+// `leading` is the marks and the gaps by turns, up to the last mark.
+proof fn turns_add_up(marks: [Millis], gaps: [Millis], leading: [Millis]) {
+  require marks.size - 1 <= gaps.size <= marks.size, leading.size == 2 * marks.size - 1
+  require every index, phase in leading {
+    phase == if index % 2 == 0 { marks[index / 2] } else { gaps[index / 2] }
+  }
+
+  claim if gaps.size == marks.size {
+    leading.sum() + gaps[gaps.size - 1] == marks.sum() + gaps.sum()
+  }
+
+  sum_by_turns(marks, gaps, leading, marks.size - 1)
+}
+
 proof fn sum_by_turns(marks: [Millis], gaps: [Millis], phases: [Millis], count: Int) {
   require 0 <= count <= min(marks.size, gaps.size), 2 * count <= phases.size
   require every index in 0..count {
@@ -60,6 +74,20 @@ proof fn spelled_out_lengths_are_had(rhythm: Rhythm, lengths: Lengths) {
         and has_lengths(cycle, rhythm, lengths)
         and (not rhythm.ends_long or lengths.flashes.size > 1)
     }
+  }
+}
+
+proof fn spelled_out_timing_is_alone(rhythm: Rhythm, lengths: Lengths, found: Cycle) {
+  require rhythm.kind.is_quick(), has_lengths(found, rhythm, lengths)
+  claim every wanted: Cycle {
+    if allows(rhythm, wanted)
+        and spells_out(lengths, wanted)
+        and (rhythm.period is not none or lengths.gaps.size > 0) {
+      found == wanted
+    }
+  } by {
+    spelled_out_lengths_are_had(rhythm, lengths)
+    lengths_settle_timing(rhythm, lengths, found, wanted)
   }
 }
 
