@@ -487,13 +487,17 @@ fn name_cycle(phases: [Int], earlier: [Split], seen: Observation, tolerance: Tol
 
     var guesses = List<Guess>()
     if guess_from(proposed.usual, phases, seen, tolerance) is some(usual) { guesses.push(usual) }
-    if guess_from(proposed.rival, phases, seen, tolerance) is some(rival) { guesses.push(rival) }
+    if proposed.rival is some(rival)
+        and guess_from(rival.shapes, phases, seen, tolerance) is some(other) {
+      guesses.push(other)
+    }
+
     ranked_by = guesses.first() else continue
 
     // Taking out repeats leads back to a shorter cycle, which may have its labels already.
     guesses.retain(guess => not earlier.any(split => split.ranked_by.phases == guess.phases))
     if not guesses.has(ranked_by) { return none }
-    if proposed.is_rival_first { guesses.reverse() }
+    if proposed.rival?.is_first == true { guesses.reverse() }
     return Split { guesses, ranked_by }
   }
 
@@ -527,13 +531,12 @@ fn with_other_candidate(guesses: [Guess], seen: Observation, tolerance: Toleranc
 
   [lone] = guesses else return copy guesses
   shape = Shape { kind: lone.rhythm.kind, groups: lone.rhythm.groups }
-  proposed =
-    proposal.for_other_candidate(shape, lone.phases, seen.starts_lit, tolerance) else return [lone]
+  rival = proposal.rival_of(shape, lone.phases, seen.starts_lit, tolerance) else return [lone]
   periods = likely_periods(lone.phases.sum()) + [lone.rhythm.stated_period()]
-  rhythm = any_fit(proposed.rival, periods, seen, tolerance) else return [lone]
+  rhythm = any_fit(rival.shapes, periods, seen, tolerance) else return [lone]
   other = Guess { ..lone, rhythm }
   if without_repeats(other, seen, tolerance) is not none { return [lone] }
-  if proposed.is_rival_first { [other, lone] } else { [lone, other] }
+  if rival.is_first { [other, lone] } else { [lone, other] }
 }
 
 // The first shape that fits, with the first period that does.

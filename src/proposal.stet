@@ -10,14 +10,28 @@ pub data Shape { kind: Kind, groups: Groups } where not kind.is_quick()
 
 // The shapes to try in turn. If two of the cycle's lengths may or may not be equal, `usual` takes
 // them one way and `rival` the other.
-pub data Proposal { usual: List<Shape>, rival: List<Shape> = [], is_rival_first: Bool = false }
+pub data Proposal { usual: List<Shape>, rival: Rival? }
+
+// The second candidate's shapes, and whether its label is written before the usual one.
+pub data Rival { shapes: List<Shape>, is_first: Bool }
 
 // Two lengths that are neighbors when sorted.
 data Step { below: Int, above: Int }
 
+// How a candidate takes a step's two lengths.
+type Way = equal | unequal
+
 fn Step.exceeds(self, tolerance: Tolerance) -> Bool { @above - @below > tolerance }
 
 fn Step.is_likely_real(self) -> Bool { 2 * @above >= 3 * @below }
+
+// The candidate that takes the lengths as unequal comes first if the step is likely real.
+fn Step.rival(self, way: Way, take tried: List<Shape>) -> Rival {
+  Rival { shapes: tried, is_first: (way is :unequal) == @is_likely_real() }
+}
+
+// A rival's way to group the marks. `gap` is its longest gap, and `step` is the one in doubt.
+data Regrouping { gap: Int, step: Step, way: Way }
 
 // The kind of a light that has just these two phases.
 pub spec fn kind_of(first: Int, second: Int, starts_lit: Bool) -> Kind {
@@ -33,84 +47,62 @@ pub spec fn has_no_iso(tried: [Shape]) -> Bool {
   every shape in tried { shape.kind is not :isophase }
 }
 
+pub spec fn rival_shapes(rival: Rival?) -> [Shape] {
+  if rival is some(other) { other.shapes } else { [] }
+}
+
 // The likeliest comes first.
 pub fn for_cycle(phases: [Int], starts_lit: Bool, tolerance: Tolerance) -> List<Proposal> {
   claim if phases is [first, second] and first >= 1 and second >= 1 {
     kind = kind_of(first, second, starts_lit)
     result is [proposed]
-      and (has_single_shape(proposed.usual, kind) or has_single_shape(proposed.rival, kind))
+      and (has_single_shape(proposed.usual, kind)
+        or has_single_shape(rival_shapes(proposed.rival), kind))
       and (every shape in proposed.usual { shape.groups == [1] })
-      and every shape in proposed.rival { shape.groups == [1] }
+      and every shape in rival_shapes(proposed.rival) { shape.groups == [1] }
   }
 
   // Halves that differ get a candidate that doesn't call them equal, and only two phases make an
   // Iso.
   claim if phases is [first, second] and (first - second).abs() > tolerance {
     kind = kind_of(first, second, starts_lit)
-    result is [proposed] and any tried in [proposed.usual, proposed.rival] {
+    result is [proposed] and any tried in [proposed.usual, rival_shapes(proposed.rival)] {
       has_single_shape(tried, kind) and has_no_iso(tried)
     }
   }
 
   claim if phases.size > 2 {
-    every proposed in result { has_no_iso(proposed.usual) and has_no_iso(proposed.rival) }
+    every proposed in result {
+      has_no_iso(proposed.usual) and has_no_iso(rival_shapes(proposed.rival))
+    }
   }
 
   (lit, dark) = lit_and_dark(phases, starts_lit)
   families = likely_kinds(lit, dark)
   if lit.size == 1 {
-    halves = Step { below: min(lit[0], dark[0]), above: max(lit[0], dark[0]) }
-    return [for_single(families[0] + families[1], halves, tolerance)]
+    return [for_single(families[0] + families[1], halves_of(lit, dark), tolerance)]
   }
 
-  families.filter_map(kinds => {
-    for_groups(kinds, if kinds.has(:occulting) { lit } else { dark }, tolerance)
-  })
+  families.filter_map(kinds => for_groups(kinds, spaces_of(kinds, lit, dark), tolerance))
 }
 
-// If the shape takes two lengths one way that differ by more than the tolerance, its rival takes
-// them the other.
-pub fn for_other_candidate(
-  found: Shape,
-  phases: [Int],
-  starts_lit: Bool,
-  tolerance: Tolerance,
-) -> Proposal? {
-  claim if result is some(proposed) {
-    has_no_iso(proposed.rival) or (found.kind is not :isophase and found.groups == [1])
-  }
+// The rival of a shape that's known to fit. An Iso gets none here, since its proposal has already
+// tried the unequal label with the measured period.
+pub fn rival_of(found: Shape, phases: [Int], starts_lit: Bool, tolerance: Tolerance) -> Rival? {
+  claim has_no_iso(rival_shapes(result)) or (found.kind is not :isophase and found.groups == [1])
+
+  if found.kind is :isophase { return none }
 
   (lit, dark) = lit_and_dark(phases, starts_lit)
-  if found.groups == [1] {
-    halves = Step { below: min(lit[0], dark[0]), above: max(lit[0], dark[0]) }
-    if found.kind is :isophase or not halves.exceeds(tolerance) { return none }
-    return Proposal {
-      usual: [found],
-      rival: shapes([:isophase], [1]),
-      is_rival_first: not halves.is_likely_real(),
-    }
-  }
+  if found.groups == [1] { return iso_as_rival(halves_of(lit, dark), tolerance) }
 
-  is_occulting = found.kind is :occulting
-  spaces = if is_occulting { lit } else { dark }
   kinds = likely_kinds(lit, dark)
     .flat_map(family => family)
-    .filter(kind => (kind is :occulting) == is_occulting)
+    .filter(kind => (kind is :occulting) == (found.kind is :occulting))
+  spaces = spaces_of(kinds, lit, dark)
   gap = spaces.sorted()[spaces.size - found.groups.size - 1]
-  steps = possible_steps(spaces, tolerance)
-  step = try steps.first_where(other => other.below <= gap and other.exceeds(tolerance))
-  is_taken_as_equal = step.below < gap
-  rival_gap = if is_taken_as_equal {
-    step.below
-  } else {
-    try longest_gap(steps.filter(other => other.below > gap))
-  }
-
-  Proposal {
-    usual: [found],
-    rival: split_above(rival_gap, kinds, spaces, tolerance),
-    is_rival_first: step.is_likely_real() == is_taken_as_equal,
-  }
+  other = try regroup(gap, possible_steps(spaces, tolerance), tolerance)
+  other.step.rival(other.way, in_both_orders(other.gap, kinds, spaces, tolerance))
 }
 
 // Each kind that could have these groups, the likeliest first.
@@ -136,6 +128,15 @@ fn lit_and_dark(phases: [Int], starts_lit: Bool) -> (List<Int>, List<Int>) {
   (phases.chunks(2).map(pair => pair[lit_index]), phases.chunks(2).map(pair => pair[1 - lit_index]))
 }
 
+fn halves_of(lit: [Int], dark: [Int]) -> Step {
+  Step { below: min(lit[0], dark[0]), above: max(lit[0], dark[0]) }
+}
+
+// A space is the time from one mark to the next.
+fn spaces_of(kinds: [Kind], lit: [Int], dark: [Int]) -> [Int] {
+  if kinds.has(:occulting) { lit } else { dark }
+}
+
 // The kinds whose marks are lit, and the one whose marks are dark. The likelier come first.
 fn likely_kinds(lit: [Int], dark: [Int]) -> List<List<Kind>> {
   claim result is [one, other] and (one + other).has(:flashing) and (one + other).has(:occulting)
@@ -152,7 +153,7 @@ fn shapes(kinds: [Kind], groups: [GroupSize]) -> List<Shape> {
 
 fn for_single(kinds: [Kind], halves: Step, tolerance: Tolerance) -> Proposal {
   claim every kind in kinds {
-    has_single_shape(result.usual, kind) or has_single_shape(result.rival, kind)
+    has_single_shape(result.usual, kind) or has_single_shape(rival_shapes(result.rival), kind)
   }
 
   claim if halves.above == halves.below and halves.below >= 0 {
@@ -167,46 +168,66 @@ fn for_single(kinds: [Kind], halves: Step, tolerance: Tolerance) -> Proposal {
   }
 
   prove every kind in kinds { has_single_shape(equal + unequal, kind) }
-  if not halves.exceeds(tolerance) {
+  iso = iso_as_rival(halves, tolerance) else {
     // However wide the tolerance is, halves that differ by more than 2 to 3 don't look equal.
     look_equal = 2 * halves.above <= 3 * halves.below
-    Proposal { usual: if look_equal { equal + unequal } else { unequal } }
-  } else if halves.is_likely_real() {
-    Proposal { usual: unequal, rival: equal }
+    return Proposal { usual: if look_equal { equal + unequal } else { unequal }, rival: none }
+  }
+
+  // Halves that are nearly equal are usually an Iso's.
+  if halves.is_likely_real() {
+    Proposal { usual: unequal, rival: iso }
   } else {
-    Proposal { usual: equal, rival: unequal }
+    Proposal { usual: equal, rival: halves.rival(:unequal, unequal) }
   }
 }
 
-// A space is the time from one mark to the next.
+fn iso_as_rival(halves: Step, tolerance: Tolerance) -> Rival? {
+  if halves.exceeds(tolerance) { halves.rival(:equal, shapes([:isophase], [1])) } else { none }
+}
+
 fn for_groups(kinds: [Kind], spaces: [Int], tolerance: Tolerance) -> Proposal? {
   claim if result is some(proposed) and not kinds.has(:isophase) {
-    has_no_iso(proposed.usual) and has_no_iso(proposed.rival)
+    has_no_iso(proposed.usual) and has_no_iso(rival_shapes(proposed.rival))
   }
 
   steps = possible_steps(spaces, tolerance)
   gap = try longest_gap(steps)
-  usual = shapes(kinds, find_groups(spaces, gap, tolerance))
+  other = regroup(gap, steps, tolerance)
+    else return Proposal { usual: in_chart_order(gap, kinds, spaces, tolerance), rival: none }
 
-  // Gaps that could be equal span twice the tolerance at most, so only one step can exceed it.
-  step = steps.first_where(other => other.below <= gap and other.exceeds(tolerance))
-    else return Proposal { usual }
-
-  unequal = split_above(step.below, kinds, spaces, tolerance)
-  if step.below < gap {
-    return Proposal { usual, rival: unequal, is_rival_first: step.is_likely_real() }
+  equal = in_chart_order(max(gap, other.gap), kinds, spaces, tolerance)
+  unequal = in_both_orders(min(gap, other.gap), kinds, spaces, tolerance)
+  if other.way is :equal {
+    Proposal { usual: unequal, rival: other.step.rival(:equal, equal) }
+  } else {
+    Proposal { usual: equal, rival: other.step.rival(:unequal, unequal) }
   }
+}
 
-  wider_gap = longest_gap(steps.filter(other => other.below > gap)) else return Proposal { usual }
-  equal = shapes(kinds, find_groups(spaces, wider_gap, tolerance))
-  Proposal { usual: unequal, rival: equal, is_rival_first: not step.is_likely_real() }
+// If groups whose longest gap is `gap` take two lengths one way that differ by more than the
+// tolerance, this takes them the other.
+fn regroup(gap: Int, steps: [Step], tolerance: Tolerance) -> Regrouping? {
+  // Gaps that could be equal span twice the tolerance at most, so only one step can exceed it.
+  step = try steps.first_where(other => other.below <= gap and other.exceeds(tolerance))
+  if step.below < gap { return Regrouping { gap: step.below, step, way: :unequal } }
+
+  wider_gap = try longest_gap(steps.filter(other => other.below > gap))
+  Regrouping { gap: wider_gap, step, way: :equal }
+}
+
+// The groups that are split at each space longer than `gap`.
+fn in_chart_order(gap: Int, kinds: [Kind], spaces: [Int], tolerance: Tolerance) -> List<Shape> {
+  claim every shape in result { kinds.has(shape.kind) }
+
+  shapes(kinds, find_groups(spaces, gap, tolerance))
 }
 
 // If the order that charts prefer doesn't fit, the one that ends with the very longest space may.
-fn split_above(gap: Int, kinds: [Kind], spaces: [Int], tolerance: Tolerance) -> List<Shape> {
+fn in_both_orders(gap: Int, kinds: [Kind], spaces: [Int], tolerance: Tolerance) -> List<Shape> {
   claim every shape in result { kinds.has(shape.kind) }
 
-  [tolerance, 0].flat_map(tie => shapes(kinds, find_groups(spaces, gap, tie)))
+  in_chart_order(gap, kinds, spaces, tolerance) + shapes(kinds, find_groups(spaces, gap, 0))
 }
 
 // Counts the marks between the spaces that are longer than `gap`.
