@@ -10,20 +10,12 @@ import ./fitting { could_make, fits_no_period }
 import ./label { Groups, Label, max_marks }
 import ./matching { Sighting, has_color }
 import ./observation { Observation, Window, are_windows, fits }
+import ./periods { could_be_rounder, is_rounding }
 import ./proposal { Shape, has_no_iso, kind_of }
 import ./quick_guess { has_perfect_mark }
 import ./quick_timing
 import ./rhythm { Rhythm, allows, is_rhythm_of }
-import ./rounding { could_be_rounder, is_rounding }
 import ./seconds { Millis, Tolerance, max_millis }
-
-const customary_periods = [
-  1000, 1500, 2000, 2500, 3000, 4000, 5000, 6000, 7500, 8000, 10_000, 12_000, 15_000, 20_000,
-  30_000,
-]
-
-// How far a measured period may be from a whole second, and still be taken for it.
-const whole_second_reach = 350
 
 // Six readings that take longer than this are only tried in the order that they were given.
 const longest_shifted_watch = 15_000
@@ -238,7 +230,7 @@ fn written_rhythms(seen: Observation, tolerance: Tolerance) -> List<Rhythm> {
     }
   }
 
-  rounding.round_all(rhythms, seen, tolerance)
+  periods.round_all(rhythms, seen, tolerance)
 }
 
 // Every kind but the quick ones.
@@ -453,7 +445,7 @@ fn estimates(seen: Observation, phase_count: Size, tolerance: Tolerance) -> List
 
   // Or the parts overlap, which leaves the phase's length open. Only customary periods are tried.
   others = whole[1..]
-  for period in customary_periods {
+  for period in periods.customary {
     first = period - others.sum()
     if seen.ends_overlap_in(first, phase_count) { cycles.push([first] + others) }
   }
@@ -517,7 +509,7 @@ fn guess_from(shapes: [Shape], phases: [Int], seen: Observation, tolerance: Tole
     result is not none
   }
 
-  rhythm = try first_fit(shapes, likely_periods(phases.sum()), seen, tolerance)
+  rhythm = try first_fit(shapes, periods.near(phases.sum()), seen, tolerance)
   guess = Guess { rhythm, phases }
   without_repeats(guess, seen, tolerance) else guess
 }
@@ -532,8 +524,8 @@ fn with_other_candidate(guesses: [Guess], seen: Observation, tolerance: Toleranc
   [lone] = guesses else return copy guesses
   shape = Shape { kind: lone.rhythm.kind, groups: lone.rhythm.groups }
   rival = proposal.rival_of(shape, lone.phases, seen.starts_lit, tolerance) else return [lone]
-  periods = likely_periods(lone.phases.sum()) + [lone.rhythm.stated_period()]
-  rhythm = any_fit(rival.shapes, periods, seen, tolerance) else return [lone]
+  tried = periods.near(lone.phases.sum()) + [lone.rhythm.stated_period()]
+  rhythm = any_fit(rival.shapes, tried, seen, tolerance) else return [lone]
   other = Guess { ..lone, rhythm }
   if without_repeats(other, seen, tolerance) is not none { return [lone] }
   if rival.is_first { [other, lone] } else { [lone, other] }
@@ -633,7 +625,7 @@ fn with_groups(groups: Groups, seen: Observation, tolerance: Tolerance) -> Guess
     invariant index == 0 or not can_group(groups, seen, tolerance)
 
     shapes = proposal.with_groups(groups, phases, seen.starts_lit)
-    if any_fit(shapes, likely_periods(phases.sum()), seen, tolerance) is some(rhythm) {
+    if any_fit(shapes, periods.near(phases.sum()), seen, tolerance) is some(rhythm) {
       return Guess { rhythm, phases }
     }
 
@@ -700,24 +692,8 @@ spec fn repeats(groups: [Int], part: [Int]) -> Bool {
   goes_round(groups, part.size) and any first in 0..part.size { begins_at(groups, part, first) }
 }
 
-// Charts give round periods, so the rounder come first.
-fn likely_periods(measured: Int) -> List<Millis> {
-  claim if 1 <= measured <= max_millis { result.has(measured) }
-
-  whole = nearest(measured, 1000)
-  half = nearest(measured, 500)
-  var periods: List<Int> = [half, nearest(measured, 100), measured]
-  if not customary_periods.has(half) and (whole - measured).abs() <= whole_second_reach {
-    periods.insert(0, whole)
-  }
-
-  periods.filter_map(period => Millis.of(period))
-}
-
-fn nearest(millis: Int, step: Int) -> Int { (millis + step / 2) / step * step }
-
 fn is_customary(rhythm: Rhythm) -> Bool {
-  customary_periods.has(rhythm.stated_period()) and rhythm.groups is [_] | [_, 1]
+  periods.customary.has(rhythm.stated_period()) and rhythm.groups is [_] | [_, 1]
 }
 
 pub type Advice = pass(Side) | watch_longer

@@ -4,6 +4,7 @@ import ./cycle { Cycle }
 import ./label { Groups, GroupSize, Kind }
 import ./label_parser
 import ./stopwatch { any_quick_timing, rough_watch, watch }
+import ./periods
 
 fn codes_for(text: Str, tolerance: Tolerance = 250) -> List<Text> {
   likely_labels(Sighting { seen: Observation.parse(text), color: none, tolerance })
@@ -277,7 +278,7 @@ test "a light with a customary period is offered, wherever a watch of it starts 
   start: Share,
   overrun: Share,
 ) {
-  for period in customary_periods {
+  for period in periods.customary {
     for (beat, light) in plain_lights(period) {
       seen = watch(light, period * start / 1000, period + period * overrun / 1000)
       expect likely_rhythms(seen, period / 60).has(beat)

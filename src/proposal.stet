@@ -5,6 +5,11 @@ import ./seconds { Tolerance }
 // A long flash lasts 2 s, which may be timed a little short.
 const likely_long_flash = 1850
 
+// A step of this many times or more is plainly from a gap to a pause. The step from a pause to the
+// rest is often steeper still, and without this limit it would win, and run the groups together.
+// It's a rule of thumb: a usual pause lasts three gaps, and this leaves room for rough timing.
+const plain_step = 2.5
+
 // A rhythm whose period is still to be chosen.
 pub data Shape { kind: Kind, groups: Groups } where not kind.is_quick()
 
@@ -256,7 +261,7 @@ fn possible_steps(spaces: [Int], tolerance: Tolerance) -> List<Step> {
     .filter(step => step.below - lengths[0] <= 2 * tolerance)
 }
 
-// Gaps most likely end at the first step of 2.5 times or more, or else at the steepest.
+// Gaps most likely end at the first plain step, or else at the steepest.
 fn longest_gap(steps: [Step]) -> Int? {
-  steps.min_by(step => -min(F64(step.above) / F64(step.below), 2.5))?.below
+  steps.min_by(step => -min(F64(step.above) / F64(step.below), plain_step))?.below
 }

@@ -1,10 +1,49 @@
-// Charts give round periods, so `identify` moves an odd one to a half second beside it that fits.
+// Charts give round periods, so `identify` rounds the one that was measured, in two passes.
+//
+// 1. `near` lists the periods that a guess is tried with, and it takes the first that fits. Guesses
+//    are ranked by that period, and quick labels are chosen and placed by it.
+// 2. `round_all` comes last, once the labels and their order are settled. It moves each period
+//    that's still odd to a half second beside it that fits.
+//
+// The second pass finds what the first can't. `near` seldom tries the further half second, and a
+// second candidate or a shorter label may have been given any period that fits. So a measured
+// 2.25 s that doesn't fit at 2.5 s is ranked as 2.3 s, and may then be written as 2 s.
 import ./fitting { could_make }
 import ./observation { Observation }
 import ./rhythm { Rhythm }
-import ./seconds { Millis, Tolerance }
+import ./seconds { Millis, Tolerance, max_millis }
 
+pub const customary = [
+  1000, 1500, 2000, 2500, 3000, 4000, 5000, 6000, 7500, 8000, 10_000, 12_000, 15_000, 20_000,
+  30_000,
+]
+
+const second = 1000
 const half_second = 500
+const tenth_second = 100
+
+// How far a measured period may be from a whole second, and still be tried with it first. Charts
+// give far more whole seconds than halves, so the line between them is moved from 250 ms to here:
+// 9.7 s is tried as 10 s before 9.5 s, while 3.4 s is still tried as 3.5 s. The exact figure is a
+// rule of thumb.
+const whole_second_reach = 350
+
+// The periods to try for a cycle that was measured, the roundest first.
+pub fn near(measured: Int) -> List<Millis> {
+  claim if 1 <= measured <= max_millis { result.has(measured) }
+
+  whole = nearest(measured, second)
+  half = nearest(measured, half_second)
+  var periods: List<Int> = [half, nearest(measured, tenth_second), measured]
+  if not customary.has(half) and (whole - measured).abs() <= whole_second_reach {
+    periods.insert(0, whole)
+  }
+
+  periods.filter_map(period => Millis.of(period))
+}
+
+// A tie goes to the longer.
+fn nearest(millis: Int, step: Int) -> Int { (millis + step / 2) / step * step }
 
 spec fn has_odd_period(rhythm: Rhythm) -> Bool {
   rhythm.period is some(period) and period % 500 != 0
@@ -104,11 +143,10 @@ fn rounded(rhythm: Rhythm, seen: Observation, tolerance: Tolerance) -> Rhythm {
   claim is_rounding(result, rhythm, seen, tolerance)
 
   period = rhythm.period else return rhythm
-  below = period - period % half_second
-  if below == period { return rhythm }
+  nearer = nearest(period, half_second)
+  if nearer == period { return rhythm }
 
-  above = below + half_second
-  (nearer, further) = if period - below < above - period { (below, above) } else { (above, below) }
+  further = if nearer < period { nearer + half_second } else { nearer - half_second }
   with_period(rhythm, nearer, seen, tolerance)
     else with_period(rhythm, further, seen, tolerance)
     else rhythm

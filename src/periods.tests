@@ -1,3 +1,9 @@
+test "a whole second is tried first up to 0.35 s away, unless the half second is customary" {
+  expect near(9650) == [10_000, 9500, 9700, 9650]
+  expect near(9649) == [9500, 9600, 9649]
+  expect near(2300)[0] == 2500
+}
+
 fn rounded_period(period: Millis, readings: Str, tolerance: Tolerance) -> Millis? {
   single = Rhythm { kind: :flashing, groups: [1], period }
   rounded(single, Observation.parse(readings), tolerance).period
