@@ -1,6 +1,7 @@
+import ./lights { ShortMillis, cycle_from }
+
 fn sizes_of(phases: [Millis], width: Width) -> List<Int> {
-  cycle = Cycle.close(true, phases[..phases.size - 1], phases.sum()) else panic("time is left")
-  run_sizes(cycle, width)
+  run_sizes(cycle_from(true, phases), width)
 }
 
 test "a phase of under half a cell still gets one" {
@@ -19,11 +20,9 @@ test "the runs furthest over their shares make room for the last phase" {
   expect sizes_of([10, 2000, 10, 2000, 10, 2000, 10, 3960], 10) == [1, 2, 1, 2, 1, 1, 1, 1]
 }
 
-type Length = Int where 1 <= it <= 3000
-
 test "plain rounding is followed wherever it hides no phase" (
-  pairs: List<(Length, Length)>,
-  first: (Length, Length),
+  pairs: List<(ShortMillis, ShortMillis)>,
+  first: (ShortMillis, ShortMillis),
   width: Width,
 ) {
   var phases: List<Millis> = [first.0, first.1]

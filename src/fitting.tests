@@ -1,5 +1,6 @@
 import ./label { Groups, Kind }
 import ./label_parser { parse }
+import ./lights { cycle_from, phases_by_role, timings_in }
 import ./rhythm { rhythm_of }
 
 fn misfit_of(code: Str, text: Str, tolerance: Tolerance = 250) -> Size? {
@@ -59,9 +60,7 @@ test "finds what trying every timing finds" (
   seen = Observation { starts_lit, readings: List.filled_by(phase_count + extra, i => readings[i]) }
 
   timings = splits(period, phase_count).filter(phases => beat.fault(phases) is none)
-  cycles =
-    timings.filter_map(phases => Cycle.close(beat.starts_lit(), phases[..phase_count - 1], period))
-  misfits = cycles.filter_map(candidate => seen.misfit(candidate))
+  misfits = timings.filter_map(phases => seen.misfit(cycle_from(beat.starts_lit(), phases)))
   for tolerance in 0..8 {
     expect best_fit(beat, seen, tolerance)?.misfit
       == misfits.filter(misfit => misfit <= tolerance).min()
@@ -86,17 +85,6 @@ test "finds a period whenever trying every period does" (
   }
 }
 
-// Every timing whose phases are each within a millisecond of these.
-fn neighbors(phases: [Millis]) -> List<List<Millis>> {
-  last = phases.last() else return [[]]
-  var all = List<List<Millis>>()
-  for others in neighbors(phases[..phases.size - 1]) {
-    for length in last - 1..=last + 1 { all.push(others + [length]) }
-  }
-
-  all
-}
-
 type Nudge = Int where -2 <= it <= 2
 
 const long_groups: List<Groups> = [[1], [2], [2, 1], [1, 1, 1], [1, 2, 1]]
@@ -108,14 +96,14 @@ test "finds a long-flashing light whenever trying every nearby timing does" (
   start: u8,
 ) {
   for groups in long_groups {
-    roles = Rhythm { kind: :long_flashing, groups, period: 1 }.roles()
-    phases: List<Millis> = List.filled_by(roles.size, index => {
-      nudges[index] + if roles[index] is :mark | :gap { 2000 } else { 3000 }
+    phases = phases_by_role(groups, (index, role) => {
+      nudges[index] + if role is :mark | :gap { 2000 } else { 3000 }
     })
 
     beat = Rhythm { kind: :long_flashing, groups, period: phases.sum() + drift }
+    nearby = phases.map(phase => Window { shortest: phase - 1, longest: phase + 1 })
     has_timing = List.filled_by(groups.sum(), mark => 2 * mark).any(first => {
-      neighbors(phases[first..] + phases[..first])
+      timings_in(nearby[first..] + nearby[..first])
         .any(timing => timing.sum() == beat.period and beat.fault(timing) is none)
     })
 

@@ -3,7 +3,8 @@ import ./chart
 import ./cycle { Cycle }
 import ./label { Groups, GroupSize, Kind }
 import ./label_parser
-import ./stopwatch { any_quick_timing, rough_watch, watch }
+import ./lights { any_quick_timing, cycle_from, even_timing, phases_by_role }
+import ./stopwatch { rough_watch, watch }
 import ./periods
 
 fn codes_for(text: Str, tolerance: Tolerance = 250) -> List<Text> {
@@ -200,28 +201,14 @@ test "one cycle from any moment has its label among those offered" (start: u16) 
   }
 }
 
-// Each has a phase of half its period or more, which a watch can easily begin and end in.
-fn plain_lights(period: Millis) -> List<(Rhythm, Cycle)> {
-  shapes: List<(Kind, Groups)> = [
-    (:isophase, [1]),
-    (:flashing, [1]),
-    (:occulting, [1]),
-    (:flashing, [2]),
-    (:occulting, [3]),
-    (:flashing, [2, 1]),
-  ]
-  shapes.map(((kind, groups)) => {
-    beat = Rhythm { kind, groups, period }
-    phases: List<Millis> = beat.roles().map(role => match role {
-      :mark if kind is :isophase => period / 2
-      :mark | :gap => period / 20
-      :pause | :rest => period / 5
-    })
-
-    light = Cycle.close(beat.starts_lit(), phases[..phases.size - 1], period)
-    (beat, light else panic("it has room"))
-  })
-}
+const plain_shapes: List<(Kind, Groups)> = [
+  (:isophase, [1]),
+  (:flashing, [1]),
+  (:occulting, [1]),
+  (:flashing, [2]),
+  (:occulting, [3]),
+  (:flashing, [2, 1]),
+]
 
 // Six readings, in tenths of a second. Two of the spaces are often alike, as a single light's are.
 fn six_readings(edit rng: random.Rng) -> List<Millis> {
@@ -279,7 +266,11 @@ test "a light with a customary period is offered, wherever a watch of it starts 
   overrun: Share,
 ) {
   for period in periods.customary {
-    for (beat, light) in plain_lights(period) {
+    for (kind, groups) in plain_shapes {
+      // Each has a phase of half its period or more, which a watch can easily begin and end in.
+      beat = Rhythm { kind, groups, period }
+      mark = if kind is :isophase { period / 2 } else { period / 20 }
+      light = even_timing(beat, mark, gap: period / 20, pause: period / 5)
       seen = watch(light, period * start / 1000, period + period * overrun / 1000)
       expect likely_rhythms(seen, period / 60).has(beat)
     }
@@ -287,20 +278,19 @@ test "a light with a customary period is offered, wherever a watch of it starts 
 }
 
 // In hundredths of a second, as a stopwatch shows them.
-type Length = Int where 20 <= it <= 250
+type Hundredths = Int where 20 <= it <= 250
 type Excess = Int where 0 <= it <= 100
 type Leeway = Int where 0 <= it <= 50
 
 test "a single light gets each label that its halves allow, the likelier first" (
-  shorter: Length,
+  shorter: Hundredths,
   excess: Excess,
   leeway: Leeway,
   is_mostly_lit: Bool,
   start: u16,
 ) {
   longer = shorter + excess
-  light = Cycle.close(not is_mostly_lit, [10 * shorter], 10 * (shorter + longer))
-    else panic("it has room")
+  light = cycle_from(not is_mostly_lit, [10 * shorter, 10 * longer])
   kinds = likely_rhythms(watch(light, start, 3 * light.period), 10 * leeway)
     .map(found => if found.kind is :long_flashing { Kind.flashing } else { found.kind })
 
@@ -321,7 +311,7 @@ test "a single light gets each label that its halves allow, the likelier first" 
 type Percent = Int where 0 <= it <= 100
 
 test "a roughly timed single light is labeled by its midway halves" (
-  shorter: Length,
+  shorter: Hundredths,
   leeway: Leeway,
   roughness: Percent,
   is_mostly_lit: Bool,
@@ -337,7 +327,7 @@ test "a roughly timed single light is labeled by its midway halves" (
   for edge in [tolerance, 2 * (tolerance - spread), short / 4 * 2] {
     for excess in max(edge - 2, 0)..=edge + 2 by 2 {
       long = short + excess
-      light = Cycle.close(not is_mostly_lit, [short], short + long) else panic("it has room")
+      light = cycle_from(not is_mostly_lit, [short, long])
       kinds = likely_rhythms(rough_watch(light, start, spread, seed), tolerance)
         .map(found => if found.kind is :long_flashing { Kind.flashing } else { found.kind })
 
@@ -361,18 +351,11 @@ const composites: List<Groups> = [[2, 1], [1, 2], [3, 1], [2, 2], [2, 1, 1], [3,
 // Its period is 30 s, so the space that ends it is far longer than the others.
 fn composite(is_occulting: Bool, groups: Groups, gap: Millis, pause: Millis) -> (Rhythm, Cycle) {
   beat = Rhythm { kind: if is_occulting { :occulting } else { :flashing }, groups, period: 30_000 }
-  phases: List<Millis> = beat.roles().map(role => match role {
-    :mark => 500
-    :gap => gap
-    :pause | :rest => pause
-  })
-
-  light = Cycle.close(beat.starts_lit(), phases[..phases.size - 1], beat.stated_period())
-  (beat, light else panic("it has room"))
+  (beat, even_timing(beat, 500, gap, pause))
 }
 
 test "gaps of two lengths get each grouping that fits, the likelier first" (
-  gap: Length,
+  gap: Hundredths,
   excess: Excess,
   leeway: Leeway,
   is_occulting: Bool,
@@ -392,7 +375,7 @@ test "gaps of two lengths get each grouping that fits, the likelier first" (
 }
 
 test "roughly timed gaps are grouped by their midway lengths" (
-  length: Length,
+  length: Hundredths,
   leeway: Leeway,
   roughness: Percent,
   is_occulting: Bool,
@@ -423,7 +406,7 @@ test "roughly timed gaps are grouped by their midway lengths" (
 }
 
 test "a roughly timed composite light is offered its groups, and no longer cycle" (
-  gap: Length,
+  gap: Hundredths,
   excess: Excess,
   is_occulting: Bool,
   start: u16,
@@ -449,24 +432,21 @@ type FewGroups = List<SmallGroup> where 1 <= it.size <= 4 and it.any(size => siz
 test "a faultless watch of any light with groups gets a label" (
   groups: FewGroups,
   is_occulting: Bool,
-  mark: Length,
-  gap: Length,
+  mark: Hundredths,
+  gap: Hundredths,
   extras: [Excess; 3],
   leeway: Leeway,
   start: u16,
   overrun: u16,
 ) {
-  kind: Kind = if is_occulting { :occulting } else { :flashing }
-  roles = Rhythm { kind, groups: groups.map(size => GroupSize(size)), period: 1 }.roles()
-  phases: List<Millis> = List.filled_by(roles.size, index => match roles[index] {
+  phases = phases_by_role(groups.map(size => GroupSize(size)), (index, role) => match role {
     :mark => 10 * mark
     :gap => 10 * gap
     :pause => 15 * gap + 10 * extras[index % 3]
     :rest => 15 * gap + 1000 + 10 * mark * groups.sum()
   })
 
-  light =
-    Cycle.close(not is_occulting, phases[..phases.size - 1], phases.sum()) else panic("it has room")
+  light = cycle_from(not is_occulting, phases)
   seen = watch(light, start, light.period + overrun)
   expect not likely_rhythms(seen, 10 * leeway).is_empty()
 
@@ -595,7 +575,7 @@ test "gaps that differ are also called equal, if one group fits at any period" (
 type Spread = Int where 0 <= it <= 25
 
 test "halves that differ are also called equal, if Iso fits at any period" (
-  shorter: Length,
+  shorter: Hundredths,
   spreads: [Spread; 2],
   starts_lit: Bool,
 ) {

@@ -1,6 +1,7 @@
 import random
+import ./lights { any_quick_timing }
 import ./rhythm
-import ./stopwatch { any_quick_timing, watch }
+import ./stopwatch { watch }
 
 fn names_for(text: Str, tolerance: Tolerance = 250, color: Color? = none) -> List<Text> {
   lights = chart.parse(chart.made_up)

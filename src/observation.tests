@@ -1,3 +1,5 @@
+import ./lights { cycle_from }
+
 test "reads an observation" {
   expect Observation.parse(each("off 9.5 on 0.5", "Dark 9.5s, light .5\n"))
     == Observation { starts_lit: false, readings: [9500, 500] }
@@ -16,8 +18,7 @@ test "a bad observation is refused with the reason" {
 
 // Against Fl(2)6s, which is: on 0.5 off 1 on 0.5 off 4.
 fn misfit_of(text: Str) -> Size? {
-  light = Cycle.close(true, [500, 1000, 500], 6000) else panic("they fit")
-  Observation.parse(text).misfit(light)
+  Observation.parse(text).misfit(cycle_from(true, [500, 1000, 500, 4000]))
 }
 
 test "the misfit is that of the worst reading" {

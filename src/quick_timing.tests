@@ -1,17 +1,6 @@
 import random
 import ./label { Kind }
-import ./seconds { Millis }
-
-// Every timing inside the windows.
-fn timings_in(windows: [Window]) -> List<List<Millis>> {
-  last = windows.last() else return [[]]
-  var all = List<List<Millis>>()
-  for others in timings_in(windows[..windows.size - 1]) {
-    for length in last.shortest..=last.longest { all.push(others + [length]) }
-  }
-
-  all
-}
+import ./lights { timings_in }
 
 // Each is at the edge of the rule for a beat, and most are at that of the rule for a flash too.
 const edge_beats: List<(Kind, Int, Int)> = [

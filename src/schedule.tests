@@ -1,8 +1,8 @@
 import random
 import ./label { Groups, GroupSize, Kind }
 import ./label_parser { parse }
+import ./lights { any_quick_timing, cycle_from, phases_by_role }
 import ./rhythm { rhythm_of }
-import ./stopwatch { any_quick_timing }
 
 fn phases_of(
   code: Str,
@@ -96,23 +96,18 @@ type FewMarks = Int where 1 <= it <= 3
 type FewGroups = List<FewMarks> where 1 <= it.size <= 3
 
 // What follows the last mark of each group is `extra` longer than it has to be.
-fn timing_with(kind: Kind, groups: Groups, mark: Int, gap: Int, extra: Int) -> (Rhythm, Cycle) {
-  var phases = List<Millis>()
-  for index, role in Rhythm { kind, groups, period: 1 }.roles() {
-    phases.push(match role {
-      :mark => mark + index % 4 / 2 + if kind is :long_flashing { 2000 } else { 0 }
-      :gap => gap
-      :pause => rhythm.shortest_pause(gap) + extra
-      :rest => rhythm.shortest_pause(gap) + 2 * extra
-    })
-  }
+fn tight_phases(kind: Kind, groups: Groups, mark: Int, gap: Int, extra: Int) -> List<Millis> {
+  var phases = phases_by_role(groups, (index, role) => match role {
+    :mark => mark + index % 4 / 2 + if kind is :long_flashing { 2000 } else { 0 }
+    :gap => gap
+    :pause => rhythm.shortest_pause(gap) + extra
+    :rest => rhythm.shortest_pause(gap) + 2 * extra
+  })
 
   // The marks have to take under half of the period.
   excess = phases.chunks(2).list().sum(pair => pair[0] - pair[1])
   phases[phases.size - 1] += max(0, excess + 1)
-  beat = Rhythm { kind, groups, period: phases.sum() }
-  light = Cycle.close(beat.starts_lit(), phases[..phases.size - 1], beat.stated_period())
-  (beat, light else panic("it has room"))
+  phases
 }
 
 test "a light's true lengths aren't refused, whichever of them are left out" (
@@ -124,7 +119,9 @@ test "a light's true lengths aren't refused, whichever of them are left out" (
   groups: Groups = sizes.map(size => GroupSize(size))
   for kind in [Kind.flashing, :long_flashing, :occulting] {
     for unit in [1, 10, 100] {
-      (beat, light) = timing_with(kind, groups, unit * mark, unit * gap, unit * (extra - 1))
+      phases = tight_phases(kind, groups, unit * mark, unit * gap, unit * (extra - 1))
+      beat = Rhythm { kind, groups, period: phases.sum() }
+      light = cycle_from(beat.starts_lit(), phases)
       expect beat.fault(light.phases) is none
 
       marks: List<Millis> = light.phases.chunks(2).map(pair => pair[0])

@@ -1,8 +1,7 @@
-// A helper for tests, which times a light as a faultless student would.
+// Helpers for tests, which time a light as a student would, either faultlessly or roughly.
 import random
 import ./cycle { Cycle }
 import ./observation { Observation }
-import ./rhythm { Rhythm }
 import ./seconds { Millis }
 
 // The watch begins `start` milliseconds after a period does.
@@ -35,19 +34,4 @@ pub fn rough_watch(light: Cycle, start: Int, spread: Int, seed: u32) -> Observat
   }
 
   seen
-}
-
-// Draws lengths until they make a timing of this quick rhythm.
-pub fn any_quick_timing(beat: Rhythm, edit rng: random.Rng) -> Cycle {
-  loop {
-    (flash, gap) = (1 + rng.below(600), 1 + rng.below(1200))
-    var leading: List<Millis> =
-      List.filled_by(2 * beat.groups[0] - 1, index => if index % 2 == 0 { flash } else { gap })
-    if beat.ends_long {
-      leading[leading.size - 1] = 2000 + rng.below(beat.stated_period() / 2 - 2000)
-    }
-
-    light = Cycle.close(true, leading, beat.period else (flash + gap)) else continue
-    if beat.fault(light.phases) is none { return light }
-  }
 }

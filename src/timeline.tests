@@ -1,4 +1,5 @@
 import ./label_parser { parse }
+import ./lights { ShortMillis }
 import ./refusal { Refusal }
 import ./seconds { Millis }
 
@@ -50,12 +51,10 @@ test "the bar shows every phase, however short" (
   expect runs.size == drawn.phases.size
 }
 
-type Length = Int where 1 <= it <= 3000
-
 test "a timeline lists and draws the lengths that were supplied" (
   is_occulting: Bool,
-  marks: [Length; 3],
-  gap: Length,
+  marks: [ShortMillis; 3],
+  gap: ShortMillis,
   spare: u16,
 ) {
   rest = 2 * gap + marks.sum() + spare
