@@ -1,16 +1,10 @@
 import random
 import ./chart
-import ./cycle { Cycle }
-import ./label { Groups, GroupSize, Kind }
+import ./guessing { Excess, Hundredths, Leeway, PeriodCount, Slip, codes_for }
+import ./label { GroupSize, Kind }
 import ./label_parser
-import ./lights { any_quick_timing, cycle_from, even_timing, phases_by_role }
+import ./lights { cycle_from, even_timing, phases_by_role }
 import ./stopwatch { rough_watch, watch }
-import ./periods
-
-fn codes_for(text: Str, tolerance: Tolerance = 250) -> List<Text> {
-  likely_labels(Sighting { seen: Observation.parse(text), color: none, tolerance })
-    .map(found => found.code())
-}
 
 test "names each kind of light from rough readings" {
   (text, code) = each(
@@ -177,8 +171,6 @@ test "one cycle of each charted light gets its label, whichever phase it begins 
   }
 }
 
-type Slip = Int where -40 <= it <= 40
-
 test "three rough cycles get just that label, wherever they begin" (
   start: u16,
   extra: u16,
@@ -276,11 +268,6 @@ test "a light with a customary period is offered, wherever a watch of it starts 
     }
   }
 }
-
-// In hundredths of a second, as a stopwatch shows them.
-type Hundredths = Int where 20 <= it <= 250
-type Excess = Int where 0 <= it <= 100
-type Leeway = Int where 0 <= it <= 50
 
 test "a single light gets each label that its halves allow, the likelier first" (
   shorter: Hundredths,
@@ -602,7 +589,6 @@ test "halves that differ are also called equal, if Iso fits at any period" (
 
 type Tenths = Int where 3 <= it <= 30
 type Jitter = Int where -2 <= it <= 2
-type PeriodCount = Int where 2 <= it <= 4
 
 // Tries every kind, and every period up to 30 s in steps of 50 ms.
 fn can_fit(groups: Groups, seen: Observation) -> Bool {
@@ -645,56 +631,6 @@ test "whatever the readings are, each label for them can be read back" (sighting
   for found in likely_labels(sighting) { expect label_parser.parse(found.code()) == found }
 }
 
-test "a longer watch is advised only if the periods differ" {
-  [flashing, even, slower] = ["Fl.2.5s", "Iso.2.5s", "Iso.3.5s"].map(
-    code => label_parser.parse(code)
-  ) else panic("there are three")
-  seen = Observation.parse("on 0.5 off 1")
-  expect report(flashing, [even], seen).ends_with("\nIt could also be Iso.2.5s.\n")
-  expect report(flashing, [even, slower], seen)
-    .ends_with("Iso.2.5s or Iso.3.5s. Time more than two whole periods to be sure.\n")
-}
-
-test "a label without a period doesn't count toward that advice" {
-  [quick, even, slower] =
-    ["Q", "Iso.1s", "Fl.1.5s"].map(code => label_parser.parse(code)) else panic("there are three")
-  seen = Observation.parse("on 0.5 off 1")
-  expect report(quick, [even], seen).ends_with("be Iso.1s.\n")
-  expect report(slower, [quick], seen).ends_with("be Q.\n")
-  expect report(quick, [even, slower], seen).ends_with("whole periods to be sure.\n")
-}
-
-fn doubts_readings(labels: [Label], seen: Observation) -> Bool {
-  report(labels[0], labels[1..], seen).contains("a reading may have slipped")
-}
-
-type Blinks = Int where 2 <= it <= 5
-type Blunder = Int where -9 <= it <= 9
-
-test "slips that run a light's periods together never get a sure answer" (
-  blinks: Blinks,
-  periods: PeriodCount,
-  blunders: [Blunder; 4],
-  starts_lit: Bool,
-) {
-  var readings = List<Millis>()
-  for blunder in blunders[..periods] {
-    for _ in 1..blinks { readings.extend([500, 1000]) }
-    readings.extend([500, 8000 + 100 * blunder])
-  }
-
-  seen = Observation { starts_lit, readings }
-  labels = likely_labels(Sighting { seen, color: none, tolerance: 250 })
-  expect doubts_readings(labels, seen) == (labels[0].groups != [blinks])
-}
-
-test "only the first label is doubted, and only for three groups or two equal ones" {
-  seen = Observation.parse("on 0.5 off 1")
-  rare = label_parser.parse(each("Fl(2+2)20s", "Oc(3+3)20s", "LFl(3+2+1)30s", "Fl(2+1+1+1+1)20s"))
-  usual = label_parser.parse(each("F", "Fl(4)9s", "Fl(2+1)9s", "Oc(1+3)9s", "Q(6)+LFl.15s"))
-  expect doubts_readings([rare, usual], seen) and not doubts_readings([usual, rare], seen)
-}
-
 test "quick labels that fit come first, the closest first" {
   expect codes_for("on 0.2 off 0.3") == ["VQ", "Q", "Iso.0.5s"]
   expect codes_for("{"on 0.3 off 0.7 ".repeat(6)} on 2 off 7") == ["Q(6)+LFl.15s", "Fl(7)15s"]
@@ -717,34 +653,4 @@ test "ties go to cardinal labels, then Q, then fewer flashes" {
   expect codes_for("on 0.2 off 0.45 on 0.4 off 0.45 on 0.3 off 3.2")
     == ["VQ(3)5s", "Q(3)5s", "Fl(3)5s"]
   expect codes_for("off 0.45 on 0.2 off 0.45 on 0.4 off 0.45")[..2] == ["Q", "VQ"]
-}
-
-const cardinal_marks: List<(Text, Side)> = [
-  ("Q", :north),
-  ("VQ", :north),
-  ("Q(3)10s", :east),
-  ("VQ(3)5s", :east),
-  ("Q(6)+LFl.15s", :south),
-  ("VQ(6)+LFl.10s", :south),
-  ("Q(9)15s", :west),
-  ("VQ(9)10s", :west),
-]
-
-test "a faultless watch of a cardinal mark gets its label, and no other mark's side" (seed: u32) {
-  var rng = random.new(seed)
-  for (code, side) in cardinal_marks {
-    mark = label_parser.parse(code)
-    light = any_quick_timing(rhythm.rhythm_of(mark) else panic("it blinks"), edit rng)
-    for duration in [1 + rng.below(15_000), light.period, 15_000, 15_000 + rng.below(30_000)] {
-      seen = watch(light, rng.below(light.period), duration)
-      for tolerance in [0, 250, rng.below(10_000)] {
-        labels = likely_labels(Sighting { seen, color: none, tolerance })
-        if duration >= light.period { expect labels.has(mark) }
-
-        advice = cardinal_advice(labels.first() else continue, seen)
-        if advice is some(:pass(named)) { expect named == side }
-        if duration >= 15_000 and tolerance <= 250 { expect advice == :pass(side) }
-      }
-    }
-  }
 }

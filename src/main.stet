@@ -2,6 +2,7 @@
 import cli
 import io
 import system
+import ./answer
 import ./cells
 import ./chart { Light }
 import ./explanation
@@ -101,7 +102,7 @@ fn identify(readings: [Text], options: IdentifyOptions) -> Text {
   sighting = read_sighting(readings, options.color, options.tolerance)
   labels = identification.likely_labels(sighting)
   if labels.is_empty() { fail nothing_fits("label", sighting) }
-  identification.report(labels[0], labels[1..], sighting.seen)
+  answer.report(labels[0], labels[1..], sighting.seen)
 }
 
 fn match_lights(readings: [Text], options: MatchOptions) -> Text {

@@ -1,5 +1,7 @@
 part of identification
 
+import ../cycle
+
 // A long flash is a flash too, and so is a quick one.
 proof fn two_kinds_are_enough(groups: Groups, seen: Observation, tolerance: Int) {
   require fits_no_period(:flashing, groups, seen, tolerance),

@@ -1,9 +1,10 @@
 // The proof that `identify` never sends a faultless watcher to the wrong side of a cardinal mark.
 import ./any_start { is_faultless, true_watch_matches }
+import ../answer { cardinal_advice }
 import ../cardinal { Side, is_cardinal, perfect_fits_agree }
 import ../cycle { Cycle }
 import ../fitting { could_make }
-import ../identification { cardinal_advice, likely_labels }
+import ../identification { likely_labels }
 import ../matching { Sighting }
 import ../rhythm { Rhythm, allows, is_rhythm_of }
 
