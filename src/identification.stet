@@ -3,18 +3,19 @@
 part proofs/identification
 
 import ./cardinal { is_one_of_eight }
-import ./cycle { Cycle, cycle_of_two }
+import ./cycle { Cycle }
+import ./estimate { halves_differ, has_short_readings, is_single_timing }
 import ./fitting { could_make, fits_no_period }
 import ./label { Groups, Label, max_marks }
 import ./matching { Sighting, has_color }
-import ./observation { Observation, Window, are_windows, fits }
+import ./observation { Observation }
 import ./periods { could_be_rounder, is_rounding }
 import ./proofs/any_start { is_shifted }
 import ./proposal { Shape, has_no_iso, kind_of }
 import ./quick_guess { has_perfect_mark }
 import ./quick_timing
 import ./rhythm { Rhythm, allows, is_rhythm_of }
-import ./seconds { Millis, Tolerance, max_millis }
+import ./seconds { Millis, Tolerance }
 
 // Six readings that take longer than this are only tried in the order that they were given.
 const longest_shifted_watch = 15_000
@@ -62,27 +63,10 @@ spec fn label_could_make(light: Label, seen: Observation, tolerance: Int) -> Boo
   }
 }
 
-// No reading is over 8 hours, so that even three of them make a period of a day at most.
-spec fn has_short_readings(seen: Observation) -> Bool {
-  every reading in seen.readings { reading <= max_millis / 3 }
-}
-
 // Whether a light that blinks once in each period fits.
 spec fn could_be_single(seen: Observation, tolerance: Int) -> Bool {
   any rhythm: Rhythm { rhythm.groups == [1] and could_make(rhythm, seen, tolerance) }
 }
-
-// Whether a single light's two midway lengths differ by more than the tolerance. Three readings
-// give no one length for the first phase, which may have been timed in two parts.
-spec fn halves_differ(seen: Observation, tolerance: Int) -> Bool {
-  seen.readings.size != 3 and any windows: List<Window> {
-    are_windows(seen, windows)
-      and windows.size == 2
-      and (midway(windows[0]) - midway(windows[1])).abs() > tolerance
-  }
-}
-
-spec fn midway(window: Window) -> Int { (window.shortest + window.longest) / 2 }
 
 // The likeliest comes first. There can be several if the watch was too short to see a repeat, or
 // if two of its lengths may or may not be equal.
@@ -328,7 +312,7 @@ fn name_splits(seen: Observation, tolerance: Tolerance) -> List<Rhythm> {
     }
 
     var is_settled = false
-    for tried, phases in estimates(seen, phase_count, tolerance) {
+    for tried, phases in estimate.cycles(seen, phase_count, tolerance) {
       invariant every split in splits { may_offer_all(split.guesses, seen, tolerance) }
       invariant if phase_count == 2 and tried == 0 {
         splits.size == 0
@@ -401,55 +385,6 @@ fn Guess.rank(self, seen: Observation) -> (Bool, Bool, Bool, Int) {
   drift = (@rhythm.stated_period() - @phases.sum()).abs()
   is_unmeasured = seen.ends_overlap_in(@phases[0], @phases.size)
   (is_unmeasured, not is_customary(@rhythm), not is_whole_cycles, drift)
-}
-
-// The lengths that a cycle of this many phases may have, from the first phase that was seen.
-fn estimates(seen: Observation, phase_count: Size, tolerance: Tolerance) -> List<List<Int>> {
-  claim every phases in result { phases.size == phase_count }
-  claim if phase_count == 2 and halves_differ(seen, tolerance) {
-    result.size <= 1 and every phases in result { (phases[0] - phases[1]).abs() > tolerance }
-  }
-
-  claim if phase_count == 2 and has_short_readings(seen) {
-    every phases in result { is_single_timing(phases, seen, tolerance) }
-  }
-
-  claim every rhythm: Rhythm {
-    if 2 * rhythm.groups.sum() == phase_count and could_make(rhythm, seen, tolerance) {
-      result.size > 0
-    }
-  }
-
-  windows = seen.windows(phase_count)
-  prove every rhythm: Rhythm {
-    if 2 * rhythm.groups.sum() == phase_count and could_make(rhythm, seen, tolerance) {
-      every window in windows { window.shortest - window.longest <= 2 * tolerance }
-    }
-  } by {
-    fitting_windows_are_open(rhythm, seen, windows, tolerance)
-  }
-
-  if windows.any(window => window.shortest - window.longest > 2 * tolerance) { return [] }
-  proof estimates_fit(seen, windows, tolerance)
-
-  if seen.readings.size != phase_count + 1 {
-    return [windows.map(window => (window.shortest + window.longest) / 2)]
-  }
-
-  // The watch began and ended in the same phase, which it either timed whole or in two parts.
-  whole = windows.map(window => window.shortest)
-  in_parts = windows.map(window => window.longest)
-  ends_agree = (seen.readings[0] - seen.readings[phase_count]).abs() <= tolerance
-  var cycles: List<List<Int>> = if ends_agree { [whole, in_parts] } else { [in_parts, whole] }
-
-  // Or the parts overlap, which leaves the phase's length open. Only customary periods are tried.
-  others = whole[1..]
-  for period in periods.customary {
-    first = period - others.sum()
-    if seen.ends_overlap_in(first, phase_count) { cycles.push([first] + others) }
-  }
-
-  cycles
 }
 
 fn was_seen_twice(phases: [Int], seen: Observation, tolerance: Tolerance) -> Bool {
@@ -619,7 +554,7 @@ fn with_groups(groups: Groups, seen: Observation, tolerance: Tolerance) -> Guess
   claim if result is some(found) { found.rhythm.kind is not :isophase }
   claim if result is none { not can_group(groups, seen, tolerance) }
 
-  cycles = estimates(seen, 2 * groups.sum(), tolerance)
+  cycles = estimate.cycles(seen, 2 * groups.sum(), tolerance)
   for index, phases in cycles {
     invariant index == 0 or not can_group(groups, seen, tolerance)
 
