@@ -3,48 +3,26 @@
 part proofs/identification
 
 import ./cardinal { is_one_of_eight }
-import ./cycle { Cycle }
 import ./estimate { halves_differ, has_short_readings, is_single_timing }
-import ./fitting { could_make, fits_no_period }
-import ./label { Groups, Label, max_marks }
+import ./fitting { could_make }
+import ./guess { Guess, any_fit, first_fit }
+import ./label { Label, max_marks }
 import ./matching { Sighting, has_color }
 import ./observation { Observation }
 import ./periods { could_be_rounder, is_rounding }
 import ./proofs/any_start { is_shifted }
 import ./proposal { Shape, has_no_iso, kind_of }
 import ./quick_guess { has_perfect_mark }
-import ./quick_timing
-import ./rhythm { Rhythm, allows, is_rhythm_of }
-import ./seconds { Millis, Tolerance }
+import ./repeated_groups { is_needless_repeat, without_repeats }
+import ./rhythm { Rhythm, is_rhythm_of }
+import ./seconds { Tolerance }
 
 // Six readings that take longer than this are only tried in the order that they were given.
 const longest_shifted_watch = 15_000
 
-// A rhythm, and the measured cycle that it was named from.
-data Guess { rhythm: Rhythm, phases: List<Int> } where not rhythm.kind.is_quick()
-
 // One way to split the watch into cycles. It has one or two guesses, the likelier first. It's
 // ranked by the usual one, so that offering a rival doesn't make a split more or less likely.
 data Split { guesses: List<Guess>, ranked_by: Guess }
-
-// Whether a light with these groups fits, whatever its kind and period. An Iso light has no groups,
-// and nor has a continuous quick one.
-spec fn can_group(groups: Groups, seen: Observation, tolerance: Int) -> Bool {
-  opaque
-
-  any rhythm: Rhythm {
-    rhythm.groups == groups
-      and rhythm.kind is not :isophase
-      and not (rhythm.kind.is_quick() and groups == [1])
-      and could_make(rhythm, seen, tolerance)
-  }
-}
-
-spec fn is_needless_repeat(groups: Groups, seen: Observation, tolerance: Int) -> Bool {
-  opaque
-
-  any part: Groups { repeats(groups, part) and can_group(part, seen, tolerance) }
-}
 
 spec fn may_offer(rhythm: Rhythm, seen: Observation, tolerance: Int) -> Bool {
   not rhythm.kind.is_quick()
@@ -217,7 +195,7 @@ fn written_rhythms(seen: Observation, tolerance: Tolerance) -> List<Rhythm> {
 }
 
 // Every kind but the quick ones.
-fn likely_rhythms(seen: Observation, tolerance: Tolerance) -> List<Rhythm> {
+pub fn likely_rhythms(seen: Observation, tolerance: Tolerance) -> List<Rhythm> {
   claim every rhythm in result { may_offer(rhythm, seen, tolerance) }
   claim if has_short_readings(seen) and could_be_single(seen, tolerance) {
     result.any(rhythm => rhythm.groups == [1])
@@ -332,7 +310,7 @@ fn name_splits(seen: Observation, tolerance: Tolerance) -> List<Rhythm> {
     if is_settled { break }
   }
 
-  splits.sort_by(split => split.ranked_by.rank(seen))
+  splits.sort_by(split => rank(split.ranked_by, seen))
 
   // Only the likeliest split gets a second label.
   var rhythms = List<Rhythm>()
@@ -380,11 +358,11 @@ fn name_splits(seen: Observation, tolerance: Tolerance) -> List<Rhythm> {
 }
 
 // The least is the likeliest.
-fn Guess.rank(self, seen: Observation) -> (Bool, Bool, Bool, Int) {
-  is_whole_cycles = seen.readings.size % @phases.size == 0
-  drift = (@rhythm.stated_period() - @phases.sum()).abs()
-  is_unmeasured = seen.ends_overlap_in(@phases[0], @phases.size)
-  (is_unmeasured, not is_customary(@rhythm), not is_whole_cycles, drift)
+fn rank(guess: Guess, seen: Observation) -> (Bool, Bool, Bool, Int) {
+  is_whole_cycles = seen.readings.size % guess.phases.size == 0
+  drift = (guess.rhythm.stated_period() - guess.phases.sum()).abs()
+  is_unmeasured = seen.ends_overlap_in(guess.phases[0], guess.phases.size)
+  (is_unmeasured, not is_customary(guess.rhythm), not is_whole_cycles, drift)
 }
 
 fn was_seen_twice(phases: [Int], seen: Observation, tolerance: Tolerance) -> Bool {
@@ -463,167 +441,6 @@ fn with_other_candidate(guesses: [Guess], seen: Observation, tolerance: Toleranc
   other = Guess { ..lone, rhythm }
   if without_repeats(other, seen, tolerance) is not none { return [lone] }
   if rival.is_first { [other, lone] } else { [lone, other] }
-}
-
-// The first shape that fits, with the first period that does.
-fn first_fit(
-  shapes: [Shape],
-  periods: [Millis],
-  seen: Observation,
-  tolerance: Tolerance,
-) -> Rhythm? {
-  claim if result is some(found) { could_make(found, seen, tolerance) }
-  claim if result is some(found) {
-    any shape in shapes { found.kind == shape.kind and found.groups == shape.groups }
-  }
-
-  claim if result is none {
-    every shape in shapes {
-      every other: Rhythm {
-        if other.kind == shape.kind
-            and other.groups == shape.groups
-            and other.period is some(period)
-            and periods.has(period) {
-          not could_make(other, seen, tolerance)
-        }
-      }
-    }
-  }
-
-  for shape in shapes {
-    for period in periods {
-      rhythm = Rhythm { kind: shape.kind, groups: shape.groups, period }
-      if fitting.best_fit(rhythm, seen, tolerance) is not none { return rhythm }
-    }
-  }
-
-  none
-}
-
-// The same, but if none of the periods fits, any other will do.
-fn any_fit(shapes: [Shape], periods: [Millis], seen: Observation, tolerance: Tolerance) -> Rhythm? {
-  claim if result is some(found) { could_make(found, seen, tolerance) }
-  claim if result is some(found) {
-    any shape in shapes { found.kind == shape.kind and found.groups == shape.groups }
-  }
-
-  claim if result is none {
-    every shape in shapes { fits_no_period(shape.kind, shape.groups, seen, tolerance) }
-  }
-
-  if first_fit(shapes, periods, seen, tolerance) is some(found) { return found }
-
-  for shape in shapes {
-    if fitting.with_any_period(shape.kind, shape.groups, seen, tolerance) is some(found) {
-      return found
-    }
-  }
-
-  none
-}
-
-// Groups such as 2+1+2+1 become 2+1 or 1+2, if a light of any kind and period fits with those.
-fn without_repeats(guess: Guess, seen: Observation, tolerance: Tolerance) -> Guess? {
-  claim if result is some(found) { could_make(found.rhythm, seen, tolerance) }
-  claim if result is some(found) { found.rhythm.kind is not :isophase }
-  claim not is_needless_repeat((result else guess).rhythm.groups, seen, tolerance)
-
-  parts = repeated_parts(guess.rhythm.groups)
-  for index, groups in parts {
-    invariant every tried in parts[..index] { not can_group(tried, seen, tolerance) }
-
-    found = with_groups(groups, seen, tolerance) else continue
-    prove every piece: Groups {
-      if repeats(groups, piece) { not can_group(piece, seen, tolerance) }
-    } by {
-      repeat_of_repeat(guess.rhythm.groups, groups, piece)
-    }
-
-    return found
-  }
-
-  none
-}
-
-// A guess with these groups, of the likeliest kind that fits.
-fn with_groups(groups: Groups, seen: Observation, tolerance: Tolerance) -> Guess? {
-  claim if result is some(found) {
-    found.rhythm.groups == groups and could_make(found.rhythm, seen, tolerance)
-  }
-
-  claim if result is some(found) { found.rhythm.kind is not :isophase }
-  claim if result is none { not can_group(groups, seen, tolerance) }
-
-  cycles = estimate.cycles(seen, 2 * groups.sum(), tolerance)
-  for index, phases in cycles {
-    invariant index == 0 or not can_group(groups, seen, tolerance)
-
-    shapes = proposal.with_groups(groups, phases, seen.starts_lit)
-    if any_fit(shapes, periods.near(phases.sum()), seen, tolerance) is some(rhythm) {
-      return Guess { rhythm, phases }
-    }
-
-    proof two_kinds_are_enough(groups, seen, tolerance)
-  }
-
-  none
-}
-
-// The shorter runs of groups that go round to make these, the shortest first.
-fn repeated_parts(groups: Groups) -> List<Groups> {
-  claim every part in result { repeats(groups, part) }
-  claim every part: Groups {
-    if repeats(groups, part) { result.has(part) }
-  }
-
-  claim are_by_size(result)
-
-  var parts = List<Groups>()
-  for size in 1..groups.size {
-    if groups.size % size != 0
-        or any index in size..groups.size { groups[index] != groups[index - size] } {
-      continue
-    }
-
-    for first in 0..size {
-      invariant are_by_size(parts)
-        and every part in parts { part.size <= size and repeats(groups, part) }
-      invariant every part: Groups {
-        if repeats(groups, part) and part.size < size { parts.has(part) }
-      }
-
-      invariant every part: Groups {
-        every start in 0..first {
-          if part.size == size and begins_at(groups, part, start) { parts.has(part) }
-        }
-      }
-
-      parts.push(copy groups[first..first + size])
-    }
-  }
-
-  parts
-}
-
-spec fn are_by_size(parts: [Groups]) -> Bool {
-  every later in 0..parts.size {
-    every earlier in 0..later { parts[earlier].size <= parts[later].size }
-  }
-}
-
-spec fn begins_at(groups: [Int], part: [Int], first: Int) -> Bool {
-  0 <= first <= groups.size - part.size and part == groups[first..first + part.size]
-}
-
-spec fn goes_round(groups: [Int], size: Int) -> Bool {
-  1 <= size < groups.size
-    and groups.size % size == 0
-    and every index in size..groups.size { groups[index] == groups[index - size] }
-}
-
-// As 2+1+2+1 repeats both 2+1 and 1+2.
-spec fn repeats(groups: [Int], part: [Int]) -> Bool {
-  goes_round(groups, part.size) and any first in 0..part.size { begins_at(groups, part, first) }
 }
 
 fn is_customary(rhythm: Rhythm) -> Bool {

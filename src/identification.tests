@@ -1,9 +1,12 @@
 import random
 import ./chart
-import ./guessing { Excess, Hundredths, Leeway, PeriodCount, Slip, codes_for }
-import ./label { GroupSize, Kind }
+import ./cycle { Cycle }
+import ./guessing { Excess, Hundredths, Leeway, Slip, codes_for }
+import ./label { GroupSize, Groups, Kind }
 import ./label_parser
 import ./lights { cycle_from, even_timing, phases_by_role }
+import ./repeated_groups { repeated_parts }
+import ./seconds { Millis }
 import ./stopwatch { rough_watch, watch }
 
 test "names each kind of light from rough readings" {
@@ -54,18 +57,6 @@ test "a rival with unusual groups doesn't make its split less likely" {
 
 test "only the likeliest way to split the watch gets a second label" {
   expect codes_for("on 1 off 1.5 on 1") == ["Fl.2.5s", "Iso.2.5s", "Iso.3.5s", "Iso.3s"]
-}
-
-test "groups aren't repeated if a shorter label fits" {
-  expect codes_for("on 0.5 off 1 on 0.5 off 8 on 0.5 off 1 on 0.5 off 4") == ["Fl(2)10s"]
-
-  // No round period fits Fl(2+1) here, but it's still the label to give.
-  first = "on 2.05 off 2.1 on 2.1 off 1 on 2.05 off 1.85"
-  expect codes_for("{first} on 2 off 2.2 on 1.85 off 0.85 on 2.1 off 2.1")
-    == ["Fl(2+1)11.05s", "Fl(2+2+1)18s"]
-
-  // The longer space comes last, so it wasn't cut short.
-  expect codes_for("on 0.5 off 1 on 0.5 off 4 on 0.5 off 1 on 0.5 off 8") == ["Fl(2+2)16s"]
 }
 
 test "a period is only rounded as far as the tolerance allows" {
@@ -562,46 +553,6 @@ test "halves that differ are also called equal, if Iso fits at any period" (
     found = likely_rhythms(seen, 250)
     if found[0].groups == [1] {
       expect found.any(beat => beat.kind is :isophase) == can_be_even
-    }
-  }
-}
-
-type Tenths = Int where 3 <= it <= 30
-type Jitter = Int where -2 <= it <= 2
-
-// Tries every kind, and every period up to 30 s in steps of 50 ms.
-fn can_fit(groups: Groups, seen: Observation) -> Bool {
-  for kind in [Kind.flashing, :long_flashing, :occulting] {
-    for period in 50..=30_000 by 50 {
-      if fitting.best_fit(Rhythm { kind, groups, period }, seen, 250) is not none { return true }
-    }
-  }
-
-  false
-}
-
-test "no label only repeats the groups of a shorter one that fits" (
-  phases: [Tenths; 8],
-  jitters: [Jitter; 11],
-  periods: PeriodCount,
-  last: Tenths,
-  starts_lit: Bool,
-) {
-  for phase_count in [4, 6, 8] {
-    var readings: List<Millis> = List.filled_by(
-      periods * phase_count,
-      index => 100 * (phases[index % phase_count] + jitters[index % 11]),
-    )
-
-    readings[readings.size - 1] = min(readings[readings.size - 1], 100 * last)
-    seen = Observation { starts_lit, readings }
-    for found in likely_rhythms(seen, 250) {
-      groups = found.groups
-      for size in 1..groups.size {
-        if groups[size..] + groups[..size] != groups { continue }
-        if groups.size % size != 0 { continue }
-        for first in 0..size { expect not can_fit(copy groups[first..first + size], seen) }
-      }
     }
   }
 }
