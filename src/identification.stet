@@ -2,18 +2,19 @@
 // could have made the readings are kept and ranked.
 part proofs/identification
 
+import ./candidates { is_unequal_single, may_offer, may_offer_all, offers_unequal }
 import ./cardinal { is_one_of_eight }
 import ./estimate { halves_differ, has_short_readings, is_single_timing }
 import ./fitting { could_make }
-import ./guess { Guess, any_fit, first_fit }
+import ./guess { Guess }
 import ./label { Label, max_marks }
 import ./matching { Sighting, has_color }
 import ./observation { Observation }
 import ./periods { could_be_rounder, is_rounding }
 import ./proofs/any_start { is_shifted }
-import ./proposal { Shape, has_no_iso, kind_of }
+import ./proposal
 import ./quick_guess { has_perfect_mark }
-import ./repeated_groups { is_needless_repeat, without_repeats }
+import ./repeated_groups { is_needless_repeat }
 import ./rhythm { Rhythm, is_rhythm_of }
 import ./seconds { Tolerance }
 
@@ -23,16 +24,6 @@ const longest_shifted_watch = 15_000
 // One way to split the watch into cycles. It has one or two guesses, the likelier first. It's
 // ranked by the usual one, so that offering a rival doesn't make a split more or less likely.
 data Split { guesses: List<Guess>, ranked_by: Guess }
-
-spec fn may_offer(rhythm: Rhythm, seen: Observation, tolerance: Int) -> Bool {
-  not rhythm.kind.is_quick()
-    and could_make(rhythm, seen, tolerance)
-    and not is_needless_repeat(rhythm.groups, seen, tolerance)
-}
-
-spec fn may_offer_all(guesses: [Guess], seen: Observation, tolerance: Tolerance) -> Bool {
-  every guess in guesses { may_offer(guess.rhythm, seen, tolerance) }
-}
 
 spec fn label_could_make(light: Label, seen: Observation, tolerance: Int) -> Bool {
   if light.kind is :fixed { return seen.starts_lit and seen.readings.size == 1 }
@@ -330,7 +321,7 @@ fn name_splits(seen: Observation, tolerance: Tolerance) -> List<Rhythm> {
     }
 
     guesses = if index == 0 {
-      with_other_candidate(split.guesses, seen, tolerance)
+      candidates.with_rival(split.guesses, seen, tolerance)
     } else {
       copy split.guesses.first_items(1)
     }
@@ -390,9 +381,12 @@ fn name_cycle(phases: [Int], earlier: [Split], seen: Observation, tolerance: Tol
     invariant index == 0 or not is_single_timing(phases, seen, tolerance)
 
     var guesses = List<Guess>()
-    if guess_from(proposed.usual, phases, seen, tolerance) is some(usual) { guesses.push(usual) }
+    if candidates.guess_from(proposed.usual, phases, seen, tolerance) is some(usual) {
+      guesses.push(usual)
+    }
+
     if proposed.rival is some(rival)
-        and guess_from(rival.shapes, phases, seen, tolerance) is some(other) {
+        and candidates.guess_from(rival.shapes, phases, seen, tolerance) is some(other) {
       guesses.push(other)
     }
 
@@ -406,41 +400,6 @@ fn name_cycle(phases: [Int], earlier: [Split], seen: Observation, tolerance: Tol
   }
 
   none
-}
-
-// The first shape that fits, with the roundest period that does.
-fn guess_from(shapes: [Shape], phases: [Int], seen: Observation, tolerance: Tolerance) -> Guess? {
-  claim if result is some(found) { may_offer(found.rhythm, seen, tolerance) }
-  claim if result is some(found) and has_no_iso(shapes) { found.rhythm.kind is not :isophase }
-  claim if result is some(found) and (every shape in shapes { shape.groups == [1] }) {
-    found.rhythm.groups == [1]
-  }
-
-  claim if is_single_timing(phases, seen, tolerance)
-      and proposal.has_single_shape(shapes, kind_of(phases[0], phases[1], seen.starts_lit)) {
-    result is not none
-  }
-
-  rhythm = try first_fit(shapes, periods.near(phases.sum()), seen, tolerance)
-  guess = Guess { rhythm, phases }
-  without_repeats(guess, seen, tolerance) else guess
-}
-
-// A guess may be alone because the other candidate fits at no likely period, or because it stands
-// in for repeated groups. The other is then added, at any period that fits.
-fn with_other_candidate(guesses: [Guess], seen: Observation, tolerance: Tolerance) -> List<Guess> {
-  claim if may_offer_all(guesses, seen, tolerance) { may_offer_all(result, seen, tolerance) }
-  claim every guess in guesses { result.has(guess) }
-  claim if offers_unequal(guesses) { offers_unequal(result) }
-
-  [lone] = guesses else return copy guesses
-  shape = Shape { kind: lone.rhythm.kind, groups: lone.rhythm.groups }
-  rival = proposal.rival_of(shape, lone.phases, seen.starts_lit, tolerance) else return [lone]
-  tried = periods.near(lone.phases.sum()) + [lone.rhythm.stated_period()]
-  rhythm = any_fit(rival.shapes, tried, seen, tolerance) else return [lone]
-  other = Guess { ..lone, rhythm }
-  if without_repeats(other, seen, tolerance) is not none { return [lone] }
-  if rival.is_first { [other, lone] } else { [lone, other] }
 }
 
 fn is_customary(rhythm: Rhythm) -> Bool {

@@ -1,24 +1,11 @@
 part of identification
 
-import ../cycle
-
 spec fn are_single(guesses: [Guess]) -> Bool {
   guesses.size >= 1 and every guess in guesses { guess.rhythm.groups == [1] }
 }
 
 spec fn has_single(splits: [Split]) -> Bool {
   any split in splits { are_single(split.guesses) }
-}
-
-spec fn is_unequal_single(rhythm: Rhythm) -> Bool {
-  rhythm.kind is not :isophase and rhythm.groups == [1]
-}
-
-// There's a guess, and if one is Iso, then another is a single light that isn't.
-spec fn offers_unequal(guesses: [Guess]) -> Bool {
-  guesses.size >= 1
-    and ((every guess in guesses { guess.rhythm.kind is not :isophase })
-      or any guess in guesses { is_unequal_single(guess.rhythm) })
 }
 
 spec fn is_short_six(seen: Observation) -> Bool {
