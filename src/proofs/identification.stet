@@ -1,13 +1,5 @@
 part of identification
 
-spec fn are_single(guesses: [Guess]) -> Bool {
-  guesses.size >= 1 and every guess in guesses { guess.rhythm.groups == [1] }
-}
-
-spec fn has_single(splits: [Split]) -> Bool {
-  any split in splits { are_single(split.guesses) }
-}
-
 spec fn is_short_six(seen: Observation) -> Bool {
   seen.readings.size == 6 and seen.readings.sum() <= 15_000
 }
@@ -29,7 +21,7 @@ spec fn is_named_from_a_start(
 }
 
 spec fn misses(rhythm: Rhythm, seen: Observation, tolerance: Tolerance) -> Bool {
-  if name_splits(seen, tolerance) returns named { not named.has(rhythm) }
+  if division.ranked_rhythms(seen, tolerance) returns named { not named.has(rhythm) }
 }
 
 proof fn two_and_one_fits_any_start(
