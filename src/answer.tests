@@ -1,6 +1,6 @@
 import random
 import ./guessing { PeriodCount }
-import ./identification { likely_labels }
+import ./identification { labels_for }
 import ./label_parser
 import ./lights { any_quick_timing }
 import ./matching { Sighting }
@@ -47,7 +47,7 @@ test "slips that run a light's periods together never get a sure answer" (
   }
 
   seen = Observation { starts_lit, readings }
-  labels = likely_labels(Sighting { seen, color: none, tolerance: 250 })
+  labels = labels_for(Sighting { seen, color: none, tolerance: 250 })
   expect doubts_readings(labels, seen) == (labels[0].groups != [blinks])
 }
 
@@ -77,7 +77,7 @@ test "a faultless watch of a cardinal mark gets its label, and no other mark's s
     for duration in [1 + rng.below(15_000), light.period, 15_000, 15_000 + rng.below(30_000)] {
       seen = watch(light, rng.below(light.period), duration)
       for tolerance in [0, 250, rng.below(10_000)] {
-        labels = likely_labels(Sighting { seen, color: none, tolerance })
+        labels = labels_for(Sighting { seen, color: none, tolerance })
         if duration >= light.period { expect labels.has(mark) }
 
         advice = cardinal_advice(labels.first() else continue, seen)

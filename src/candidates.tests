@@ -1,7 +1,7 @@
 import random
 import ./cycle { Cycle }
 import ./guessing { Excess, Hundredths, Leeway, Slip, codes_for }
-import ./identification { likely_rhythms }
+import ./identification { ordinary_rhythms }
 import ./label { GroupSize, Groups, Kind }
 import ./lights { cycle_from, even_timing }
 import ./seconds { Millis }
@@ -30,7 +30,7 @@ test "a single light gets each label that its halves allow, the likelier first" 
 ) {
   longer = shorter + excess
   light = cycle_from(not is_mostly_lit, [10 * shorter, 10 * longer])
-  kinds = likely_rhythms(watch(light, start, 3 * light.period), 10 * leeway)
+  kinds = ordinary_rhythms(watch(light, start, 3 * light.period), 10 * leeway)
     .map(found => if found.kind is :long_flashing { Kind.flashing } else { found.kind })
 
   unequal: Kind = if is_mostly_lit { :occulting } else { :flashing }
@@ -67,7 +67,7 @@ test "a roughly timed single light is labeled by its midway halves" (
     for excess in max(edge - 2, 0)..=edge + 2 by 2 {
       long = short + excess
       light = cycle_from(not is_mostly_lit, [short, long])
-      kinds = likely_rhythms(rough_watch(light, start, spread, seed), tolerance)
+      kinds = ordinary_rhythms(rough_watch(light, start, spread, seed), tolerance)
         .map(found => if found.kind is :long_flashing { Kind.flashing } else { found.kind })
 
       expected: List<Kind> = if excess > 2 * (tolerance - spread) {
@@ -106,7 +106,7 @@ test "halves that differ are also called equal, if Iso fits at any period" (
       fitting.best_fit(Rhythm { kind: :isophase, groups: [1], period }, seen, 250) is not none
     })
 
-    found = likely_rhythms(seen, 250)
+    found = ordinary_rhythms(seen, 250)
     if found[0].groups == [1] {
       expect found.any(beat => beat.kind is :isophase) == can_be_even
     }
@@ -173,7 +173,7 @@ test "gaps of two lengths get each grouping that fits, the likelier first" (
     expected = (if 2 * pause >= 3 * gap { [unequal, equal] } else { [equal, unequal] }).filter(
       beat => fitting.best_fit(beat, seen, tolerance) is not none
     )
-    if not expected.is_empty() { expect likely_rhythms(seen, tolerance) == expected }
+    if not expected.is_empty() { expect ordinary_rhythms(seen, tolerance) == expected }
   }
 }
 
@@ -193,7 +193,7 @@ test "roughly timed gaps are grouped by their midway lengths" (
       (unequal, light) = composite(is_occulting, groups, gap, pause)
       equal = Rhythm { ..unequal, groups: [groups.sum()] }
       seen = rough_watch(light, start, spread, seed)
-      found = likely_rhythms(seen, tolerance)
+      found = ordinary_rhythms(seen, tolerance)
       expected = (if 2 * pause >= 3 * gap { [unequal, equal] } else { [equal, unequal] }).filter(
         beat => fitting.best_fit(beat, seen, tolerance) is not none
       )
@@ -221,7 +221,7 @@ test "a roughly timed composite light is offered its groups, and no longer cycle
     (beat, light) = composite(is_occulting, groups, 10 * gap, pause)
     var seen = watch(light, start, 3 * light.period)
     for index, edit reading in seen.readings { reading = max(1, reading + slips[index % 7]) }
-    found = likely_rhythms(seen, 250)
+    found = ordinary_rhythms(seen, 250)
     expect found.any(other => other.kind == beat.kind and other.groups == groups)
     expect found.all(other => other.groups.sum() == groups.sum())
   }
@@ -281,7 +281,7 @@ test "gaps that differ are never only called equal, if a split group fits at any
   var rng = random.new(seed)
   for _ in 0..10 {
     seen = crowded_watch(edit rng)
-    found = likely_rhythms(seen, 250)
+    found = ordinary_rhythms(seen, 250)
     likeliest = found.first() else continue
     count = likeliest.groups.sum()
 
@@ -308,7 +308,7 @@ test "gaps that differ are also called equal, if one group fits at any period" (
   var rng = random.new(seed)
   for _ in 0..10 {
     seen = crowded_watch(edit rng)
-    found = likely_rhythms(seen, 250)
+    found = ordinary_rhythms(seen, 250)
     likeliest = found.first() else continue
     count = likeliest.groups.sum()
     if likeliest.groups.size == 1 or seen.readings.size == 2 * count + 1 { continue }

@@ -1,6 +1,6 @@
 import ./chart
 import ./guessing { Excess, Hundredths, Leeway, Slip, codes_for }
-import ./identification { likely_rhythms }
+import ./identification { ordinary_rhythms }
 import ./label { GroupSize, Groups, Kind }
 import ./lights { cycle_from, even_timing, phases_by_role }
 import ./stopwatch { watch }
@@ -23,7 +23,7 @@ test "one cycle of each charted light gets its label, whichever phase it begins 
     :known(known) = light.timing else continue
     for phase in 0..known.phases.size {
       seen = watch(known, known.phases[..phase].sum(), known.period)
-      expect likely_rhythms(seen, 250).first() == rhythm.rhythm_of(light.label)
+      expect ordinary_rhythms(seen, 250).first() == rhythm.rhythm_of(light.label)
     }
   }
 }
@@ -38,7 +38,7 @@ test "three rough cycles get just that label, wherever they begin" (
     var seen = watch(known, start, 3 * known.period + extra)
     for index, edit reading in seen.readings { reading = max(1, reading + slips[index % 7]) }
     expected = rhythm.rhythm_of(light.label) else panic("it has a cycle")
-    expect likely_rhythms(seen, 250) == [expected]
+    expect ordinary_rhythms(seen, 250) == [expected]
   }
 }
 
@@ -46,7 +46,7 @@ test "one cycle from any moment has its label among those offered" (start: u16) 
   for light in chart.parse(chart.made_up) {
     :known(known) = light.timing else continue
     expected = rhythm.rhythm_of(light.label) else panic("it has a cycle")
-    expect likely_rhythms(watch(known, start, known.period), 250).has(expected)
+    expect ordinary_rhythms(watch(known, start, known.period), 250).has(expected)
   }
 }
 
@@ -72,7 +72,7 @@ test "a light with a customary period is offered, wherever a watch of it starts 
       mark = if kind is :isophase { period / 2 } else { period / 20 }
       light = even_timing(beat, mark, gap: period / 20, pause: period / 5)
       seen = watch(light, period * start / 1000, period + period * overrun / 1000)
-      expect likely_rhythms(seen, period / 60).has(beat)
+      expect ordinary_rhythms(seen, period / 60).has(beat)
     }
   }
 }
@@ -101,10 +101,10 @@ test "a faultless watch of any light with groups gets a label" (
 
   light = cycle_from(not is_occulting, phases)
   seen = watch(light, start, light.period + overrun)
-  expect not likely_rhythms(seen, 10 * leeway).is_empty()
+  expect not ordinary_rhythms(seen, 10 * leeway).is_empty()
 
   // If the watch's two ends are all that it has of one phase, that phase's length can't be known.
   if seen.readings.size == phases.size + 1 { return }
-  expect likely_rhythms(seen, 0)
+  expect ordinary_rhythms(seen, 0)
     .any(found => found.groups == groups and found.period == light.period)
 }

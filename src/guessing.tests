@@ -1,11 +1,11 @@
 // Helpers for the tests of `identify`.
-import ./identification { likely_labels }
+import ./identification { labels_for }
 import ./matching { Sighting }
 import ./observation { Observation }
 import ./seconds { Tolerance }
 
 pub fn codes_for(text: Str, tolerance: Tolerance = 250) -> List<Text> {
-  likely_labels(Sighting { seen: Observation.parse(text), color: none, tolerance })
+  labels_for(Sighting { seen: Observation.parse(text), color: none, tolerance })
     .map(found => found.code())
 }
 

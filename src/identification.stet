@@ -1,24 +1,28 @@
-// Writes the likely label for an observation. Of the shapes that are proposed, only those that
-// could have made the readings are kept and ranked.
-part proofs/identification
-
+// Writes the likely labels for an observation, in four steps. Each has its own module.
+//
+// 1. `division` divides the watch into cycles in each way that fits, and ranks their rhythms.
+// 2. `six_readings` tries a short watch from each phase, in case it's of a (2+1) light.
+// 3. `quick_guess` adds the quick rhythms that fit.
+// 4. `periods` rounds the periods that are still odd.
+//
+// `answer` then puts the labels into words.
 import ./candidates { is_unequal_single, may_offer }
 import ./cardinal { is_one_of_eight }
 import ./division { could_be_single }
 import ./estimate { halves_differ, has_short_readings }
 import ./fitting { could_make }
-import ./label { Label }
+import ./label { Color, Label }
 import ./matching { Sighting, has_color }
 import ./observation { Observation }
-import ./periods { could_be_rounder, is_rounding }
+import ./periods { could_be_rounder }
 import ./proofs/any_start { is_shifted }
 import ./quick_guess { has_perfect_mark }
 import ./repeated_groups { is_needless_repeat }
 import ./rhythm { Rhythm, is_rhythm_of }
 import ./seconds { Tolerance }
-
-// Six readings that take longer than this are only tried in the order that they were given.
-const longest_shifted_watch = 15_000
+import ./six_readings {
+  is_named_from_a_start, is_short_six, is_written_from_a_start, written_from_any_start,
+}
 
 spec fn label_could_make(light: Label, seen: Observation, tolerance: Int) -> Bool {
   if light.kind is :fixed { return seen.starts_lit and seen.readings.size == 1 }
@@ -27,9 +31,19 @@ spec fn label_could_make(light: Label, seen: Observation, tolerance: Int) -> Boo
   }
 }
 
+// The label of a rhythm that isn't quick.
+spec fn in_color(rhythm: Rhythm, color: Color?) -> Label {
+  Label {
+    kind: rhythm.kind,
+    groups: rhythm.groups,
+    period: rhythm.period,
+    colors: if color is some(seen) and seen is not :white { [seen] } else { [] },
+  }
+}
+
 // The likeliest comes first. There can be several if the watch was too short to see a repeat, or
 // if two of its lengths may or may not be equal.
-pub fn likely_labels(sighting: Sighting) -> List<Label> {
+pub fn labels_for(sighting: Sighting) -> List<Label> {
   spec seen = sighting.seen
   spec tolerance = sighting.tolerance
   claim every written in result {
@@ -101,7 +115,7 @@ pub fn likely_labels(sighting: Sighting) -> List<Label> {
   labels: List<Label> = if sighting.seen.is_steady() {
     [Label { kind: :fixed }]
   } else {
-    written_rhythms(sighting.seen, sighting.tolerance).map(rhythm => rhythm.label())
+    rounded_rhythms(sighting.seen, sighting.tolerance).map(rhythm => rhythm.label())
   }
 
   color = sighting.color else return labels
@@ -112,8 +126,8 @@ pub fn likely_labels(sighting: Sighting) -> List<Label> {
 pub proof fn any_start_keeps_two_and_one(sighting: Sighting, shifted: Observation, shift: Size) {
   require sighting.seen.readings.size == 6, sighting.seen.readings.sum() <= 15_000
   require is_shifted(sighting.seen, shifted, shift)
-  claim if likely_labels(Sighting { ..sighting, seen: shifted }) returns labels {
-    every written in likely_labels(sighting) { written.groups != [2, 1] or labels.has(written) }
+  claim if labels_for(Sighting { ..sighting, seen: shifted }) returns labels {
+    every written in labels_for(sighting) { written.groups != [2, 1] or labels.has(written) }
   }
 
   prove is_short_six(shifted)
@@ -127,8 +141,9 @@ pub proof fn any_start_keeps_two_and_one(sighting: Sighting, shifted: Observatio
   }
 }
 
-// Rounding comes last, so that it can't change which labels are tried, or their order.
-fn written_rhythms(seen: Observation, tolerance: Tolerance) -> List<Rhythm> {
+// Steps 3 and 4. Rounding comes last, so that it can't change which labels are tried, or their
+// order.
+fn rounded_rhythms(seen: Observation, tolerance: Tolerance) -> List<Rhythm> {
   claim every rhythm in result {
     could_make(rhythm, seen, tolerance) and not could_be_rounder(rhythm, seen, tolerance)
   }
@@ -164,8 +179,8 @@ fn written_rhythms(seen: Observation, tolerance: Tolerance) -> List<Rhythm> {
     }
   }
 
-  others = likely_rhythms(seen, tolerance)
-  rhythms = quick_guess.add_to(others, seen, tolerance)
+  ordinary = ordinary_rhythms(seen, tolerance)
+  rhythms = quick_guess.add_to(ordinary, seen, tolerance)
   prove every rhythm: Rhythm {
     if is_short_six(seen) and rhythm.groups == [2, 1] {
       rhythms.has(rhythm) == is_named_from_a_start(rhythm, seen, tolerance, 6)
@@ -175,8 +190,8 @@ fn written_rhythms(seen: Observation, tolerance: Tolerance) -> List<Rhythm> {
   periods.round_all(rhythms, seen, tolerance)
 }
 
-// Every kind but the quick ones.
-pub fn likely_rhythms(seen: Observation, tolerance: Tolerance) -> List<Rhythm> {
+// Steps 1 and 2, which find every kind but the quick ones.
+pub fn ordinary_rhythms(seen: Observation, tolerance: Tolerance) -> List<Rhythm> {
   claim every rhythm in result { may_offer(rhythm, seen, tolerance) }
   claim if has_short_readings(seen) and could_be_single(seen, tolerance) {
     result.any(rhythm => rhythm.groups == [1])
@@ -197,56 +212,7 @@ pub fn likely_rhythms(seen: Observation, tolerance: Tolerance) -> List<Rhythm> {
     }
   }
 
-  var rhythms = division.ranked_rhythms(seen, tolerance)
-  spec named = rhythms
-  shifted = two_and_one_from_any_start(seen, tolerance)
+  ranked = division.ranked_rhythms(seen, tolerance)
   prove is_shifted(seen, seen, 0)
-  for index, rhythm in shifted {
-    invariant every other: Rhythm {
-      rhythms.has(other) == (named.has(other) or shifted[..index].has(other))
-    }
-
-    invariant if named.size > 0 { rhythms.size > 0 and rhythms[0] == named[0] }
-
-    rhythms.push_unique(rhythm)
-  }
-
-  rhythms
-}
-
-// One period of a (2+1) light can pass for a single light, if its short gap comes at an end of the
-// watch and so seems cut short. That's why six short readings are tried from each phase.
-fn two_and_one_from_any_start(seen: Observation, tolerance: Tolerance) -> List<Rhythm> {
-  claim every rhythm in result {
-    rhythm.groups == [2, 1] and may_offer(rhythm, seen, tolerance)
-  }
-
-  claim if is_short_six(seen) {
-    every rhythm: Rhythm {
-      if rhythm.groups == [2, 1] {
-        result.has(rhythm) == is_named_from_a_start(rhythm, seen, tolerance, 6)
-      }
-    }
-  }
-
-  if seen.readings.size != 6 or seen.readings.sum() > longest_shifted_watch { return [] }
-
-  var rhythms = List<Rhythm>()
-  for shift in 0..6 {
-    invariant every rhythm in rhythms {
-      rhythm.groups == [2, 1] and may_offer(rhythm, seen, tolerance)
-    }
-
-    invariant every rhythm: Rhythm {
-      if rhythm.groups == [2, 1] {
-        rhythms.has(rhythm) == is_named_from_a_start(rhythm, seen, tolerance, shift)
-      }
-    }
-
-    shifted = seen.shifted(shift)
-    proof two_and_one_fits_any_start(seen, shifted, shift, tolerance)
-    rhythms += division.ranked_rhythms(shifted, tolerance).filter(rhythm => rhythm.groups == [2, 1])
-  }
-
-  rhythms
+  six_readings.add_to(ranked, seen, tolerance)
 }

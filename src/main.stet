@@ -100,7 +100,7 @@ fn nothing_fits(what: Str, sighting: Sighting) -> NoFit {
 
 fn identify(readings: [Text], options: IdentifyOptions) -> Text {
   sighting = read_sighting(readings, options.color, options.tolerance)
-  labels = identification.likely_labels(sighting)
+  labels = identification.labels_for(sighting)
   if labels.is_empty() { fail nothing_fits("label", sighting) }
   answer.report(labels[0], labels[1..], sighting.seen)
 }

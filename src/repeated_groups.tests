@@ -1,5 +1,5 @@
 import ./guessing { PeriodCount, codes_for }
-import ./identification { likely_rhythms }
+import ./identification { ordinary_rhythms }
 import ./label { Kind }
 import ./seconds { Millis }
 
@@ -44,7 +44,7 @@ test "no label only repeats the groups of a shorter one that fits" (
 
     readings[readings.size - 1] = min(readings[readings.size - 1], 100 * last)
     seen = Observation { starts_lit, readings }
-    for found in likely_rhythms(seen, 250) {
+    for found in ordinary_rhythms(seen, 250) {
       groups = found.groups
       for size in 1..groups.size {
         if groups[size..] + groups[..size] != groups { continue }

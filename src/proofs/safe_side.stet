@@ -4,7 +4,7 @@ import ../answer { cardinal_advice }
 import ../cardinal { Side, is_cardinal, perfect_fits_agree }
 import ../cycle { Cycle }
 import ../fitting { could_make }
-import ../identification { likely_labels }
+import ../identification { labels_for }
 import ../matching { Sighting }
 import ../rhythm { Rhythm, allows, is_rhythm_of }
 
@@ -17,7 +17,7 @@ pub proof fn faultless_watch_gets_no_other_side(
   start: Size,
 ) {
   require is_cardinal(mark, side), allows(mark, cycle), is_faultless(sighting.seen, cycle, start)
-  claim if likely_labels(sighting) is [first, ..]
+  claim if labels_for(sighting) is [first, ..]
       and cardinal_advice(first, sighting.seen) is some(:pass(named)) {
     named == side
   }

@@ -1,28 +1,4 @@
-part of identification
-
-spec fn is_short_six(seen: Observation) -> Bool {
-  seen.readings.size == 6 and seen.readings.sum() <= 15_000
-}
-
-// Whether the readings get this rhythm when they're begun at one of their first `count` phases.
-spec fn is_named_from_a_start(
-  rhythm: Rhythm,
-  seen: Observation,
-  tolerance: Tolerance,
-  count: Int,
-) -> Bool {
-  opaque
-
-  any shifted: Observation {
-    any shift in 0..count {
-      is_shifted(seen, shifted, shift) and not misses(rhythm, shifted, tolerance)
-    }
-  }
-}
-
-spec fn misses(rhythm: Rhythm, seen: Observation, tolerance: Tolerance) -> Bool {
-  if division.ranked_rhythms(seen, tolerance) returns named { not named.has(rhythm) }
-}
+part of six_readings
 
 proof fn two_and_one_fits_any_start(
   seen: Observation,
@@ -40,26 +16,6 @@ proof fn two_and_one_fits_any_start(
   }
 
   claim not is_needless_repeat([2, 1], seen, tolerance)
-}
-
-// Whether some start gets a rhythm that's rounded to this one.
-spec fn is_written_from_a_start(found: Rhythm, seen: Observation, tolerance: Tolerance) -> Bool {
-  opaque
-
-  any rhythm: Rhythm {
-    is_named_from_a_start(rhythm, seen, tolerance, seen.readings.size)
-      and is_rounding(found, rhythm, seen, tolerance)
-  }
-}
-
-// The label of a rhythm that isn't quick.
-spec fn in_color(rhythm: Rhythm, color: label.Color?) -> Label {
-  Label {
-    kind: rhythm.kind,
-    groups: rhythm.groups,
-    period: rhythm.period,
-    colors: if color is some(seen) and seen is not :white { [seen] } else { [] },
-  }
 }
 
 // Each start of the readings is a start of the shifted ones too.
@@ -99,7 +55,7 @@ proof fn rounded_from_any_start(
   two_and_one_fits_any_start(seen, shifted, shift, tolerance)
 }
 
-proof fn written_from_any_start(
+pub proof fn written_from_any_start(
   found: Rhythm,
   seen: Observation,
   shifted: Observation,
