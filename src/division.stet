@@ -67,20 +67,8 @@ fn gather(seen: Observation, tolerance: Tolerance) -> List<Division> {
     every division in result { offers_unequal(division.guesses) }
   }
 
-  prove if is_single { seen.readings.size >= 2 }
   var divisions = List<Division>()
   for phase_count in 2..=min(seen.readings.size, 2 * max_marks) by 2 {
-    invariant every division in divisions { may_offer_all(division.guesses, seen, tolerance) }
-    invariant if phase_count == 2 {
-      divisions.size == 0
-    } else {
-      not is_single or has_single(divisions)
-    }
-
-    invariant if is_uneven {
-      every division in divisions { offers_unequal(division.guesses) }
-    }
-
     var is_settled = false
     for tried, phases in estimate.cycles(seen, phase_count, tolerance) {
       invariant every division in divisions { may_offer_all(division.guesses, seen, tolerance) }

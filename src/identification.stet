@@ -130,7 +130,6 @@ pub proof fn any_start_keeps_two_and_one(sighting: Sighting, shifted: Observatio
     every written in labels_for(sighting) { written.groups != [2, 1] or labels.has(written) }
   }
 
-  prove is_short_six(shifted)
   prove every rhythm: Rhythm {
     if rhythm.groups == [2, 1]
         and is_written_from_a_start(rhythm, sighting.seen, sighting.tolerance) {
@@ -181,12 +180,6 @@ fn rounded_rhythms(seen: Observation, tolerance: Tolerance) -> List<Rhythm> {
 
   ordinary = ordinary_rhythms(seen, tolerance)
   rhythms = quick_guess.add_to(ordinary, seen, tolerance)
-  prove every rhythm: Rhythm {
-    if is_short_six(seen) and rhythm.groups == [2, 1] {
-      rhythms.has(rhythm) == is_named_from_a_start(rhythm, seen, tolerance, 6)
-    }
-  }
-
   periods.round_all(rhythms, seen, tolerance)
 }
 

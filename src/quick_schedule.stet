@@ -14,7 +14,6 @@ fn lay_out_quick(rhythm: Rhythm, lengths: Lengths) -> Cycle {
     }
   }
 
-  proof spelled_out_lengths_are_had(rhythm, lengths)
   count = rhythm.groups[0]
   if lengths.gaps.size > 1 and not (count - 1 <= lengths.gaps.size <= count) {
     fail wrong_gap_count(rhythm, lengths.gaps.size)

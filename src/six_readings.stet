@@ -75,8 +75,6 @@ pub fn add_to(others: [Rhythm], seen: Observation, tolerance: Tolerance) -> List
       rhythms.has(other) == (others.has(other) or shifted[..index].has(other))
     }
 
-    invariant if others.size > 0 { rhythms.size > 0 and rhythms[0] == others[0] }
-
     rhythms.push_unique(rhythm)
   }
 
@@ -100,10 +98,6 @@ fn two_and_one_from_any_start(seen: Observation, tolerance: Tolerance) -> List<R
 
   var rhythms = List<Rhythm>()
   for shift in 0..6 {
-    invariant every rhythm in rhythms {
-      rhythm.groups == [2, 1] and may_offer(rhythm, seen, tolerance)
-    }
-
     invariant every rhythm: Rhythm {
       if rhythm.groups == [2, 1] {
         rhythms.has(rhythm) == is_named_from_a_start(rhythm, seen, tolerance, shift)

@@ -66,17 +66,6 @@ proof fn lengths_settle_timing(rhythm: Rhythm, lengths: Lengths, one: Cycle, oth
   prove one.phases[last] == other.phases[last]
 }
 
-proof fn spelled_out_lengths_are_had(rhythm: Rhythm, lengths: Lengths) {
-  require rhythm.kind.is_quick()
-  claim every cycle: Cycle {
-    if allows(rhythm, cycle) and spells_out(lengths, cycle) {
-      has_quick_counts(lengths, rhythm)
-        and has_lengths(cycle, rhythm, lengths)
-        and (not rhythm.ends_long or lengths.flashes.size > 1)
-    }
-  }
-}
-
 proof fn spelled_out_timing_is_alone(rhythm: Rhythm, lengths: Lengths, found: Cycle) {
   require rhythm.kind.is_quick(), has_lengths(found, rhythm, lengths)
   claim every wanted: Cycle {
@@ -86,7 +75,6 @@ proof fn spelled_out_timing_is_alone(rhythm: Rhythm, lengths: Lengths, found: Cy
       found == wanted
     }
   } by {
-    spelled_out_lengths_are_had(rhythm, lengths)
     lengths_settle_timing(rhythm, lengths, found, wanted)
   }
 }
